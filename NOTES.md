@@ -1,0 +1,17 @@
+# Notes
+
+## Open questions about the spec
+SPEC.md is a brief, so these were decided here.
+
+- **Is a step charged when it's completed, or when it's begun?** Towns do both. It's charged when completed, which favors the passenger, unless the tariff says otherwise.
+- **What is "moving quickly"?** At least one step's distance in one step's time, which is the speed at which both earn the same. A tariff can't set another changeover speed.
+- **Is the allowance a distance or a time?** It's a distance, and crawling spends it too: one step's time uses up one step's distance.
+- **What does a fixed fare replace?** The metered fare, even if that's lower. Tolls, zone charges and extras are still added, unless the fixed fare lists them as included.
+
+## Rules that must always hold
+1. No moment of my trip is charged for both time and distance, and none is left out.
+2. The meter rises only in whole tariff steps, and never falls.
+3. An extra reading along a stretch of constant speed never changes my fare.
+4. When the rate changes, the part of a step that I've used is carried over. None is lost or added.
+5. The lines of my receipt add up to its total, and I never pay both a fixed fare and the meter.
+6. A record that can't be true, such as an odometer that runs backward, is refused and not priced.
