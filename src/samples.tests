@@ -1,0 +1,13 @@
+// Helpers that the tests share.
+import time
+import ./trace { Reading }
+import ./units { Distance }
+
+pub fn moment(text: Str) -> Moment { time.parse(text) else panic("a test has a bad timestamp") }
+
+// A time counted from noon UTC on Thursday, 7 January 2027.
+pub fn after(seconds: Int) -> Moment { moment("2027-01-07T12:00:00Z") + seconds * 1s }
+
+pub fn reading(seconds: Int, odometer: Distance) -> Reading {
+  Reading { at: after(seconds), odometer }
+}

@@ -1,0 +1,100 @@
+// The car's movement, rebuilt from its odometer readings. Between two readings, the car is taken to
+// move at a constant speed.
+import json { Json }
+import ./units { Distance }
+
+pub data Reading is Json { at: Moment, odometer: Distance }
+
+// Each case holds the position of the reading that's at fault, counting from 0.
+pub type Problem = no_readings | time_goes_back(Int) | odometer_goes_back(Int) | odometer_jumps(Int)
+
+Problem is Shown {
+  fn text(self) -> Text {
+    match self {
+      :no_readings => "there are no readings"
+      :time_goes_back(index) => "readings[{index}] is earlier than the reading before it"
+      :odometer_goes_back(index) => "readings[{index}] is lower than the reading before it"
+      :odometer_jumps(index) => "readings[{index}] differs from another at the same moment"
+    }
+  }
+}
+
+// A trace keeps only its corners: the first reading, the last, and those at which the speed
+// changes. So a reading that adds nothing is gone before any fare is worked out.
+pub type Trace { pub readonly corners: List<Reading> }
+  claim @corners.size > 0
+  claim every i in 1..@corners.size { leads_to(@corners[i - 1], @corners[i]) }
+
+pub fn Trace.new(readings: [Reading]) -> Trace {
+  claim succeeds == is_possible(readings)
+  claim if succeeds { result.corners == corners_of(readings) }
+  claim if succeeds {
+    result.start() == readings[0] and result.end() == readings[readings.size - 1]
+  }
+
+  first = readings.first() else fail Problem.no_readings
+  var corners: List<Reading> = [first]
+  for index in 1..readings.size {
+    invariant corners == corners_of(readings[..index])
+    invariant corners.size > 0 and corners[0] == first
+    invariant corners[corners.size - 1] == readings[index - 1]
+    invariant is_possible(readings[..index])
+    invariant every i in 1..corners.size { leads_to(corners[i - 1], corners[i]) }
+
+    last = readings[index - 1]
+    reading = readings[index]
+    if reading == last { continue }
+    if reading.at < last.at { fail Problem.time_goes_back(index) }
+    if reading.odometer < last.odometer { fail Problem.odometer_goes_back(index) }
+    if reading.at == last.at { fail Problem.odometer_jumps(index) }
+
+    if corners.size >= 2 and has_one_speed(corners[corners.size - 2], last, reading) {
+      corners[corners.size - 1] = reading
+    } else {
+      corners.push(reading)
+    }
+  }
+
+  Trace { corners }
+}
+
+pub fn Trace.start(self) -> Reading { @corners[0] }
+
+pub fn Trace.end(self) -> Reading { @corners[@corners.size - 1] }
+
+fn has_one_speed(a: Reading, b: Reading, c: Reading) -> Bool {
+  claim result == is_straight(a, b, c)
+
+  i128(b.odometer.units - a.odometer.units) * (c.at - b.at).micros()
+    == i128(c.odometer.units - b.odometer.units) * (b.at - a.at).micros()
+}
+
+pub spec fn leads_to(a: Reading, b: Reading) -> Bool { a.at < b.at and a.odometer <= b.odometer }
+
+// Whether a real car could have recorded these. A logger may write the same reading twice.
+pub spec fn is_possible(readings: [Reading]) -> Bool {
+  readings.size > 0 and every i in 1..readings.size {
+    readings[i - 1] == readings[i] or leads_to(readings[i - 1], readings[i])
+  }
+}
+
+// Whether the speed from a to b is the speed from b to c.
+pub spec fn is_straight(a: Reading, b: Reading, c: Reading) -> Bool {
+  (b.odometer.units - a.odometer.units) * (c.at.micros() - b.at.micros())
+    == (c.odometer.units - b.odometer.units) * (b.at.micros() - a.at.micros())
+}
+
+pub spec fn corners_of(readings: [Reading]) -> [Reading] {
+  last = readings.last() else return []
+  extended(corners_of(readings[..readings.size - 1]), last)
+}
+
+pub spec fn extended(corners: [Reading], next: Reading) -> [Reading] {
+  size = corners.size
+  if size >= 1 and corners[size - 1] == next { return corners }
+  if size >= 2 and is_straight(corners[size - 2], corners[size - 1], next) {
+    return corners[..size - 1] + [next]
+  }
+
+  corners + [next]
+}
