@@ -1,5 +1,7 @@
 // The car's movement, rebuilt from its odometer readings. Between two readings, the car is taken to
 // move at a constant speed.
+part proofs/trace
+
 import json { Json }
 import ./units { Distance }
 

@@ -1,0 +1,77 @@
+// Proves that an extra reading along a stretch of constant speed leaves a trace as it was.
+part of trace
+
+// Whether `more` is `readings` with one more at `index`, which agrees with the constant speed
+// between its two neighbors. It may repeat either of them.
+pub spec fn has_extra_reading(readings: [Reading], more: [Reading], index: Int) -> Bool {
+  0 < index < readings.size
+    and more.size == readings.size + 1
+    and more == readings[..index] + [more[index]] + readings[index..]
+    and is_on_the_way(readings[index - 1], more[index], readings[index])
+}
+
+pub spec fn is_on_the_way(a: Reading, extra: Reading, b: Reading) -> Bool {
+  extra == a or extra == b or (a.at < extra.at < b.at and is_straight(a, extra, b))
+}
+
+pub proof fn extra_reading_is_dropped(readings: [Reading], more: [Reading], index: Int) {
+  require is_possible(readings), has_extra_reading(readings, more, index)
+
+  claim is_possible(more)
+  claim corners_of(more) == corners_of(readings)
+
+  spec a = readings[index - 1]
+  spec extra = more[index]
+  spec b = readings[index]
+  stays_between(a, extra, b)
+  prove more[..index] == readings[..index]
+  ends_with_last(readings[..index])
+  extends_alike(corners_of(readings[..index]), extra, b)
+  prove corners_of(more[..index + 1]) == extended(corners_of(readings[..index]), extra)
+  prove corners_of(more[..index + 2]) == extended(corners_of(more[..index + 1]), b)
+  prove corners_of(readings[..index + 1]) == extended(corners_of(readings[..index]), b)
+  same_from_here(readings, more, index + 1, readings.size)
+}
+
+proof fn stays_between(a: Reading, extra: Reading, b: Reading) {
+  require a == b or leads_to(a, b), is_on_the_way(a, extra, b)
+
+  claim extra == a or leads_to(a, extra)
+  claim extra == b or leads_to(extra, b)
+}
+
+proof fn ends_with_last(readings: [Reading]) {
+  require readings.size > 0
+
+  claim corners_of(readings).last() == readings.last()
+}
+
+proof fn extends_alike(corners: [Reading], extra: Reading, b: Reading) {
+  require corners.size > 0, is_on_the_way(corners[corners.size - 1], extra, b)
+
+  claim extended(extended(corners, extra), b) == extended(corners, b)
+
+  spec a = corners[corners.size - 1]
+  if corners.size >= 2 and extra != a and extra != b {
+    one_line(corners[corners.size - 2], a, extra, b)
+  }
+}
+
+// The stretch before `a` has the speed of all of the next stretch if it has that of a part.
+proof fn one_line(before: Reading, a: Reading, extra: Reading, b: Reading) {
+  require a.at < extra.at < b.at, is_straight(a, extra, b)
+
+  claim is_straight(before, a, extra) == is_straight(before, a, b)
+  claim if is_straight(before, a, extra) { is_straight(before, extra, b) }
+}
+
+proof fn same_from_here(readings: [Reading], more: [Reading], from: Int, to: Int) {
+  require 0 <= from <= to <= readings.size, more.size == readings.size + 1
+  require every i in from..readings.size { more[i + 1] == readings[i] }
+  require corners_of(more[..from + 1]) == corners_of(readings[..from])
+  decreases to - from
+
+  claim corners_of(more[..to + 1]) == corners_of(readings[..to])
+
+  if from < to { same_from_here(readings, more, from, to - 1) }
+}
