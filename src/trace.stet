@@ -3,7 +3,7 @@
 part proofs/trace
 
 import json { Json }
-import ./units { Distance }
+import ./units { Distance, Length }
 
 pub data Reading is Json { at: Moment, odometer: Distance }
 
@@ -63,6 +63,49 @@ pub fn Trace.new(readings: [Reading]) -> Trace {
 pub fn Trace.start(self) -> Reading { @corners[0] }
 
 pub fn Trace.end(self) -> Reading { @corners[@corners.size - 1] }
+
+// Where the car was at a moment of the trip, rounded down to a millionth of the unit.
+pub fn Trace.reading_at(self, at: Moment) -> Reading {
+  require @start().at <= at <= @end().at
+
+  index = @corners.partition_point(corner => corner.at < at)
+  if index == 0 { return @start() }
+  Stretch { from: @corners[index - 1], to: @corners[index] }.reading_at(at)
+}
+
+// The first moment at which the odometer showed this much, to the microsecond.
+pub fn Trace.first_reaches(self, odometer: Distance) -> Moment {
+  require odometer <= @end().odometer
+
+  index = @corners.partition_point(corner => corner.odometer < odometer)
+  if index == 0 { return @start().at }
+  stretch = Stretch { from: @corners[index - 1], to: @corners[index] }
+  covered = odometer - stretch.from.odometer
+  micros = stretch.duration().micros().mul_div(covered.units, stretch.length().units, :ceiling)
+    else panic("a part of a stretch is no longer than all of it")
+  stretch.from.at + micros * 1us
+}
+
+// A part of the trip, which takes some time.
+pub data Stretch { from: Reading, to: Reading }
+  where from.at < to.at and from.odometer <= to.odometer
+
+pub fn Stretch.duration(self) -> Duration { @to.at - @from.at }
+
+pub fn Stretch.length(self) -> Distance { @to.odometer - @from.odometer }
+
+// Where the car was at this moment, if its speed was constant.
+pub fn Stretch.reading_at(self, at: Moment) -> Reading {
+  require @from.at <= at <= @to.at
+
+  claim result.at == at
+  claim result.odometer.units
+    == @from.odometer.units + @length().units * (at - @from.at).micros() / @duration().micros()
+
+  covered = @length().units.mul_div((at - @from.at).micros(), @duration().micros(), :floor)
+    else panic("a part of a stretch is no longer than all of it")
+  Reading { at, odometer: @from.odometer + Length.units(covered) }
+}
 
 fn has_one_speed(a: Reading, b: Reading, c: Reading) -> Bool {
   claim result == is_straight(a, b, c)

@@ -1,4 +1,4 @@
-import ./samples { reading }
+import ./samples { after, reading }
 
 test "only the readings at which the speed changes are kept" {
   readings = [reading(0, 5), reading(10, 5.1), reading(30, 5.3), reading(40, 5.3), reading(90, 5.3)]
@@ -14,4 +14,30 @@ test "readings that no car could record are refused" {
   expect Trace.new([reading(9, 5), reading(8, 6)]) fails :time_goes_back(1)
   expect Trace.new([reading(0, 5), reading(1, 6), reading(2, 5.9)]) fails :odometer_goes_back(2)
   expect Trace.new([reading(0, 5), reading(0, 6)]) fails :odometer_jumps(1)
+}
+
+fn with_a_stop() -> Trace {
+  Trace.new([reading(0, 5), reading(30, 6), reading(60, 6), reading(63, 6.03)])
+}
+
+test "the odometer between readings is rounded down" {
+  expect with_a_stop().reading_at(after(0)) == reading(0, 5)
+  expect with_a_stop().reading_at(after(20)) == reading(20, 5.666666)
+  expect with_a_stop().reading_at(after(45)) == reading(45, 6)
+  expect with_a_stop().reading_at(after(63)) == reading(63, 6.03)
+}
+
+test "a place where the car stopped is reached when it arrives, not when it leaves" {
+  expect with_a_stop().first_reaches(5) == after(0)
+  expect with_a_stop().first_reaches(6) == after(30)
+  expect with_a_stop().first_reaches(6.01) == after(61)
+}
+
+type OnTheWay = Distance where 5 < it <= 6.03
+
+test "a distance is reached at its moment, and not a microsecond sooner" (odometer: OnTheWay) {
+  path = with_a_stop()
+  at = path.first_reaches(odometer)
+  expect path.reading_at(at).odometer >= odometer
+  expect path.reading_at(at - 1us).odometer < odometer
 }
