@@ -1,0 +1,49 @@
+// The hours in which a rate applies, by the local clock.
+import json { Json }
+import time { Date, TimeOfDay }
+
+pub type Weekday = mon | tue | wed | thu | fri | sat | sun
+
+// The hours begin at `from` and last until the clock next shows `until`, so they may run past
+// midnight, and last a whole day if the two are equal. `days` and `dates` are about the day on
+// which they begin. An empty list doesn't restrict them.
+pub data Hours is Json {
+  from: TimeOfDay = midnight,
+  until: TimeOfDay = midnight,
+  days: List<Weekday> = [],
+  dates: List<Date> = [],
+}
+
+// What a local clock shows, as the time since it showed the start of 1970.
+pub type LocalClock = Duration
+
+const midnight = TimeOfDay { hour: 0, minute: 0, second: 0, ms: 0 }
+
+pub fn Hours.covers(self, clock: LocalClock) -> Bool {
+  since_opening = time_since(@from, clock)
+  day = (clock.micros() - since_opening.micros()).floor_div(24h.micros())
+  weekday = Weekday.all[(day + 3).floor_mod(7)]  // 1970 began on a Thursday.
+  opened_after_closing = since_opening <= time_since(@until, clock)
+
+  opened_after_closing
+    and (@days.is_empty() or @days.has(weekday))
+    and (@dates.is_empty() or @dates.any(date => date.day_number() == day))
+}
+
+// How long `covers` is sure to keep its answer, if the clock isn't changed.
+pub fn Hours.unchanged_for(self, clock: LocalClock) -> Duration {
+  claim 0s < result <= 24h
+
+  24h - max(time_since(@from, clock), time_since(@until, clock))
+}
+
+pub proof fn no_change_is_skipped(hours: Hours, clock: LocalClock, later: LocalClock) {
+  require clock <= later < clock + hours.unchanged_for(clock)
+
+  claim hours.covers(later) == hours.covers(clock)
+}
+
+// How long ago the clock last showed this time of day.
+fn time_since(time_of_day: TimeOfDay, clock: LocalClock) -> Duration {
+  (clock.micros() - time_of_day.ms_since_midnight() * 1000).floor_mod(24h.micros()) * 1us
+}
