@@ -1,5 +1,7 @@
 // Helpers that the tests share.
+import json
 import time
+import ./tariff { Tariff }
 import ./trace { Reading }
 import ./units { Distance }
 
@@ -11,3 +13,7 @@ pub fn after(seconds: Int) -> Moment { moment("2027-01-07T12:00:00Z") + seconds 
 pub fn reading(seconds: Int, odometer: Distance) -> Reading {
   Reading { at: after(seconds), odometer }
 }
+
+pub const tariff_json: Str = embed "../examples/tariff.json"
+
+pub fn city_tariff() -> Tariff { json.decode_strict<Tariff>(tariff_json) }

@@ -1,0 +1,27 @@
+{
+  "currency": "GBP",
+  "distance_unit": "km",
+  "time_zone": "Europe/London",
+  "zones": ["center", "suburbs", "country", "airport"],
+  "rates": [
+    {
+      "name": "country",
+      "zones": ["country"],
+      "opening_fare": 4.00,
+      "step": {"price": 0.50, "distance": 0.2, "seconds": 45}
+    },
+    {
+      "name": "night",
+      "hours": [{"from": "22:00", "until": "06:00"}, {"days": ["sun"]}, {"dates": ["2027-12-25"]}],
+      "opening_fare": 4.00,
+      "allowance": 0.4,
+      "step": {"price": 0.40, "distance": 0.2, "seconds": 40}
+    },
+    {
+      "name": "day",
+      "opening_fare": 3.00,
+      "allowance": 0.5,
+      "step": {"price": 0.40, "distance": 0.25, "seconds": 60}
+    }
+  ]
+}

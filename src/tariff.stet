@@ -1,0 +1,79 @@
+// What a taxi company charges. The types here are also the format of a tariff's JSON file.
+import json { Json }
+import tzdata
+import zone
+import ./countdown { Charging }
+import ./hours { Hours, LocalClock }
+import ./units { Distance, DistanceUnit, Length, Price }
+
+pub data Tariff is Json {
+  currency: Text,
+  distance_unit: DistanceUnit,
+  time_zone: Text,  // an IANA name, such as Europe/London
+  zones: List<Text>,
+  rates: List<Rate>,  // At each moment, the first one that applies is used.
+  charge_steps: Charging = :when_completed,
+}
+
+// The opening fare and its allowance count only if the trip begins at this rate. An empty list of
+// zones or hours doesn't restrict where or when it applies.
+pub data Rate is Json {
+  name: Text,
+  zones: List<Text> = [],
+  hours: List<Hours> = [],
+  opening_fare: Price,
+  allowance: Distance = 0,
+  step: StepSize,
+}
+
+// A step of the meter costs `price`, and buys either `distance` or `seconds`.
+pub data StepSize is Json { price: Price, distance: StepDistance, seconds: StepSeconds }
+
+pub type StepDistance = Length where it > 0
+
+// With six places, its units are microseconds, as a Duration's are.
+pub type Seconds = Decimal(6)
+pub type StepSeconds = Seconds where it > 0
+
+pub type Problem = unknown_time_zone(Text) | unknown_zone(Text) | repeated_name(Text)
+
+Problem is Shown {
+  fn text(self) -> Text {
+    match self {
+      :unknown_time_zone(name) => "there's no time zone called \"{name}\""
+      :unknown_zone(name) => "\"{name}\" is used as a zone, but isn't in the list of zones"
+      :repeated_name(name) => "the name \"{name}\" is given twice"
+    }
+  }
+}
+
+// Refuses a tariff whose names don't agree. A misspelled zone would otherwise never match, and the
+// fare would be wrong with no sign of it.
+pub fn Tariff.validate(self) {
+  require_distinct(@zones)
+  require_distinct(@rates.map(rate => rate.name))
+  for rate in @rates {
+    for name in rate.zones { @require_zone(name) }
+  }
+}
+
+pub fn Tariff.local_time(self) -> zone.Zone {
+  tzdata.load(@time_zone) else fail Problem.unknown_time_zone(@time_zone)
+}
+
+pub fn Rate.applies(self, in_zone: Str, clock: LocalClock) -> Bool {
+  (@zones.is_empty() or @zones.has(in_zone))
+    and (@hours.is_empty() or @hours.any(hours => hours.covers(clock)))
+}
+
+fn Tariff.require_zone(self, name: Str) {
+  if not @zones.has(name) { fail Problem.unknown_zone(name) }
+}
+
+fn require_distinct(names: [Text]) {
+  var seen = Set<Text>()
+  for name in names {
+    if seen.has(name) { fail Problem.repeated_name(name) }
+    seen.add(name)
+  }
+}

@@ -1,0 +1,26 @@
+import ./samples { city_tariff, tariff_json }
+
+// Reads and checks the sample tariff, with one piece of its text changed.
+fn validate_with(text: Str, replacement: Str) {
+  edited = json.decode_strict<Tariff>(tariff_json.replace(text, replacement))
+  edited.validate()
+  _ = edited.local_time()
+}
+
+test "the sample tariff is valid" {
+  city_tariff().validate()
+  expect city_tariff().rates[2].step == StepSize { price: 0.40, distance: 0.25, seconds: 60 }
+}
+
+test "names that don't agree are refused" {
+  expect validate_with(`["country"]`, `["county"]`) fails Problem.unknown_zone("county")
+  expect validate_with(`"night"`, `"day"`) fails Problem.repeated_name("day")
+  expect validate_with("Europe/London", "Londinium") fails Problem.unknown_time_zone("Londinium")
+}
+
+test "a number is refused, and not rounded, if it doesn't fit" {
+  expect validate_with("3.00", "3.005") fails json.Error { path: "rates[2].opening_fare", .. }
+  expect validate_with("3.00", "-3") fails json.Error { path: "rates[2].opening_fare", .. }
+  expect validate_with("0.25", "0") fails json.Error { path: "rates[2].step.distance", .. }
+  expect validate_with(": 60", ": 0") fails json.Error { path: "rates[2].step.seconds", .. }
+}
