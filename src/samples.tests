@@ -1,6 +1,7 @@
 // Helpers that the tests share.
 import json
 import time
+import ./route { Crossing }
 import ./tariff { Tariff }
 import ./trace { Reading }
 import ./units { Distance }
@@ -17,3 +18,5 @@ pub fn reading(seconds: Int, odometer: Distance) -> Reading {
 pub const tariff_json: Str = embed "../examples/tariff.json"
 
 pub fn city_tariff() -> Tariff { json.decode_strict<Tariff>(tariff_json) }
+
+pub fn crossing(seconds: Int, into: Str) -> Crossing { Crossing { at: after(seconds), into } }

@@ -1,0 +1,64 @@
+// The zones that the car passed through. It's in exactly one at a time.
+import json { Json }
+
+// From this moment on, the car is in the zone `into`.
+pub data Crossing is Json { at: Moment, into: Text }
+
+// A number is the position of the crossing that's at fault, counting from 0.
+pub type Problem = unknown_zone(Text) | outside_trip(Int) | out_of_order(Int) | already_there(Int)
+
+Problem is Shown {
+  fn text(self) -> Text {
+    match self {
+      :unknown_zone(name) => "the tariff has no zone called \"{name}\""
+      :outside_trip(index) => "crossings[{index}] isn't between the first reading and the last"
+      :out_of_order(index) => "crossings[{index}] is earlier than the crossing before it"
+      :already_there(index) => "crossings[{index}] enters the zone that the car is already in"
+    }
+  }
+}
+
+pub type Route { pub readonly start_zone: Text, crossings: List<Crossing> }
+  claim every i in 1..@crossings.size { @crossings[i - 1].at <= @crossings[i].at }
+
+// Checks the crossings of a trip that lasts from `start` to `end`, among the tariff's `zones`.
+pub fn Route.new(
+  zones: [Text],
+  start_zone: Str,
+  crossings: [Crossing],
+  start: Moment,
+  end: Moment,
+) -> Route {
+  if not zones.has(start_zone) { fail Problem.unknown_zone(start_zone) }
+
+  var zone = start_zone, since = start
+  for index, crossing in crossings {
+    if not zones.has(crossing.into) { fail Problem.unknown_zone(crossing.into) }
+    if not (start <= crossing.at <= end) { fail Problem.outside_trip(index) }
+    if crossing.at < since { fail Problem.out_of_order(index) }
+
+    // Either a crossing is missing or this one is repeated, so any toll would be a guess.
+    if crossing.into == zone { fail Problem.already_there(index) }
+
+    zone = crossing.into
+    since = crossing.at
+  }
+
+  Route { start_zone, crossings: copy crossings }
+}
+
+pub fn Route.zone_at(self, at: Moment) -> Str { @zone_after(@crossed_by(at)) }
+
+pub fn Route.next_crossing(self, after: Moment) -> Moment? {
+  claim if result is some(at) { at > after }
+
+  @crossings.get(@crossed_by(after))?.at
+}
+
+fn Route.crossed_by(self, at: Moment) -> Size {
+  @crossings.partition_point(crossing => crossing.at <= at)
+}
+
+fn Route.zone_after(self, crossing_count: Size) -> Str {
+  if crossing_count == 0 { @start_zone } else { @crossings[crossing_count - 1].into }
+}
