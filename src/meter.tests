@@ -1,0 +1,47 @@
+import ./route { Crossing, Route }
+import ./samples { city_tariff, crossing, reading }
+import ./schedule { Schedule }
+
+// The steps of a trip that opens at the day rate: 3.00 for 0.5 km, then 0.40 for 0.25 km or 60 s.
+fn steps_of(readings: [Reading], crossings: [Crossing] = []) -> List<(Reading, Basis, Money)> {
+  city = city_tariff()
+  path = Trace.new(readings)
+  zones = Route.new(city.zones, "center", crossings, path.start().at, path.end().at)
+  var meter = Meter.new(city.rates[2], :when_completed)
+  for leg in legs.split(path, Schedule.new(city, zones)) { meter.advance(leg) }
+
+  var steps = List<(Reading, Basis, Money)>()
+  meter.each_step(path, step => steps.push((step.reading, step.basis, step.fare)))
+  expect meter.fare == (steps.last()?.2 else 3)
+  steps
+}
+
+test "driving spends the allowance, and then earns steps by distance" {
+  expect steps_of([reading(0, 0), reading(74, 0.749999)]).is_empty()
+  expect steps_of([reading(0, 0), reading(100, 1)])
+    == [(reading(75, 0.75), :distance, 3.40), (reading(100, 1), :distance, 3.80)]
+}
+
+test "standing still spends the allowance, and then earns steps by time" {
+  expect steps_of([reading(0, 9), reading(299, 9)])
+    == [(reading(180, 9), :time, 3.40), (reading(240, 9), :time, 3.80)]
+}
+
+test "the distance crawled isn't charged as well as the time" {
+  expect steps_of([reading(0, 0), reading(200, 0.8)]) == [(reading(180, 0.72), :time, 3.40)]
+}
+
+test "half a step by distance and half by time make one" {
+  expect steps_of([reading(0, 0), reading(50, 0.625), reading(80, 0.625)])
+    == [(reading(80, 0.625), :time, 3.40)]
+}
+
+test "four fifths of a day step and a fifth of a country step make one, at the country price" {
+  expect steps_of([reading(0, 0), reading(80, 0.8)], [crossing(70, "country")])
+    == [(reading(74, 0.74), :distance, 3.50)]
+}
+
+test "a step that's completed just as the rate changes has the old price" {
+  expect steps_of([reading(0, 0), reading(80, 0.8)], [crossing(75, "country")])
+    == [(reading(75, 0.75), :distance, 3.40)]
+}
