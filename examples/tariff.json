@@ -23,5 +23,12 @@
       "allowance": 0.5,
       "step": {"price": 0.40, "distance": 0.25, "seconds": 60}
     }
-  ]
+  ],
+  "tolls": [{"name": "Tunnel", "from": "center", "to": "suburbs", "price": 2.50}],
+  "zone_charges": [
+    {"name": "Congestion charge", "zone": "center", "price": 1.50},
+    {"name": "Airport pickup", "zone": "airport", "on": "pickup", "price": 3.00},
+    {"name": "Airport drop-off", "zone": "airport", "on": "dropoff", "price": 2.00}
+  ],
+  "extras": [{"name": "Bag", "price": 0.50}, {"name": "Booking", "price": 2.00}]
 }

@@ -55,6 +55,22 @@ pub fn Route.next_crossing(self, after: Moment) -> Moment? {
   @crossings.get(@crossed_by(after))?.at
 }
 
+pub fn Route.end_zone(self) -> Str { @zone_after(@crossings.size) }
+
+pub fn Route.visits(self, zone: Str) -> Bool {
+  @start_zone == zone or @crossings.any(crossing => crossing.into == zone)
+}
+
+// How often the car entered the zone `to`, coming from `from`, or from anywhere if that's none.
+pub fn Route.count_entries(self, from: Str?, to: Str) -> Size {
+  var count = 0
+  for index, crossing in @crossings {
+    if crossing.into == to and (from is none or from == @zone_after(index)) { count += 1 }
+  }
+
+  count
+}
+
 fn Route.crossed_by(self, at: Moment) -> Size {
   @crossings.partition_point(crossing => crossing.at <= at)
 }

@@ -25,3 +25,10 @@ test "crossings that can't be true are refused" {
   expect from_a([crossing(10, "b"), crossing(9, "c")]) fails :out_of_order(1)
   expect from_a([crossing(10, "b"), crossing(20, "b")]) fails :already_there(1)
 }
+
+test "entries are counted from one zone, or from any" {
+  route = from_a([crossing(1, "b"), crossing(2, "c"), crossing(3, "b")])
+  expect route.count_entries("a", "b") == 1
+  expect route.count_entries(none, "b") == 2
+  expect route.count_entries(none, "a") == 0
+}

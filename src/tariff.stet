@@ -13,6 +13,9 @@ pub data Tariff is Json {
   zones: List<Text>,
   rates: List<Rate>,  // At each moment, the first one that applies is used.
   charge_steps: Charging = :when_completed,
+  tolls: List<Toll> = [],
+  zone_charges: List<ZoneCharge> = [],
+  extras: List<Extra> = [],
 }
 
 // The opening fare and its allowance count only if the trip begins at this rate. An empty list of
@@ -35,6 +38,17 @@ pub type StepDistance = Length where it > 0
 pub type Seconds = Decimal(6)
 pub type StepSeconds = Seconds where it > 0
 
+// Charged at every crossing into the zone `to`, or just at those from the zone `from`.
+pub data Toll is Json { name: Text, from: Text? = none, to: Text, price: Price }
+
+// Charged at most once in a trip.
+pub data ZoneCharge is Json { name: Text, zone: Text, on: Occasion = :visit, price: Price }
+
+pub type Occasion = visit | pickup | dropoff
+
+// Charged for each one that the trip lists, such as a bag or a booking.
+pub data Extra is Json { name: Text, price: Price }
+
 pub type Problem = unknown_time_zone(Text) | unknown_zone(Text) | repeated_name(Text)
 
 Problem is Shown {
@@ -55,6 +69,13 @@ pub fn Tariff.validate(self) {
   for rate in @rates {
     for name in rate.zones { @require_zone(name) }
   }
+
+  require_distinct(@charge_names())
+  for charge in @zone_charges { @require_zone(charge.zone) }
+  for toll in @tolls {
+    if toll.from is some(from) { @require_zone(from) }
+    @require_zone(toll.to)
+  }
 }
 
 pub fn Tariff.local_time(self) -> zone.Zone {
@@ -64,6 +85,12 @@ pub fn Tariff.local_time(self) -> zone.Zone {
 pub fn Rate.applies(self, in_zone: Str, clock: LocalClock) -> Bool {
   (@zones.is_empty() or @zones.has(in_zone))
     and (@hours.is_empty() or @hours.any(hours => hours.covers(clock)))
+}
+
+fn Tariff.charge_names(self) -> List<Text> {
+  @tolls.map(toll => toll.name)
+    + @zone_charges.map(charge => charge.name)
+    + @extras.map(extra => extra.name)
 }
 
 fn Tariff.require_zone(self, name: Str) {

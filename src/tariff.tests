@@ -15,6 +15,10 @@ test "the sample tariff is valid" {
 test "names that don't agree are refused" {
   expect validate_with(`["country"]`, `["county"]`) fails Problem.unknown_zone("county")
   expect validate_with(`"night"`, `"day"`) fails Problem.repeated_name("day")
+  expect validate_with(`"from": "center"`, `"from": "x"`) fails Problem.unknown_zone("x")
+  expect validate_with(`"to": "suburbs"`, `"to": "x"`) fails Problem.unknown_zone("x")
+  expect validate_with(`"zone": "center"`, `"zone": "x"`) fails Problem.unknown_zone("x")
+  expect validate_with("Bag", "Tunnel") fails Problem.repeated_name("Tunnel")
   expect validate_with("Europe/London", "Londinium") fails Problem.unknown_time_zone("Londinium")
 }
 
