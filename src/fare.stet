@@ -1,0 +1,102 @@
+// The library's entry point: replays a recorded trip under a tariff, and returns its receipt.
+import json { Json }
+import ./charges { Charge, Count }
+import ./legs
+import ./meter { Meter, Step }
+import ./route { Crossing, Route }
+import ./schedule { Schedule }
+import ./tariff { Tariff }
+import ./trace { Reading, Trace }
+import ./units { DistanceUnit, Price }
+
+// What the car recorded. This is also the format of a trip's JSON file.
+pub data Trip is Json {
+  distance_unit: DistanceUnit,
+  readings: List<Reading>,
+  start_zone: Text,
+  crossings: List<Crossing> = [],
+  extras: Map<Text, Count> = Map(),
+}
+
+pub data WrongUnit { trip: DistanceUnit, tariff: DistanceUnit }
+
+WrongUnit is Shown {
+  fn text(self) -> Text {
+    "the trip is in {@trip.name}, but the tariff is in {@tariff.name}"
+  }
+}
+
+pub type Receipt {
+  pub readonly trace: Trace,
+  pub readonly meter: Meter,
+  pub readonly lines: List<Line>,
+  pub readonly total: Price,
+}
+  claim legs.runs_between(@meter.legs.map(each => each.leg), @trace.start(), @trace.end())
+  claim @total.units == @meter.fare.units + @lines.sum(line => line.amount.units)
+
+// A charge, and what it adds to the total.
+pub data Line { charge: Charge, amount: Price }
+
+// Fails if the tariff or the trip doesn't make sense, with a failure that prints the reason.
+pub fn replay(prices: Tariff, trip: Trip) -> Receipt {
+  prices.validate()
+  if trip.distance_unit != prices.distance_unit {
+    fail WrongUnit { trip: trip.distance_unit, tariff: prices.distance_unit }
+  }
+
+  // The readings are used only here, which is why one that the trace drops can't change the fare.
+  path = Trace.new(trip.readings)
+  zones = Route.new(prices.zones, trip.start_zone, trip.crossings, path.start().at, path.end().at)
+  price(prices, path, zones, trip.extras)
+}
+
+// Visits every step of the meter in order.
+pub fn Receipt.each_step<E>(self, visit: fn(Step) fails E) { @meter.each_step(@trace, visit) }
+
+fn price(prices: Tariff, path: Trace, zones: Route, extras: Map<Text, Count>) -> Receipt {
+  metered = run_meter(prices, path, zones)
+  lines = charges.incurred(prices, zones, extras).map(line_for)
+
+  var total = metered.fare
+  for line in lines { total = units.add(total, line.amount) }
+  Receipt { trace: path, meter: metered, lines, total }
+}
+
+fn run_meter(prices: Tariff, path: Trace, zones: Route) -> Meter {
+  claim if succeeds {
+    legs.runs_between(result.legs.map(each => each.leg), path.start(), path.end())
+  }
+
+  rates = Schedule.new(prices, zones)
+  opening = rates.period(path.start().at, path.end().at).rate
+  var running = Meter.new(opening, prices.charge_steps)
+  all_legs = legs.split(path, rates)
+  for index, leg in all_legs {
+    invariant running.legs.map(each => each.leg) == all_legs[..index]
+
+    running.advance(leg)
+  }
+
+  running
+}
+
+fn line_for(charge: Charge) -> Line {
+  Line { charge, amount: units.times(charge.price, charge.count) }
+}
+
+// An extra reading along a stretch of constant speed changes nothing on the receipt.
+pub proof fn extra_reading_changes_nothing(
+  prices: Tariff,
+  trip: Trip,
+  more: List<Reading>,
+  index: Int,
+) {
+  require trace.has_extra_reading(trip.readings, more, index)
+
+  claim if replay(prices, trip) returns receipt {
+    identical(replay(prices, Trip { ..trip, readings: more }), receipt)
+  }
+
+  if trace.is_possible(trip.readings) { trace.extra_reading_is_dropped(trip.readings, more, index) }
+}

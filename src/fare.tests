@@ -1,0 +1,51 @@
+import ./samples { city_tariff, crossing, reading }
+
+// 2 km at the day rate, which is 5.40 on the meter.
+fn short_trip(start_zone: Str, crossings: [Crossing] = []) -> Trip {
+  Trip {
+    distance_unit: :km,
+    readings: [reading(0, 10), reading(200, 12)],
+    start_zone,
+    crossings: copy crossings,
+  }
+}
+
+test "the total is the meter and the charges" {
+  var trip = short_trip("center", [crossing(100, "suburbs")])
+  trip.extras["Bag"] = 2
+  receipt = replay(city_tariff(), trip)
+  expect receipt.meter.fare == 5.40
+  expect receipt.lines.map(line => line.amount) == [2.50, 1.50, 1.00]
+  expect receipt.total == 10.40
+}
+
+test "a trip of one reading costs the opening fare" {
+  trip = Trip { ..short_trip("suburbs"), readings: [reading(0, 10)] }
+  expect replay(city_tariff(), trip).total == 3
+}
+
+test "the opening fare and the allowance are those of the first rate" {
+  // 1 km at the country rate is 5 steps of 0.50, and 1 km at the day rate is 4 of 0.40.
+  expect replay(city_tariff(), short_trip("country", [crossing(100, "suburbs")])).total == 8.10
+  expect replay(city_tariff(), short_trip("suburbs", [crossing(100, "country")])).total == 6.30
+}
+
+test "miles aren't priced as kilometers" {
+  trip = Trip { ..short_trip("suburbs"), distance_unit: :mi }
+  expect replay(city_tariff(), trip) fails WrongUnit { trip: :mi, tariff: :km }
+}
+
+test "a wild reading is priced without listing its steps" {
+  trip = Trip { ..short_trip("suburbs"), readings: [reading(0, 0), reading(1, 1_000_000_000_000)] }
+  expect replay(city_tariff(), trip).total == 1_600_000_000_002.20
+}
+
+test "a fare that's too large to count is refused" {
+  var trip = short_trip("suburbs")
+  trip.extras["Bag"] = Int.max_value()
+  expect replay(city_tariff(), trip) fails units.TooLarge {}
+
+  var dear = city_tariff()
+  dear.rates[2].step.price = 90_000_000_000_000_000
+  expect replay(dear, short_trip("suburbs")) fails units.TooLarge {}
+}
