@@ -30,5 +30,15 @@
     {"name": "Airport pickup", "zone": "airport", "on": "pickup", "price": 3.00},
     {"name": "Airport drop-off", "zone": "airport", "on": "dropoff", "price": 2.00}
   ],
-  "extras": [{"name": "Bag", "price": 0.50}, {"name": "Booking", "price": 2.00}]
+  "extras": [{"name": "Bag", "price": 0.50}, {"name": "Booking", "price": 2.00}],
+  "fixed_fares": [
+    {
+      "name": "Airport fare",
+      "from": "center",
+      "to": "airport",
+      "both_ways": true,
+      "price": 32.00,
+      "includes": ["Airport pickup", "Airport drop-off"]
+    }
+  ]
 }

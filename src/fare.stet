@@ -5,7 +5,7 @@ import ./legs
 import ./meter { Meter, Step }
 import ./route { Crossing, Route }
 import ./schedule { Schedule }
-import ./tariff { Tariff }
+import ./tariff { FixedFare, Tariff }
 import ./trace { Reading, Trace }
 import ./units { DistanceUnit, Price }
 
@@ -29,14 +29,21 @@ WrongUnit is Shown {
 pub type Receipt {
   pub readonly trace: Trace,
   pub readonly meter: Meter,
+  pub readonly fixed_fare: FixedFare?,  // If there is one, it's charged in place of the meter.
   pub readonly lines: List<Line>,
   pub readonly total: Price,
 }
   claim legs.runs_between(@meter.legs.map(each => each.leg), @trace.start(), @trace.end())
-  claim @total.units == @meter.fare.units + @lines.sum(line => line.amount.units)
+  claim @total.units
+    == (@fixed_fare?.price else @meter.fare).units + @lines.sum(line => line.amount.units)
 
-// A charge, and what it adds to the total.
-pub data Line { charge: Charge, amount: Price }
+  claim every line in @lines {
+    line.amount.units
+      == if line.is_included { 0 } else { line.charge.count * line.charge.price.units }
+  }
+
+// A charge, and what it adds to the total, which is nothing if it's included in the fixed fare.
+pub data Line { charge: Charge, is_included: Bool, amount: Price }
 
 // Fails if the tariff or the trip doesn't make sense, with a failure that prints the reason.
 pub fn replay(prices: Tariff, trip: Trip) -> Receipt {
@@ -56,11 +63,12 @@ pub fn Receipt.each_step<E>(self, visit: fn(Step) fails E) { @meter.each_step(@t
 
 fn price(prices: Tariff, path: Trace, zones: Route, extras: Map<Text, Count>) -> Receipt {
   metered = run_meter(prices, path, zones)
-  lines = charges.incurred(prices, zones, extras).map(line_for)
+  fixed_fare = prices.fixed_fare(zones.start_zone, zones.end_zone())
+  lines = charges.incurred(prices, zones, extras).map(charge => line_for(charge, fixed_fare))
 
-  var total = metered.fare
+  var total = fixed_fare?.price else metered.fare
   for line in lines { total = units.add(total, line.amount) }
-  Receipt { trace: path, meter: metered, lines, total }
+  Receipt { trace: path, meter: metered, fixed_fare, lines, total }
 }
 
 fn run_meter(prices: Tariff, path: Trace, zones: Route) -> Meter {
@@ -81,8 +89,10 @@ fn run_meter(prices: Tariff, path: Trace, zones: Route) -> Meter {
   running
 }
 
-fn line_for(charge: Charge) -> Line {
-  Line { charge, amount: units.times(charge.price, charge.count) }
+fn line_for(charge: Charge, fixed_fare: FixedFare?) -> Line {
+  is_included = fixed_fare is some(fixed) and fixed.includes.has(charge.name)
+  amount: Price = if is_included { 0 } else { units.times(charge.price, charge.count) }
+  Line { charge, is_included, amount }
 }
 
 // An extra reading along a stretch of constant speed changes nothing on the receipt.
@@ -92,6 +102,7 @@ pub proof fn extra_reading_changes_nothing(
   more: List<Reading>,
   index: Int,
 ) {
+  require more.size <= Size.max_items()
   require trace.has_extra_reading(trip.readings, more, index)
 
   claim if replay(prices, trip) returns receipt {

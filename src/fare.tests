@@ -49,3 +49,19 @@ test "a fare that's too large to count is refused" {
   dear.rates[2].step.price = 90_000_000_000_000_000
   expect replay(dear, short_trip("suburbs")) fails units.TooLarge {}
 }
+
+test "a fixed fare replaces the meter and the charges that it includes, but no others" {
+  trip = short_trip("center", [crossing(50, "suburbs"), crossing(150, "airport")])
+  receipt = replay(city_tariff(), trip)
+  expect receipt.meter.fare == 5.40
+  expect receipt.lines.map(line => (line.charge.name, line.amount))
+    == [("Tunnel", 2.50), ("Congestion charge", 1.50), ("Airport drop-off", 0)]
+  expect receipt.total == 36
+}
+
+test "a fixed fare depends only on where the trip begins and ends" {
+  expect replay(city_tariff(), short_trip("airport", [crossing(50, "center")])).total == 33.50
+
+  through = short_trip("center", [crossing(50, "airport"), crossing(150, "suburbs")])
+  expect replay(city_tariff(), through).fixed_fare is none
+}

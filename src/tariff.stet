@@ -16,6 +16,7 @@ pub data Tariff is Json {
   tolls: List<Toll> = [],
   zone_charges: List<ZoneCharge> = [],
   extras: List<Extra> = [],
+  fixed_fares: List<FixedFare> = [],
 }
 
 // The opening fare and its allowance count only if the trip begins at this rate. An empty list of
@@ -49,14 +50,32 @@ pub type Occasion = visit | pickup | dropoff
 // Charged for each one that the trip lists, such as a bag or a booking.
 pub data Extra is Json { name: Text, price: Price }
 
-pub type Problem = unknown_time_zone(Text) | unknown_zone(Text) | repeated_name(Text)
+// Replaces the meter for a trip that begins in the zone `from` and ends in the zone `to`.
+// `includes` names the tolls, zone charges and extras that it also pays for.
+pub data FixedFare is Json {
+  name: Text,
+  from: Text,
+  to: Text,
+  both_ways: Bool = false,
+  price: Price,
+  includes: List<Text> = [],
+}
+
+pub type Problem =
+  | unknown_time_zone(Text)
+  | unknown_zone(Text)
+  | unknown_charge(Text)
+  | repeated_name(Text)
+  | two_fixed_fares(from: Text, to: Text)
 
 Problem is Shown {
   fn text(self) -> Text {
     match self {
       :unknown_time_zone(name) => "there's no time zone called \"{name}\""
       :unknown_zone(name) => "\"{name}\" is used as a zone, but isn't in the list of zones"
+      :unknown_charge(name) => "a fixed fare includes \"{name}\", but there's no such charge"
       :repeated_name(name) => "the name \"{name}\" is given twice"
+      :two_fixed_fares(from, to) => "there are two fixed fares from \"{from}\" to \"{to}\""
     }
   }
 }
@@ -76,6 +95,12 @@ pub fn Tariff.validate(self) {
     if toll.from is some(from) { @require_zone(from) }
     @require_zone(toll.to)
   }
+
+  for fixed in @fixed_fares { @validate_fixed_fare(fixed) }
+}
+
+pub fn Tariff.fixed_fare(self, pickup: Str, dropoff: Str) -> FixedFare? {
+  @fixed_fares.first_where(fixed => fixed.applies(pickup, dropoff))
 }
 
 pub fn Tariff.local_time(self) -> zone.Zone {
@@ -85,6 +110,23 @@ pub fn Tariff.local_time(self) -> zone.Zone {
 pub fn Rate.applies(self, in_zone: Str, clock: LocalClock) -> Bool {
   (@zones.is_empty() or @zones.has(in_zone))
     and (@hours.is_empty() or @hours.any(hours => hours.covers(clock)))
+}
+
+pub fn FixedFare.applies(self, pickup: Str, dropoff: Str) -> Bool {
+  (@from == pickup and @to == dropoff) or (@both_ways and @from == dropoff and @to == pickup)
+}
+
+fn Tariff.validate_fixed_fare(self, fixed: FixedFare) {
+  @require_zone(fixed.from)
+  @require_zone(fixed.to)
+  for name in fixed.includes {
+    if not @charge_names().has(name) { fail Problem.unknown_charge(name) }
+  }
+
+  // If two fares overlap, one of them also applies in the direction that the other is written in.
+  if @fixed_fares.count(other => other.applies(fixed.from, fixed.to)) > 1 {
+    fail Problem.two_fixed_fares(fixed.from, fixed.to)
+  }
 }
 
 fn Tariff.charge_names(self) -> List<Text> {

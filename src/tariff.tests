@@ -18,6 +18,8 @@ test "names that don't agree are refused" {
   expect validate_with(`"from": "center"`, `"from": "x"`) fails Problem.unknown_zone("x")
   expect validate_with(`"to": "suburbs"`, `"to": "x"`) fails Problem.unknown_zone("x")
   expect validate_with(`"zone": "center"`, `"zone": "x"`) fails Problem.unknown_zone("x")
+  expect validate_with(`"to": "airport"`, `"to": "x"`) fails Problem.unknown_zone("x")
+  expect validate_with(`["Airport pickup"`, `["x"`) fails Problem.unknown_charge("x")
   expect validate_with("Bag", "Tunnel") fails Problem.repeated_name("Tunnel")
   expect validate_with("Europe/London", "Londinium") fails Problem.unknown_time_zone("Londinium")
 }
@@ -27,4 +29,15 @@ test "a number is refused, and not rounded, if it doesn't fit" {
   expect validate_with("3.00", "-3") fails json.Error { path: "rates[2].opening_fare", .. }
   expect validate_with("0.25", "0") fails json.Error { path: "rates[2].step.distance", .. }
   expect validate_with(": 60", ": 0") fails json.Error { path: "rates[2].step.seconds", .. }
+}
+
+test "a trip can't have two fixed fares" {
+  var city = city_tariff()
+  city.fixed_fares.push(FixedFare { name: "Return", from: "airport", to: "center", price: 30 })
+  expect city.validate() fails Problem.two_fixed_fares("airport", "center")
+
+  city.fixed_fares[0].both_ways = false
+  city.validate()
+  expect city.fixed_fare("center", "airport")?.name == "Airport fare"
+  expect city.fixed_fare("airport", "center")?.name == "Return"
 }
