@@ -27,7 +27,9 @@ WrongUnit is Shown {
 }
 
 pub type Receipt {
+  pub readonly tariff: Tariff,
   pub readonly trace: Trace,
+  pub readonly route: Route,
   pub readonly meter: Meter,
   pub readonly fixed_fare: FixedFare?,  // If there is one, it's charged in place of the meter.
   pub readonly lines: List<Line>,
@@ -68,7 +70,7 @@ fn price(prices: Tariff, path: Trace, zones: Route, extras: Map<Text, Count>) ->
 
   var total = fixed_fare?.price else metered.fare
   for line in lines { total = units.add(total, line.amount) }
-  Receipt { trace: path, meter: metered, fixed_fare, lines, total }
+  Receipt { tariff: prices, trace: path, route: zones, meter: metered, fixed_fare, lines, total }
 }
 
 fn run_meter(prices: Tariff, path: Trace, zones: Route) -> Meter {

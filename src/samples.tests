@@ -1,6 +1,7 @@
 // Helpers that the tests share.
 import json
 import time
+import ./fare { Trip }
 import ./route { Crossing }
 import ./tariff { Tariff }
 import ./trace { Reading }
@@ -16,6 +17,10 @@ pub fn reading(seconds: Int, odometer: Distance) -> Reading {
 }
 
 pub const tariff_json: Str = embed "../examples/tariff.json"
+
+pub const trip_json: Str = embed "../examples/trip.json"
+
+pub fn evening_trip() -> Trip { json.decode_strict<Trip>(trip_json) }
 
 pub fn city_tariff() -> Tariff { json.decode_strict<Tariff>(tariff_json) }
 
