@@ -1,0 +1,172 @@
+// Compares the library with a meter that runs a second at a time, on generated tariffs and trips.
+// The model is written from SPEC.md and NOTES.md, and calls none of the library's code.
+import time
+import ./countdown { Charging }
+import ./fare { Trip }
+import ./hours { Hours }
+import ./route { Crossing }
+import ./samples { moment }
+import ./tariff { Rate, StepSize, Tariff }
+import ./trace { Reading }
+import ./units { Length, Money }
+
+type Meters = Int where 0 <= it <= 600
+type Seconds = Int where 1 <= it <= 90
+type StepMeters = Int where 10 <= it <= 300
+type Cents = Int where 0 <= it <= 500
+type Wait = Int where 0 <= it <= 300  // in seconds
+
+data Prices {
+  opening: Cents,
+  allowance: Meters,
+  cents: Cents,
+  meters: StepMeters,
+  seconds: Seconds,
+}
+
+// A stretch of constant speed. The car may leave or enter town some seconds into it.
+data Drive { seconds: Seconds, meters: Meters, crosses_after: Seconds? }
+
+// The country rate applies out of town. In town, the night rate runs from 22:00 to midnight, and
+// the trip begins `until_night` before that.
+data Case {
+  day: Prices,
+  night: Prices,
+  country: Prices,
+  charging: Charging,
+  until_night: Wait,
+  drives: List<Drive>,
+}
+
+// The second in which a step was charged, counting from 1, and what the meter then showed.
+data Rise { second: Int, is_by_time: Bool, cents: Int }
+
+fn model(case: Case) -> (List<Rise>, Int) {
+  // Progress is counted in parts so small that every rate's millimeter and second is a whole
+  // number.
+  var whole: i128 = 1000
+  for prices in [case.day, case.night, case.country] { whole *= prices.meters * prices.seconds }
+
+  opening = if case.until_night == 0 { case.night } else { case.day }
+  var progress = -(whole / opening.meters * opening.allowance)
+  var rises = List<Rise>(), cents: Int = opening.opening, second = 0, is_in_town = true
+  for drive in case.drives {
+    for tick in 1..=drive.seconds {
+      prices = if not is_in_town {
+        case.country
+      } else if (second - case.until_night).floor_mod(24 * 3600) < 2 * 3600 {
+        case.night
+      } else {
+        case.day
+      }
+
+      is_by_time = drive.meters * prices.seconds < prices.meters * drive.seconds
+      millimeters = drive.meters * 1000 * tick / drive.seconds
+        - drive.meters * 1000 * (tick - 1) / drive.seconds
+      progress += if is_by_time {
+        whole / prices.seconds
+      } else {
+        whole / (prices.meters * 1000) * millimeters
+      }
+
+      second += 1
+
+      while (if case.charging is :when_begun { progress > 0 } else { progress >= whole }) {
+        progress -= whole
+        cents += prices.cents
+        rises.push(Rise { second, is_by_time, cents })
+      }
+
+      if drive.crosses_after == tick { is_in_town = not is_in_town }
+    }
+  }
+
+  (rises, cents)
+}
+
+fn Prices.rate(self, name: Str) -> Rate {
+  Rate {
+    name,
+    opening_fare: Money.units(@opening),
+    allowance: Length.units(@allowance * 1000),
+    step: StepSize {
+      price: Money.units(@cents),
+      distance: Length.units(@meters * 1000),
+      seconds: tariff.Seconds(@seconds),
+    },
+  }
+}
+
+fn Case.tariff(self) -> Tariff {
+  night = Hours { from: time.TimeOfDay { hour: 22, minute: 0, second: 0, ms: 0 } }
+  Tariff {
+    currency: "EUR",
+    distance_unit: :km,
+    time_zone: "Europe/Paris",
+    zones: ["town", "country"],
+    rates: [
+      Rate { ..@country.rate("country"), zones: ["country"] },
+      Rate { ..@night.rate("night"), hours: [night] },
+      @day.rate("day"),
+    ],
+    charge_steps: @charging,
+  }
+}
+
+fn Case.start(self) -> Moment { moment("2027-01-07T22:00:00+01:00") - @until_night * 1s }
+
+fn Case.trip(self) -> Trip {
+  var last = Reading { at: @start(), odometer: 1234.567 }
+  var trip = Trip { distance_unit: :km, readings: [last], start_zone: "town" }
+  for drive in @drives {
+    if drive.crosses_after is some(seconds) and seconds <= drive.seconds {
+      into = if trip.crossings.size % 2 == 0 { "country" } else { "town" }
+      trip.crossings.push(Crossing { at: last.at + seconds * 1s, into })
+    }
+
+    last = Reading {
+      at: last.at + drive.seconds * 1s,
+      odometer: last.odometer + Length.units(drive.meters * 1000),
+    }
+
+    trip.readings.push(last)
+  }
+
+  trip
+}
+
+test "every step agrees with a meter that runs a second at a time" (case: Case) {
+  receipt = fare.replay(case.tariff(), case.trip())
+  var rises = List<Rise>()
+  receipt.each_step(step => rises.push(Rise {
+    second: (step.reading.at - case.start()).micros().ceil_div(1_000_000),
+    is_by_time: step.basis is :time,
+    cents: step.fare.units,
+  }))
+
+  expect (rises, receipt.total.units) == model(case)
+}
+
+test "getting out sooner never costs more" (case: Case, further: Drive) {
+  longer = Case { ..case, drives: case.drives + [further] }
+  expect fare.replay(case.tariff(), case.trip()).total
+    <= fare.replay(longer.tariff(), longer.trip()).total
+}
+
+test "extra readings at each eighth of every stretch change nothing" (case: Case) {
+  trip = case.trip()
+  var readings: List<Reading> = [trip.readings[0]]
+  for index, drive in case.drives {
+    from = trip.readings[index]
+    for eighths in 0..=8 {
+      readings.push(Reading {
+        at: from.at + drive.seconds * eighths * 125ms,
+        odometer: from.odometer + Length.units(drive.meters * eighths * 125),
+      })
+    }
+  }
+
+  receipt = fare.replay(case.tariff(), trip)
+  with_extra = fare.replay(case.tariff(), Trip { ..trip, readings })
+  expect (with_extra.meter.legs, with_extra.total) == (receipt.meter.legs, receipt.total)
+}
