@@ -17,6 +17,18 @@ pub type Meter {
     == @opening_fare.units
       + @legs.sum(metered => metered.step_count() * metered.leg.step.price.units)
 
+  // However much is carried into a leg, it brings forward at most one step. The passenger gets all
+  // the time or distance of each of the others.
+  claim every metered in @legs {
+    leg = metered.leg
+    others = metered.step_count() - 1
+
+    match leg.basis {
+      :time => others * leg.step.seconds.units < leg.stretch.duration().micros()
+      :distance => others * leg.step.distance.units < leg.stretch.length().units
+    }
+  }
+
 pub data MeteredLeg { leg: Leg, steps: Steps?, fare_after: Price }
 
 // One rise of the meter, to `fare`. Steps are numbered from 1.
