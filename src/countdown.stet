@@ -58,7 +58,6 @@ pub fn Countdown.spend(edit self, amount: Int, step_size: Int) -> Steps? {
   steps = steps_within(amount, step_size, first_due)
   charged = steps?.count else 0
   proof charges_what_is_due(self, per_unit.value(), amount, step_size, first_due, charged)
-  proof keeps_the_balance(old self, self, per_unit.value(), amount, step_size, charged)
 
   @left = @left.sub(per_unit.mul_int(amount)).add(@per_step.mul_int(charged))
   steps

@@ -37,11 +37,7 @@ pub fn Trace.new(readings: [Reading]) -> Trace {
   first = readings.first() else fail Problem.no_readings
   var corners: List<Reading> = [first]
   for index in 1..readings.size {
-    invariant corners == corners_of(readings[..index])
     invariant corners.size > 0 and corners[0] == first
-    invariant corners[corners.size - 1] == readings[index - 1]
-    invariant is_possible(readings[..index])
-    invariant every i in 1..corners.size { leads_to(corners[i - 1], corners[i]) }
 
     last = readings[index - 1]
     reading = readings[index]

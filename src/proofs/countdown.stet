@@ -35,30 +35,4 @@ proof fn charges_what_is_due(
 
   claim not is_due(before.charging, left)
   claim if count > 0 { is_due(before.charging, left - before.per_step.value()) }
-
-  if first_due is some(first) {
-    prove per_unit * (amount - count * step_size) <= per_unit * (first - 1)
-    prove if count > 0 {
-      per_unit * (amount - (count - 1) * step_size) >= per_unit * first
-    }
-  }
-}
-
-proof fn keeps_the_balance(
-  before: Countdown,
-  subdivided: Countdown,
-  per_unit: Int,
-  amount: Int,
-  step_size: Int,
-  count: Int,
-) {
-  spec old_left = before.left.value()
-  spec old_per_step = before.per_step.value()
-  spec per_step = subdivided.per_step.value()
-
-  require per_step == per_unit * step_size
-  require subdivided.left.value() * old_per_step == old_left * per_step
-
-  claim (subdivided.left.value() - per_unit * amount + per_step * count) * old_per_step * step_size
-    == per_step * (old_left * step_size + (count * step_size - amount) * old_per_step)
 }

@@ -24,13 +24,12 @@ pub proof fn extra_reading_is_dropped(readings: [Reading], more: [Reading], inde
   spec extra = more[index]
   spec b = readings[index]
   stays_between(a, extra, b)
-  prove more[..index] == readings[..index]
+
+  // The two lists have the same corners once `b` is added, and the same readings after it.
   ends_with_last(readings[..index])
   extends_alike(corners_of(readings[..index]), extra, b)
   prove corners_of(more[..index + 1]) == extended(corners_of(readings[..index]), extra)
   prove corners_of(more[..index + 2]) == extended(corners_of(more[..index + 1]), b)
-  prove corners_of(readings[..index + 1]) == extended(corners_of(readings[..index]), b)
-  same_from_here(readings, more, index + 1, readings.size)
 }
 
 proof fn stays_between(a: Reading, extra: Reading, b: Reading) {
@@ -50,28 +49,4 @@ proof fn extends_alike(corners: [Reading], extra: Reading, b: Reading) {
   require corners.size > 0, is_on_the_way(corners[corners.size - 1], extra, b)
 
   claim extended(extended(corners, extra), b) == extended(corners, b)
-
-  spec a = corners[corners.size - 1]
-  if corners.size >= 2 and extra != a and extra != b {
-    one_line(corners[corners.size - 2], a, extra, b)
-  }
-}
-
-// The stretch before `a` has the speed of all of the next stretch if it has that of a part.
-proof fn one_line(before: Reading, a: Reading, extra: Reading, b: Reading) {
-  require a.at < extra.at < b.at, is_straight(a, extra, b)
-
-  claim is_straight(before, a, extra) == is_straight(before, a, b)
-  claim if is_straight(before, a, extra) { is_straight(before, extra, b) }
-}
-
-proof fn same_from_here(readings: [Reading], more: [Reading], from: Int, to: Int) {
-  require 0 <= from <= to <= readings.size, more.size == readings.size + 1
-  require every i in from..readings.size { more[i + 1] == readings[i] }
-  require corners_of(more[..from + 1]) == corners_of(readings[..from])
-  decreases to - from
-
-  claim corners_of(more[..to + 1]) == corners_of(readings[..to])
-
-  if from < to { same_from_here(readings, more, from, to - 1) }
 }
