@@ -15,3 +15,16 @@ SPEC.md is a brief, so these were decided here.
 4. When the rate changes, the part of a step that I've used is carried over. None is lost or added.
 5. The lines of my receipt add up to its total, and I never pay both a fixed fare and the meter.
 6. A record that can't be true, such as an odometer that runs backward, is refused and not priced.
+
+## Other rules
+- The opening fare and the allowance are those of the rate in force at the first reading. A later rate's don't count.
+- A step has the price of the rate under which it's charged. One that's completed just as the rate changes has the old price.
+- The odometer at a change of rate is rounded down to a millionth of the unit. The remainder goes to the next leg.
+- A reading that's off the steady line, even just by the logger's rounding, counts as a change of speed.
+- Time is kept to the microsecond, and anything finer is dropped.
+- A repeated reading is accepted. A trip of one reading costs the opening fare.
+- A crossing has to lie between the first reading and the last, and to enter a different zone. Crossings at one moment happen in the order given.
+- A crossing at the first reading affects the opening rate, but the pickup is still in `start_zone`. One at the last reading sets the drop-off zone.
+- A trip is refused if no rate covers some moment of it, even if it has a fixed fare.
+- Tolls, zone charges, extras and fixed fares are the same at all hours. If several tolls match a crossing, all are charged.
+- A tariff is refused if two fixed fares cover the same journey, or if two zones, two rates or two charges share a name.
