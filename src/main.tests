@@ -1,5 +1,5 @@
 // These tests run the real main on a simulated machine.
-import server/scenarios { CommandResult, run_command, write_file }
+import server/scenarios { CommandResult, read_file, run_command, write_file }
 import ./samples { tariff_json, trip_json }
 
 fn with_samples(scene: fn()) {
@@ -33,6 +33,11 @@ test "the exit code says whether the amount charged was right" with scenarios {
 
     wrong = run_command("tariff trip --charged 14")
     expect wrong.exit_code == 1 and wrong.stdout.ends_with("which is 1.20 too much.\n")
+
+    short = run_command("tariff trip --charged 12.79")
+    expect short.exit_code == 1 and short.stdout.ends_with("which is 0.01 too little.\n")
+    expect run_command("tariff trip --charged 0").exit_code == 1
+    expect run_command("tariff trip --charged 12.81").exit_code == 1
     expect run_command("tariff trip --charged 12.805").exit_code == 2
   })
 }
@@ -52,5 +57,65 @@ test "a refusal names the file that's at fault" with scenarios {
 
     write_file("nowhere", tariff_json.replace("Europe/London", "Nowhere"))
     expect run_command("nowhere trip") == refusal(`nowhere: there's no time zone called "Nowhere"`)
+  })
+}
+
+// What the command does with the sample files, once a piece of the text of one has been changed.
+fn run_edited(file: Str, text: Str, replacement: Str) -> CommandResult {
+  write_file("tariff", tariff_json)
+  write_file("trip", trip_json)
+  write_file(file, (read_file(file) else panic("no such sample")).replace(text, replacement))
+  run_command("tariff trip --charged 12.80")
+}
+
+test "a trip that can't be true gets a reason, and no price" with scenarios {
+  with_samples(() => {
+    expect run_edited("trip", "21:57:00", "21:54:59")
+      == refusal("trip: readings[1] is earlier than the reading before it")
+    expect run_edited("trip", "21:57:00", "21:55:00")
+      == refusal("trip: readings[1] differs from another at the same moment")
+    expect run_edited("trip", "22:01:00", "22:02:01")
+      == refusal("trip: crossings[0] isn't between the first reading and the last")
+    expect run_edited(
+      "trip",
+      `"suburbs"`,
+      `"suburbs"}, {"at": "2027-01-07T22:00:00Z", "into": "center"`,
+    ) == refusal("trip: crossings[1] is earlier than the crossing before it")
+    expect run_edited("trip", "suburbs", "center")
+      == refusal("trip: crossings[0] enters the zone that the car is already in")
+
+    write_file("trip", `{"distance_unit": "km", "start_zone": "center", "readings": []}`)
+    expect run_command("tariff trip") == refusal("trip: there are no readings")
+  })
+}
+
+test "a trip that the tariff can't price gets a reason, and no price" with scenarios {
+  with_samples(() => {
+    expect run_edited("trip", `"km"`, `"mi"`)
+      == refusal("trip: the trip is in mi, but the tariff is in km")
+    expect run_edited("trip", "suburbs", "moon")
+      == refusal(`trip: the tariff has no zone called "moon"`)
+    expect run_edited("trip", "Bag", "Dog") == refusal(`trip: the tariff has no extra called "Dog"`)
+    expect run_edited("tariff", `"name": "day",`, `"name": "day", "zones": ["airport"],`)
+      == refusal(`trip: no rate applies in "center" at 2027-01-07T21:55:00.000Z`)
+
+    // The bags alone can be counted, but not with the rest of the bill.
+    expect run_edited("trip", `"Bag": 2`, `"Bag": 184467440737095516`)
+      == refusal("trip: the fare is too large to count")
+  })
+}
+
+test "a tariff whose names don't agree gets a reason, and no price" with scenarios {
+  with_samples(() => {
+    expect run_edited("tariff", `["country"]`, `["country", "county"]`)
+      == refusal(`tariff: "county" is used as a zone, but isn't in the list of zones`)
+    expect run_edited("tariff", `"Airport drop-off"]`, `"Parking"]`)
+      == refusal(`tariff: a fixed fare includes "Parking", but there's no such charge`)
+    expect run_edited("tariff", `"airport"],`, `"airport", "center"],`)
+      == refusal(`tariff: the name "center" is given twice`)
+
+    other = `{"name": "Return", "from": "airport", "to": "center", "price": 30}`
+    expect run_edited("tariff", `"fixed_fares": [`, `"fixed_fares": [` + other + ",")
+      == refusal(`tariff: there are two fixed fares from "airport" to "center"`)
   })
 }

@@ -46,6 +46,15 @@ expect_text out '7  09:05:00'
 expect_exit 1 "$PROGRAM" tariff.json trip.json --charged 8.60
 expect_text out '0.70 too much'
 
+expect_exit 1 "$PROGRAM" tariff.json trip.json --charged 7.20
+expect_text out '0.70 too little'
+
+# A receipt that was lost mustn't look like a verdict on the amount.
+if [ -c /dev/full ]; then
+  expect_exit 3 sh -c '"$PROGRAM" tariff.json trip.json --charged 7.20 > /dev/full'
+  expect_text err 'the output is incomplete'
+fi
+
 expect_exit 2 "$PROGRAM" tariff.json missing
 expect_text err 'no such file or folder'
 
