@@ -35,3 +35,11 @@ test "the answer lasts until the next start or end" {
   expect night.unchanged_for(clock("2027-01-07T22:00:00")) == 8h
   expect Hours {}.unchanged_for(clock("2027-01-07T00:00:00")) == 24h
 }
+
+test "New Year's Eve runs into the new year, and doesn't include its own morning" {
+  eve = hours(`{"from": "20:00", "until": "06:00", "dates": ["2026-12-24", "2026-12-31"]}`)
+  expect not eve.covers(clock("2026-12-31T03:00:00"))
+  expect eve.covers(clock("2026-12-31T23:00:00"))
+  expect eve.covers(clock("2027-01-01T03:00:00"))
+  expect not eve.covers(clock("2027-01-01T23:00:00"))
+}

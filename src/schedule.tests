@@ -34,3 +34,17 @@ test "a moment that no rate covers is refused" {
   tariff.rates.truncate(2)
   expect period_of(tariff, [], after(0)) fails NoRate { at: after(0), zone: "center" }
 }
+
+test "a rate applies in each of its zones" {
+  var tariff = city_tariff()
+  tariff.rates[0].zones = ["country", "center"]
+  expect period_of(tariff, [], after(0)).0 == "country"
+}
+
+test "a period ends when any of a rate's hours begin" {
+  // Saturday's night hours are taken away, which leaves Sunday's to begin at midnight.
+  var tariff = city_tariff()
+  tariff.rates[1].hours[0].days = [:mon]
+  expect period_of(tariff, [], moment("2027-01-09T23:00:00Z"))
+    == ("day", moment("2027-01-10T00:00:00Z"))
+}
