@@ -27,3 +27,17 @@ test "extras are counted, and one that the tariff lacks is refused" {
   expect charges_of(["country"], [("Booking", 0), ("Bag", 3)]) == [("Bag", 3)]
   expect charges_of(["country"], [("Dog", 1)]) fails UnknownExtra { name: "Dog" }
 }
+
+test "every toll that matches a crossing is charged, and so is every extra" {
+  var city = city_tariff()
+  city.tolls.push(tariff.Toll { name: "Ring road", to: "suburbs", price: 1 })
+  passed = Route.new(city.zones, "center", [crossing(1, "suburbs")], after(0), after(2))
+  extras: Map<Text, Count> = Map.of_pairs([("Booking", 1), ("Bag", 2)])
+  expect incurred(city, passed, extras) == [
+    Charge { name: "Tunnel", count: 1, price: 2.50 },
+    Charge { name: "Ring road", count: 1, price: 1 },
+    Charge { name: "Congestion charge", count: 1, price: 1.50 },
+    Charge { name: "Bag", count: 2, price: 0.50 },
+    Charge { name: "Booking", count: 1, price: 2 },
+  ]
+}
