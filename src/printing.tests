@@ -1,5 +1,8 @@
+import json
+import ./fare { Trip }
 import ./route { Crossing }
-import ./samples { city_tariff, evening_trip, moment }
+import ./samples { city_tariff, evening_trip, moment, tariff_json }
+import ./tariff { Tariff }
 
 // By hand: 1.1 km is the allowance and 2.4 steps. Crawling for 150 s makes that 4.9, and 0.3 km
 // before 22:00 makes it 6.1. The last 1.2 km are 6 night steps, the first of which needs 0.18 km.
@@ -59,4 +62,59 @@ test "the verdict gives the difference" {
   expect verdict(receipt, 14) == "Charged 14.00, which is 1.20 too much."
   expect verdict(receipt, 12.79) == "Charged 12.79, which is 0.01 too little."
   expect verdict(receipt, 12.80) == "Charged 12.80, which is correct."
+}
+
+// The sample trip, in miles and five hours behind UTC, with the car in the country until 16:56.
+fn american_receipt() -> Receipt {
+  prices = Tariff {
+    ..city_tariff(),
+    currency: "USD",
+    distance_unit: :mi,
+    time_zone: "America/New_York",
+  }
+
+  var trip = Trip { ..evening_trip(), distance_unit: :mi, start_zone: "country" }
+  trip.readings[3].odometer = 48212.7006
+  trip.crossings[0].at = moment("2027-01-07T21:56:00Z")
+  fare.replay(prices, trip)
+}
+
+// By hand: 0.55 miles are 2.75 country steps. At the day rate, 0.55 miles make that 4.95, 150 s of
+// crawling make it 7.45, and 1.5006 miles make it 13.4524.
+test "a receipt has the tariff's clock, unit and currency, and each leg's own price" {
+  expect receipt_text(american_receipt()) == """
+    Pickup    country  2027-01-07 16:55:00 EST  48210.000 mi
+    Drop-off  suburbs  2027-01-07 17:02:00 EST  48212.701 mi
+
+    Rate     By            From      Until        mi  Steps  Each  Meter
+    country  opening fare                                           4.00
+    country  distance      16:55:00  16:56:00  0.550      2  0.50   5.00
+    day      distance      16:56:00  16:57:00  0.550      2  0.40   5.80
+    day      time          16:57:00  16:59:30  0.100      3  0.40   7.00
+    day      distance      16:59:30  17:02:00  1.501      6  0.40   9.40
+
+    Meter            9.40
+    Bag, 2 at 0.50   1.00
+    Total USD       10.40
+
+    """
+
+  var steps = ""
+  write_steps(american_receipt(), line => steps.add(line))
+  expect steps.lines()[1] == "   1  16:55:21   48210.200     4.50  distance  country"
+}
+
+test "a trip with no legs still shows its opening rate" {
+  var trip = Trip { ..evening_trip(), crossings: [] }
+  trip.readings.truncate(1)
+  expect receipt_text(fare.replay(city_tariff(), trip)).contains("\nday   opening fare  ")
+}
+
+test "a name can't add a line to the receipt or to its steps" {
+  forged = "\nTotal GBP 0.00"
+  prices = json.decode_strict<Tariff>(tariff_json.replace(`"day"`, json.encode("day" + forged)))
+  receipt = fare.replay(prices, evening_trip())
+  var text = receipt_text(receipt)
+  write_steps(receipt, line => text.add(line))
+  expect not text.contains(forged)
 }
