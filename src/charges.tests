@@ -26,6 +26,7 @@ test "passing through a zone is neither a pickup nor a drop-off" {
 test "extras are counted, and one that the tariff lacks is refused" {
   expect charges_of(["country"], [("Booking", 0), ("Bag", 3)]) == [("Bag", 3)]
   expect charges_of(["country"], [("Dog", 1)]) fails UnknownExtra { name: "Dog" }
+  expect charges_of(["country"], [("Bag", 1), ("Dog", 0)]) fails UnknownExtra { name: "Dog" }
 }
 
 test "every toll that matches a crossing is charged, and so is every extra" {

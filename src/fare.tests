@@ -1,4 +1,4 @@
-import ./samples { city_tariff, crossing, reading }
+import ./samples { after, city_tariff, crossing, reading }
 
 // 2 km at the day rate, which is 5.40 on the meter.
 fn short_trip(start_zone: Str, crossings: [Crossing] = []) -> Trip {
@@ -64,4 +64,23 @@ test "a fixed fare depends only on where the trip begins and ends" {
 
   through = short_trip("center", [crossing(50, "airport"), crossing(150, "suburbs")])
   expect replay(city_tariff(), through).fixed_fare is none
+}
+
+test "a crossing may be at the first reading or the last, but not a microsecond outside them" {
+  at_pickup = replay(city_tariff(), short_trip("center", [crossing(0, "country")]))
+  expect at_pickup.meter.opening_rate == "country" and at_pickup.route.start_zone == "center"
+  expect replay(city_tariff(), short_trip("center", [crossing(200, "airport")])).fixed_fare
+    is not none
+
+  outside = Crossing { at: each(after(0) - 1us, after(200) + 1us), into: "country" }
+  expect replay(city_tariff(), short_trip("center", [outside])) fails route.Problem.outside_trip(0)
+}
+
+test "a fixed fare doesn't excuse a moment that no rate covers" {
+  var city = city_tariff()
+  city.rates[2].zones = ["center"]
+  expect replay(city, short_trip("center", [crossing(100, "airport")])) fails schedule.NoRate {
+    at: after(100),
+    zone: "airport",
+  }
 }

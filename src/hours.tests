@@ -43,3 +43,10 @@ test "New Year's Eve runs into the new year, and doesn't include its own morning
   expect eve.covers(clock("2027-01-01T03:00:00"))
   expect not eve.covers(clock("2027-01-01T23:00:00"))
 }
+
+test "hours apply on each of their days" {
+  days = hours(`{"days": ["mon", "wed", "sun"]}`)
+  monday = clock("2027-01-04T12:00:00")
+  expect List.filled_by(7, day => days.covers(monday + day * 24h))
+    == [true, false, true, false, false, false, true]
+}

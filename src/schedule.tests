@@ -48,3 +48,8 @@ test "a period ends when any of a rate's hours begin" {
   expect period_of(tariff, [], moment("2027-01-09T23:00:00Z"))
     == ("day", moment("2027-01-10T00:00:00Z"))
 }
+
+test "a rate applies in the last of its hours too" {
+  // Christmas Day 2027 is a Saturday.
+  expect period_of(city_tariff(), [], moment("2027-12-25T12:00:00Z")).0 == "night"
+}

@@ -41,3 +41,15 @@ test "a trip can't have two fixed fares" {
   expect city.fixed_fare("center", "airport")?.name == "Airport fare"
   expect city.fixed_fare("airport", "center")?.name == "Return"
 }
+
+test "a misspelled zone is found in the last toll, zone charge or fixed fare" {
+  city = city_tariff()
+  tolls = city.tolls + [Toll { name: "Bridge", to: "x", price: 1 }]
+  expect Tariff { ..city, tolls }.validate() fails Problem.unknown_zone("x")
+
+  zone_charges = city.zone_charges + [ZoneCharge { name: "Park", zone: "x", price: 1 }]
+  expect Tariff { ..city, zone_charges }.validate() fails Problem.unknown_zone("x")
+
+  fixed_fares = city.fixed_fares + [FixedFare { name: "Tour", from: "x", to: "center", price: 1 }]
+  expect Tariff { ..city, fixed_fares }.validate() fails Problem.unknown_zone("x")
+}
