@@ -49,6 +49,19 @@ pub data Line { charge: Charge, is_included: Bool, amount: Price }
 
 // Fails if the tariff or the trip doesn't make sense, with a failure that prints the reason.
 pub fn replay(prices: Tariff, trip: Trip) -> Receipt {
+  // A record that can't be true is never priced.
+  claim if succeeds { trip.is_possible(prices.zones) }
+
+  // The receipt is for this trip and this tariff.
+  claim if succeeds {
+    result.tariff == prices
+      and result.trace.corners == trace.corners_of(trip.readings)
+      and result.trace.start() == trip.readings[0]
+      and result.trace.end() == trip.readings[trip.readings.size - 1]
+      and result.route.start_zone == trip.start_zone
+      and result.route.crossings == trip.crossings
+  }
+
   prices.validate()
   if trip.distance_unit != prices.distance_unit {
     fail WrongUnit { trip: trip.distance_unit, tariff: prices.distance_unit }
@@ -95,6 +108,18 @@ fn line_for(charge: Charge, fixed_fare: FixedFare?) -> Line {
   is_included = fixed_fare is some(fixed) and fixed.includes.has(charge.name)
   amount: Price = if is_included { 0 } else { units.times(charge.price, charge.count) }
   Line { charge, is_included, amount }
+}
+
+// Whether a real car could have recorded this, among these zones.
+pub spec fn Trip.is_possible(self, zones: [Text]) -> Bool {
+  trace.is_possible(@readings)
+    and route.is_possible(
+      zones,
+      @start_zone,
+      @crossings,
+      @readings[0].at,
+      @readings[@readings.size - 1].at,
+    )
 }
 
 // An extra reading along a stretch of constant speed changes nothing on the receipt.

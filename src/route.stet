@@ -18,7 +18,7 @@ Problem is Shown {
   }
 }
 
-pub type Route { pub readonly start_zone: Text, crossings: List<Crossing> }
+pub type Route { pub readonly start_zone: Text, pub readonly crossings: List<Crossing> }
   claim every i in 1..@crossings.size { @crossings[i - 1].at <= @crossings[i].at }
 
 // Checks the crossings of a trip that lasts from `start` to `end`, among the tariff's `zones`.
@@ -29,10 +29,19 @@ pub fn Route.new(
   start: Moment,
   end: Moment,
 ) -> Route {
+  claim succeeds == is_possible(zones, start_zone, crossings, start, end)
+  claim if succeeds {
+    result.start_zone == start_zone and result.crossings == crossings
+  }
+
   if not zones.has(start_zone) { fail Problem.unknown_zone(start_zone) }
 
   var zone = start_zone, since = start
   for index, crossing in crossings {
+    invariant zone == if index == 0 { start_zone } else { crossings[index - 1].into }
+    invariant since == if index == 0 { start } else { crossings[index - 1].at }
+    invariant is_possible(zones, start_zone, crossings[..index], start, end)
+
     if not zones.has(crossing.into) { fail Problem.unknown_zone(crossing.into) }
     if not (start <= crossing.at <= end) { fail Problem.outside_trip(index) }
     if crossing.at < since { fail Problem.out_of_order(index) }
@@ -77,4 +86,20 @@ fn Route.crossed_by(self, at: Moment) -> Size {
 
 fn Route.zone_after(self, crossing_count: Size) -> Str {
   if crossing_count == 0 { @start_zone } else { @crossings[crossing_count - 1].into }
+}
+
+// Whether a real car could have made these crossings between `start` and `end`.
+pub spec fn is_possible(
+  zones: [Text],
+  start_zone: Str,
+  crossings: [Crossing],
+  start: Moment,
+  end: Moment,
+) -> Bool {
+  zones.has(start_zone)
+    and every crossing in crossings { zones.has(crossing.into) and start <= crossing.at <= end }
+    and (crossings.is_empty() or crossings[0].into != start_zone)
+    and every i in 1..crossings.size {
+      crossings[i - 1].at <= crossings[i].at and crossings[i - 1].into != crossings[i].into
+    }
 }
