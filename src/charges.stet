@@ -1,6 +1,6 @@
 // What a trip costs besides the meter: tolls, zone charges and extras.
 import ./route { Route }
-import ./tariff { Tariff, ZoneCharge }
+import ./tariff { Extra, Tariff, Toll, ZoneCharge }
 import ./units { Price }
 
 pub type Count = Int where it >= 0
@@ -15,6 +15,9 @@ UnknownExtra is Shown {
 
 // The charges that the trip incurred, in the tariff's order. `extras` has a count for each name.
 pub fn incurred(prices: Tariff, zones: Route, extras: Map<Text, Count>) -> List<Charge> {
+  claim succeeds == are_offered(prices, extras)
+  claim if succeeds { result == owed(prices, zones, extras) }
+
   for name, _ in extras {
     if not prices.extras.any(extra => extra.name == name) { fail UnknownExtra { name } }
   }
@@ -44,9 +47,55 @@ pub fn incurred(prices: Tariff, zones: Route, extras: Map<Text, Count>) -> List<
 }
 
 fn applies(charge: ZoneCharge, zones: Route) -> Bool {
+  claim result == is_owed(charge, zones)
+
   match charge.on {
     :visit => zones.visits(charge.zone)
     :pickup => zones.start_zone == charge.zone
     :dropoff => zones.end_zone() == charge.zone
   }
+}
+
+pub spec fn are_offered(prices: Tariff, extras: Map<Text, Count>) -> Bool {
+  every name, _ in extras {
+    any extra in prices.extras { extra.name == name }
+  }
+}
+
+// Each of the tariff's charges with the number of times that it's owed, unless that's 0.
+pub spec fn owed(prices: Tariff, zones: Route, extras: Map<Text, Count>) -> [Charge] {
+  tolls_owed(prices.tolls, zones)
+    + zone_charges_owed(prices.zone_charges, zones)
+    + extras_owed(prices.extras, extras)
+}
+
+spec fn tolls_owed(tolls: [Toll], zones: Route) -> [Charge] {
+  tolls.filter(toll => zones.entries(toll.from, toll.to) > 0).map(toll => Charge {
+    name: toll.name,
+    count: zones.entries(toll.from, toll.to),
+    price: toll.price,
+  })
+}
+
+spec fn zone_charges_owed(charges: [ZoneCharge], zones: Route) -> [Charge] {
+  charges
+    .filter(charge => is_owed(charge, zones))
+    .map(charge => Charge { name: charge.name, count: 1, price: charge.price })
+}
+
+spec fn is_owed(charge: ZoneCharge, zones: Route) -> Bool {
+  is_pickup = zones.start_zone == charge.zone
+  match charge.on {
+    :visit => is_pickup or any crossing in zones.crossings { crossing.into == charge.zone }
+    :pickup => is_pickup
+    :dropoff => zones.dropoff() == charge.zone
+  }
+}
+
+spec fn extras_owed(offered: [Extra], counts: Map<Text, Count>) -> [Charge] {
+  offered.filter(extra => (counts.get(extra.name) else 0) > 0).map(extra => Charge {
+    name: extra.name,
+    count: counts.get(extra.name) else 0,
+    price: extra.price,
+  })
 }

@@ -44,6 +44,13 @@ pub type Receipt {
       == if line.is_included { 0 } else { line.charge.count * line.charge.price.units }
   }
 
+  // There's a fixed fare just when the tariff has one for the journey, and a line is included just
+  // when that fare lists it.
+  claim @tariff.has_fixed_fare(@route.start_zone, @route.dropoff(), @fixed_fare)
+  claim every line in @lines {
+    line.is_included == (@fixed_fare is some(fixed) and fixed.includes.has(line.charge.name))
+  }
+
 // A charge, and what it adds to the total, which is nothing if it's included in the fixed fare.
 pub data Line { charge: Charge, is_included: Bool, amount: Price }
 
@@ -60,6 +67,11 @@ pub fn replay(prices: Tariff, trip: Trip) -> Receipt {
       and result.trace.end() == trip.readings[trip.readings.size - 1]
       and result.route.start_zone == trip.start_zone
       and result.route.crossings == trip.crossings
+  }
+
+  // It has a line for each charge that's owed, and no others.
+  claim if succeeds {
+    result.lines.map(line => line.charge) == charges.owed(prices, result.route, trip.extras)
   }
 
   prices.validate()

@@ -64,7 +64,11 @@ pub fn Route.next_crossing(self, after: Moment) -> Moment? {
   @crossings.get(@crossed_by(after))?.at
 }
 
-pub fn Route.end_zone(self) -> Str { @zone_after(@crossings.size) }
+pub fn Route.end_zone(self) -> Str {
+  claim result == @dropoff()
+
+  @zone_after(@crossings.size)
+}
 
 pub fn Route.visits(self, zone: Str) -> Bool {
   @start_zone == zone or @crossings.any(crossing => crossing.into == zone)
@@ -72,6 +76,8 @@ pub fn Route.visits(self, zone: Str) -> Bool {
 
 // How often the car entered the zone `to`, coming from `from`, or from anywhere if that's none.
 pub fn Route.count_entries(self, from: Str?, to: Str) -> Size {
+  claim result == @entries(from, to)
+
   var count = 0
   for index, crossing in @crossings {
     if crossing.into == to and (from is none or from == @zone_after(index)) { count += 1 }
@@ -102,4 +108,13 @@ pub spec fn is_possible(
     and every i in 1..crossings.size {
       crossings[i - 1].at <= crossings[i].at and crossings[i - 1].into != crossings[i].into
     }
+}
+
+pub spec fn Route.dropoff(self) -> Str { @crossings.last()?.into else @start_zone }
+
+pub spec fn Route.entries(self, from: Str?, to: Str) -> Int {
+  range_list(0, @crossings.size).count(i => {
+    left = if i == 0 { @start_zone } else { @crossings[i - 1].into }
+    @crossings[i].into == to and (from is none or from == left)
+  })
 }

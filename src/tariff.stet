@@ -100,6 +100,8 @@ pub fn Tariff.validate(self) {
 }
 
 pub fn Tariff.fixed_fare(self, pickup: Str, dropoff: Str) -> FixedFare? {
+  claim @has_fixed_fare(pickup, dropoff, result)
+
   @fixed_fares.first_where(fixed => fixed.applies(pickup, dropoff))
 }
 
@@ -145,4 +147,18 @@ fn require_distinct(names: [Text]) {
     if seen.has(name) { fail Problem.repeated_name(name) }
     seen.add(name)
   }
+}
+
+// Whether `found` is a fixed fare of the tariff's for this journey, or none if there isn't one.
+pub spec fn Tariff.has_fixed_fare(self, pickup: Str, dropoff: Str, found: FixedFare?) -> Bool {
+  if found is some(fixed) {
+    @fixed_fares.has(fixed) and fixed.is_for(pickup, dropoff)
+  } else {
+    every fixed in @fixed_fares { not fixed.is_for(pickup, dropoff) }
+  }
+}
+
+pub spec fn FixedFare.is_for(self, pickup: Str, dropoff: Str) -> Bool {
+  if @from == pickup and @to == dropoff { return true }
+  @both_ways and @to == pickup and @from == dropoff
 }
