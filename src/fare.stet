@@ -59,6 +59,9 @@ pub fn replay(prices: Tariff, trip: Trip) -> Receipt {
   // A record that can't be true is never priced.
   claim if succeeds { trip.is_possible(prices.zones) }
 
+  // Nor is a trip that the tariff can't make sense of.
+  claim if succeeds { prices.is_consistent() and trip.suits(prices) }
+
   // The receipt is for this trip and this tariff.
   claim if succeeds {
     result.tariff == prices
@@ -132,6 +135,10 @@ pub spec fn Trip.is_possible(self, zones: [Text]) -> Bool {
       @readings[0].at,
       @readings[@readings.size - 1].at,
     )
+}
+
+pub spec fn Trip.suits(self, prices: Tariff) -> Bool {
+  @distance_unit == prices.distance_unit and charges.are_offered(prices, @extras)
 }
 
 // An extra reading along a stretch of constant speed changes nothing on the receipt.

@@ -83,6 +83,8 @@ Problem is Shown {
 // Refuses a tariff whose names don't agree. A misspelled zone would otherwise never match, and the
 // fare would be wrong with no sign of it.
 pub fn Tariff.validate(self) {
+  claim succeeds == @is_consistent()
+
   require_distinct(@zones)
   require_distinct(@rates.map(rate => rate.name))
   for rate in @rates {
@@ -119,6 +121,8 @@ pub fn FixedFare.applies(self, pickup: Str, dropoff: Str) -> Bool {
 }
 
 fn Tariff.validate_fixed_fare(self, fixed: FixedFare) {
+  claim succeeds == @allows(fixed)
+
   @require_zone(fixed.from)
   @require_zone(fixed.to)
   for name in fixed.includes {
@@ -142,11 +146,55 @@ fn Tariff.require_zone(self, name: Str) {
 }
 
 fn require_distinct(names: [Text]) {
+  claim succeeds == are_distinct(names)
+
   var seen = Set<Text>()
-  for name in names {
+  for index, name in names {
+    invariant every each: Text { seen.has(each) == names[..index].has(each) }
+    invariant are_distinct(names[..index])
+
     if seen.has(name) { fail Problem.repeated_name(name) }
     seen.add(name)
   }
+}
+
+// Whether every name is given once, every name that's used is given, and no fixed fares overlap.
+pub spec fn Tariff.is_consistent(self) -> Bool {
+  are_distinct(@zones)
+    and are_distinct(@rates.map(rate => rate.name))
+    and are_distinct(@names_on_bills())
+    and every rate in @rates {
+      every name in rate.zones { @zones.has(name) }
+    }
+    and every charge in @zone_charges { @zones.has(charge.zone) }
+    and every toll in @tolls { @zones.has(toll.to) and @zones.has(toll.from else toll.to) }
+    and every fixed in @fixed_fares { @allows(fixed) }
+}
+
+spec fn Tariff.allows(self, fixed: FixedFare) -> Bool {
+  @zones.has(fixed.from)
+    and @zones.has(fixed.to)
+    and every name in fixed.includes { @names_on_bills().has(name) }
+    and @fixed_fares.count(other => other.is_for(fixed.from, fixed.to)) <= 1
+}
+
+spec fn Tariff.names_on_bills(self) -> [Text] {
+  @tolls.map(toll => toll.name)
+    + @zone_charges.map(charge => charge.name)
+    + @extras.map(extra => extra.name)
+}
+
+spec fn are_distinct(names: [Text]) -> Bool {
+  every later in 0..names.size {
+    every earlier in 0..later { names[earlier] != names[later] }
+  }
+}
+
+// No journey has two fixed fares, so what's paid never depends on the order of the list.
+pub proof fn fixed_fares_never_overlap(prices: Tariff, pickup: Str, dropoff: Str) {
+  require prices.is_consistent()
+
+  claim prices.fixed_fares.count(fixed => fixed.is_for(pickup, dropoff)) <= 1
 }
 
 // Whether `found` is a fixed fare of the tariff's for this journey, or none if there isn't one.
