@@ -20,6 +20,8 @@ pub type LocalClock = Duration
 const midnight = TimeOfDay { hour: 0, minute: 0, second: 0, ms: 0 }
 
 pub fn Hours.covers(self, clock: LocalClock) -> Bool {
+  claim result == @include(clock.micros())
+
   since_opening = time_since(@from, clock)
   day = (clock.micros() - since_opening.micros()).floor_div(24h.micros())
   weekday = Weekday.all[(day + 3).floor_mod(7)]  // 1970 began on a Thursday.
@@ -41,6 +43,24 @@ pub proof fn no_change_is_skipped(hours: Hours, clock: LocalClock, later: LocalC
   require clock <= later < clock + hours.unchanged_for(clock)
 
   claim hours.covers(later) == hours.covers(clock)
+  claim hours.include(later.micros()) == hours.include(clock.micros())
+}
+
+// Whether the hours began today or yesterday, on one of their days, and haven't ended since.
+// `clock` is a LocalClock in microseconds.
+pub spec fn Hours.include(self, clock: Int) -> Bool {
+  today = clock.floor_div(24h.micros())
+  now = clock.floor_mod(24h.micros())
+  from = @from.ms_since_midnight() * 1000
+  until = @until.ms_since_midnight() * 1000
+  if from < until { return from <= now < until and @begin_on(today) }
+  (from <= now and @begin_on(today)) or (now < until and @begin_on(today - 1))
+}
+
+// Day 0 is 1 January 1970, and day 4 is the Monday after it.
+spec fn Hours.begin_on(self, day: Int) -> Bool {
+  (@days.is_empty() or any weekday in @days { Int(weekday) == (day - 4).floor_mod(7) })
+    and (@dates.is_empty() or any date in @dates { date.day_number() == day })
 }
 
 // How long ago the clock last showed this time of day.

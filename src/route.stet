@@ -56,10 +56,17 @@ pub fn Route.new(
   Route { start_zone, crossings: copy crossings }
 }
 
-pub fn Route.zone_at(self, at: Moment) -> Str { @zone_after(@crossed_by(at)) }
+pub fn Route.zone_at(self, at: Moment) -> Str {
+  claim result == @zone_during(at)
+
+  @zone_after(@crossed_by(at))
+}
 
 pub fn Route.next_crossing(self, after: Moment) -> Moment? {
   claim if result is some(at) { at > after }
+  claim every crossing in @crossings {
+    if crossing.at > after { result is some(at) and at <= crossing.at }
+  }
 
   @crossings.get(@crossed_by(after))?.at
 }
@@ -87,6 +94,9 @@ pub fn Route.count_entries(self, from: Str?, to: Str) -> Size {
 }
 
 fn Route.crossed_by(self, at: Moment) -> Size {
+  claim result <= @crossings.size
+  claim every i, crossing in @crossings { (i < result) == (crossing.at <= at) }
+
   @crossings.partition_point(crossing => crossing.at <= at)
 }
 
@@ -108,6 +118,10 @@ pub spec fn is_possible(
     and every i in 1..crossings.size {
       crossings[i - 1].at <= crossings[i].at and crossings[i - 1].into != crossings[i].into
     }
+}
+
+pub spec fn Route.zone_during(self, at: Moment) -> Str {
+  @crossings.last_where(crossing => crossing.at <= at)?.into else @start_zone
 }
 
 pub spec fn Route.dropoff(self) -> Str { @crossings.last()?.into else @start_zone }

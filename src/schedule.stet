@@ -1,6 +1,9 @@
 // Which rate is in force at each moment of one trip.
+part proofs/schedule
+
 import time
 import zone
+import ./hours { Hours, no_change_is_skipped }
 import ./route { Route }
 import ./tariff { Rate, Tariff }
 
@@ -22,6 +25,16 @@ pub fn Schedule.new(tariff: Tariff, route: Route) -> Schedule {
 // The period that begins at `at`. It ends at `limit` or sooner.
 pub fn Schedule.period(self, at: Moment, limit: Moment) -> Period {
   claim if succeeds and at < limit { at < result.until <= limit }
+  claim fails == (@rate_at(at) is none)
+  claim if fails NoRate(gap) { gap.at == at }
+  claim if succeeds { @rate_at(at) == result.rate }
+
+  // No change of rate is missed.
+  claim if succeeds {
+    every moment: Moment {
+      if at <= moment < result.until { @rate_at(moment) == result.rate }
+    }
+  }
 
   in_zone = @route.zone_at(at)
   clock = at - Moment.epoch() + @local_time.offset_at(at).seconds * 1s
@@ -31,9 +44,32 @@ pub fn Schedule.period(self, at: Moment, limit: Moment) -> Period {
   var until = limit
   if @route.next_crossing(at) is some(crossing) { until = min(until, crossing) }
   if @local_time.next_change(at) is some(clock_change) { until = min(until, clock_change) }
-  for each in @rates {
-    for hours in each.hours { until = min(until, at + hours.unchanged_for(clock)) }
+
+  spec latest = until
+  for index, each in @rates {
+    invariant until <= latest and (at < until or limit <= at)
+    invariant every earlier in @rates[..index] { all_last(earlier.hours, clock, until - at) }
+
+    spec so_far = until
+    for position, hours in each.hours {
+      invariant until <= so_far and (at < until or limit <= at)
+      invariant all_last(each.hours[..position], clock, until - at)
+
+      until = min(until, at + hours.unchanged_for(clock))
+    }
+  }
+
+  prove every moment: Moment {
+    if at <= moment < until { @rate_at(moment) == @rate_at(at) }
+  } by {
+    rate_lasts(self, at, moment, clock, until - at)
   }
 
   Period { rate, until }
+}
+
+// The first rate that's for the zone that the car is in, and for the time on the local clock.
+pub spec fn Schedule.rate_at(self, at: Moment) -> Rate? {
+  clock = at.micros() + @local_time.offset_at(at).seconds * 1_000_000
+  @rates.first_where(rate => rate.is_for(@route.zone_during(at), clock))
 }

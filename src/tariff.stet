@@ -112,6 +112,8 @@ pub fn Tariff.local_time(self) -> zone.Zone {
 }
 
 pub fn Rate.applies(self, in_zone: Str, clock: LocalClock) -> Bool {
+  claim result == @is_for(in_zone, clock.micros())
+
   (@zones.is_empty() or @zones.has(in_zone))
     and (@hours.is_empty() or @hours.any(hours => hours.covers(clock)))
 }
@@ -204,6 +206,11 @@ pub spec fn Tariff.has_fixed_fare(self, pickup: Str, dropoff: Str, found: FixedF
   } else {
     every fixed in @fixed_fares { not fixed.is_for(pickup, dropoff) }
   }
+}
+
+pub spec fn Rate.is_for(self, in_zone: Str, clock: Int) -> Bool {
+  (@zones.is_empty() or any name in @zones { name == in_zone })
+    and (@hours.is_empty() or any each in @hours { each.include(clock) })
 }
 
 pub spec fn FixedFare.is_for(self, pickup: Str, dropoff: Str) -> Bool {
