@@ -72,6 +72,11 @@ pub fn replay(prices: Tariff, trip: Trip) -> Receipt {
       and result.route.crossings == trip.crossings
   }
 
+  // The meter opens at the first moment's rate, and each leg has the right rate and basis.
+  claim if succeeds {
+    is_metered(result.meter, result.trace, Schedule.new(prices, result.route))
+  }
+
   // It has a line for each charge that's owed, and no others.
   claim if succeeds {
     result.lines.map(line => line.charge) == charges.owed(prices, result.route, trip.extras)
@@ -92,6 +97,8 @@ pub fn replay(prices: Tariff, trip: Trip) -> Receipt {
 pub fn Receipt.each_step<E>(self, visit: fn(Step) fails E) { @meter.each_step(@trace, visit) }
 
 fn price(prices: Tariff, path: Trace, zones: Route, extras: Map<Text, Count>) -> Receipt {
+  proved require prices.is_consistent()
+
   metered = run_meter(prices, path, zones)
   fixed_fare = prices.fixed_fare(zones.start_zone, zones.end_zone())
   lines = charges.incurred(prices, zones, extras).map(charge => line_for(charge, fixed_fare))
@@ -102,9 +109,13 @@ fn price(prices: Tariff, path: Trace, zones: Route, extras: Map<Text, Count>) ->
 }
 
 fn run_meter(prices: Tariff, path: Trace, zones: Route) -> Meter {
+  proved require prices.is_consistent()
+
   claim if succeeds {
     legs.runs_between(result.legs.map(each => each.leg), path.start(), path.end())
   }
+
+  claim if succeeds { is_metered(result, path, Schedule.new(prices, zones)) }
 
   rates = Schedule.new(prices, zones)
   opening = rates.period(path.start().at, path.end().at).rate
@@ -112,6 +123,7 @@ fn run_meter(prices: Tariff, path: Trace, zones: Route) -> Meter {
   all_legs = legs.split(path, rates)
   for index, leg in all_legs {
     invariant running.legs.map(each => each.leg) == all_legs[..index]
+    invariant running.opens_at(opening)
 
     running.advance(leg)
   }
@@ -139,6 +151,12 @@ pub spec fn Trip.is_possible(self, zones: [Text]) -> Bool {
 
 pub spec fn Trip.suits(self, prices: Tariff) -> Bool {
   @distance_unit == prices.distance_unit and charges.are_offered(prices, @extras)
+}
+
+pub spec fn is_metered(metered: Meter, path: Trace, rates: Schedule) -> Bool {
+  rates.rate_at(path.start().at) is some(opening)
+    and metered.opens_at(opening)
+    and legs.are_right(metered.legs.map(each => each.leg), path, rates)
 }
 
 // An extra reading along a stretch of constant speed changes nothing on the receipt.

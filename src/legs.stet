@@ -1,5 +1,7 @@
 // Cuts a trip into legs, each of which has one rate and is charged either by time or by distance.
-import ./schedule { Schedule }
+part proofs/legs
+
+import ./schedule { NoRate, Schedule }
 import ./tariff { Rate, StepSize }
 import ./trace { Reading, Stretch, Trace }
 
@@ -26,9 +28,7 @@ pub fn Leg.step_size(self) -> Int {
 
 // The car is crawling if it doesn't cover a step's distance in a step's time.
 pub fn basis_for(steady: Stretch, step: StepSize) -> Basis {
-  claim (result is :time)
-    == (steady.length().units * step.seconds.units
-      < step.distance.units * steady.duration().micros())
+  claim (result is :time) == is_crawling(steady.from, steady.to, step)
 
   steps_by_distance = i128(steady.length().units) * step.seconds.units
   steps_by_time = i128(steady.duration().micros()) * step.distance.units
@@ -36,23 +36,40 @@ pub fn basis_for(steady: Stretch, step: StepSize) -> Basis {
 }
 
 pub fn split(path: Trace, rates: Schedule) -> List<Leg> {
-  claim if succeeds { runs_between(result, path.start(), path.end()) }
+  // Legs are joined by the names of their rates.
+  proved require rates.has_distinct_names()
 
+  claim if succeeds { runs_between(result, path.start(), path.end()) }
+  claim if succeeds { are_right(result, path, rates) }
+  claim if fails NoRate(gap) {
+    path.start().at <= gap.at <= path.end().at and rates.rate_at(gap.at) is none
+  }
+
+  proof trace.corners_are_in_order(path)
   var legs = List<Leg>(), from = path.start()
   var period = rates.period(from.at, path.end().at)
   for index in 1..path.corners.size {
     invariant from == path.corners[index - 1] and runs_between(legs, path.start(), from)
+    invariant rates.keeps(period.rate, from.at, period.until) and are_right(legs, path, rates)
 
     steady = Stretch { from: path.corners[index - 1], to: path.corners[index] }
     while from.at < steady.to.at {
-      invariant runs_between(legs, path.start(), from)
+      invariant runs_between(legs, path.start(), from) and steady.from.at <= from.at
       invariant if from.at >= steady.to.at { from == steady.to }
+      invariant rates.keeps(period.rate, from.at, period.until) and are_right(legs, path, rates)
 
       if from.at >= period.until { period = rates.period(from.at, path.end().at) }
 
       // The basis comes from the whole steady stretch, since `to` may have been rounded.
       to = steady.reading_at(min(period.until, steady.to.at))
-      add(edit legs, Stretch { from, to }, period.rate, basis_for(steady, period.rate.step))
+      stretch = Stretch { from, to }
+      basis = basis_for(steady, period.rate.step)
+      spec before = legs
+      spec piece = Leg { stretch, rate_name: period.rate.name, step: period.rate.step, basis }
+      proof piece_is_right(piece, path, index, rates, period.rate)
+
+      add(edit legs, stretch, period.rate, basis)
+      proof adding_keeps_them_right(before, piece, legs, path, rates)
       from = to
     }
   }
@@ -79,6 +96,36 @@ pub spec fn runs_between(legs: [Leg], start: Reading, end: Reading) -> Bool {
 
 pub spec fn Leg.charges(self, moment: Moment) -> Bool {
   @stretch.from.at <= moment < @stretch.to.at
+}
+
+pub spec fn are_right(legs: [Leg], path: Trace, rates: Schedule) -> Bool {
+  opaque
+  every leg in legs { leg.has_rate_in_force(rates) and leg.follows(path) }
+}
+
+pub spec fn Leg.has_rate_in_force(self, rates: Schedule) -> Bool {
+  every moment: Moment {
+    if @charges(moment) {
+      rates.rate_at(moment) is some(rate) and rate.name == @rate_name and rate.step == @step
+    }
+  }
+}
+
+// Whether the leg ends where the car was, and is charged by time just if the car was crawling, at
+// each of the speeds that it had during the leg.
+pub spec fn Leg.follows(self, path: Trace) -> Bool {
+  path.passes(@stretch.to) and every i in 1..path.corners.size {
+    from = path.corners[i - 1]
+    to = path.corners[i]
+    if from.at < @stretch.to.at and @stretch.from.at < to.at {
+      (@basis is :time) == is_crawling(from, to, @step)
+    }
+  }
+}
+
+spec fn is_crawling(from: Reading, to: Reading, step: StepSize) -> Bool {
+  (to.odometer.units - from.odometer.units) * step.seconds.units
+    < step.distance.units * (to.at.micros() - from.at.micros())
 }
 
 // A moment of the trip is in exactly one leg, and any other moment is in none.

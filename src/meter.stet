@@ -87,3 +87,7 @@ fn reading_after(path: Trace, leg: Leg, amount: Int) -> Reading {
     }
   }
 }
+
+pub spec fn Meter.opens_at(self, rate: Rate) -> Bool {
+  @opening_rate == rate.name and @opening_fare == rate.opening_fare
+}

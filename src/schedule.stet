@@ -5,7 +5,7 @@ import time
 import zone
 import ./hours { Hours, no_change_is_skipped }
 import ./route { Route }
-import ./tariff { Rate, Tariff }
+import ./tariff { Rate, Tariff, are_distinct }
 
 pub type Schedule { rates: [Rate], local_time: zone.Zone, route: read Route }
 
@@ -19,6 +19,12 @@ NoRate is Shown {
 }
 
 pub fn Schedule.new(tariff: Tariff, route: Route) -> Schedule {
+  claim if succeeds {
+    result.rates == tariff.rates
+      and result.route == route
+      and identical(result.local_time, tariff.local_time())
+  }
+
   Schedule { rates: tariff.rates, local_time: tariff.local_time(), route }
 }
 
@@ -30,11 +36,7 @@ pub fn Schedule.period(self, at: Moment, limit: Moment) -> Period {
   claim if succeeds { @rate_at(at) == result.rate }
 
   // No change of rate is missed.
-  claim if succeeds {
-    every moment: Moment {
-      if at <= moment < result.until { @rate_at(moment) == result.rate }
-    }
-  }
+  claim if succeeds { @keeps(result.rate, at, result.until) }
 
   in_zone = @route.zone_at(at)
   clock = at - Moment.epoch() + @local_time.offset_at(at).seconds * 1s
@@ -72,4 +74,15 @@ pub fn Schedule.period(self, at: Moment, limit: Moment) -> Period {
 pub spec fn Schedule.rate_at(self, at: Moment) -> Rate? {
   clock = at.micros() + @local_time.offset_at(at).seconds * 1_000_000
   @rates.first_where(rate => rate.is_for(@route.zone_during(at), clock))
+}
+
+// Whether this rate is in force at every moment from `from` until just before `until`.
+pub spec fn Schedule.keeps(self, rate: Rate, from: Moment, until: Moment) -> Bool {
+  every moment: Moment {
+    if from <= moment < until { @rate_at(moment) == rate }
+  }
+}
+
+pub spec fn Schedule.has_distinct_names(self) -> Bool {
+  are_distinct(@rates.map(rate => rate.name))
 }

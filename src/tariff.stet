@@ -186,7 +186,7 @@ spec fn Tariff.names_on_bills(self) -> [Text] {
     + @extras.map(extra => extra.name)
 }
 
-spec fn are_distinct(names: [Text]) -> Bool {
+pub spec fn are_distinct(names: [Text]) -> Bool {
   every later in 0..names.size {
     every earlier in 0..later { names[earlier] != names[later] }
   }

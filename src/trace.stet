@@ -125,6 +125,19 @@ pub spec fn is_straight(a: Reading, b: Reading, c: Reading) -> Bool {
     == (c.odometer.units - b.odometer.units) * (b.at.micros() - a.at.micros())
 }
 
+// Whether the car was at this place at this moment, to the millionth below.
+pub spec fn Trace.passes(self, place: Reading) -> Bool {
+  any i in 1..@corners.size { is_between(@corners[i - 1], place, @corners[i]) }
+}
+
+pub spec fn is_between(from: Reading, place: Reading, to: Reading) -> Bool {
+  length = to.odometer.units - from.odometer.units
+  elapsed = place.at.micros() - from.at.micros()
+  from.at < place.at <= to.at
+    and place.odometer.units - from.odometer.units
+      == length * elapsed / (to.at.micros() - from.at.micros())
+}
+
 pub spec fn corners_of(readings: [Reading]) -> [Reading] {
   last = readings.last() else return []
   extended(corners_of(readings[..readings.size - 1]), last)

@@ -37,3 +37,13 @@ proof fn rate_lasts(
     }
   }
 }
+
+pub proof fn Schedule.name_settles_rate(self, a: Moment, b: Moment) {
+  require @has_distinct_names()
+
+  claim if @rate_at(a) is some(first)
+      and @rate_at(b) is some(second)
+      and first.name == second.name {
+    first == second
+  }
+}

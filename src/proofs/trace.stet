@@ -50,3 +50,9 @@ proof fn extends_alike(corners: [Reading], extra: Reading, b: Reading) {
 
   claim extended(extended(corners, extra), b) == extended(corners, b)
 }
+
+pub proof fn corners_are_in_order(path: Trace) {
+  claim every later in 0..path.corners.size {
+    every earlier in 0..later { leads_to(path.corners[earlier], path.corners[later]) }
+  }
+}

@@ -1,0 +1,71 @@
+// Proves that `split` gives each leg the right rate and basis, one piece at a time.
+part of legs
+
+// A piece has one rate, and lies between the corner at `index` and the one before it.
+proof fn piece_is_right(piece: Leg, path: Trace, index: Int, rates: Schedule, rate: Rate) {
+  require 0 < index < path.corners.size
+
+  spec from = path.corners[index - 1]
+  spec to = path.corners[index]
+
+  require from.at <= piece.stretch.from.at, trace.is_between(from, piece.stretch.to, to)
+  require rates.keeps(rate, piece.stretch.from.at, piece.stretch.to.at)
+  require piece.rate_name == rate.name, piece.step == rate.step
+  require (piece.basis is :time) == is_crawling(from, to, piece.step)
+
+  claim piece.has_rate_in_force(rates) and piece.follows(path)
+
+  trace.corners_are_in_order(path)
+}
+
+spec fn is_joined(first: Leg, second: Leg, whole: Leg) -> Bool {
+  first.basis == second.basis == whole.basis
+    and first.rate_name == second.rate_name == whole.rate_name
+    and whole.step == first.step
+    and whole.stretch.from == first.stretch.from
+    and first.stretch.to == second.stretch.from
+    and second.stretch.to == whole.stretch.to
+}
+
+proof fn joining_keeps_them_right(
+  first: Leg,
+  second: Leg,
+  whole: Leg,
+  path: Trace,
+  rates: Schedule,
+) {
+  require rates.has_distinct_names(), is_joined(first, second, whole)
+  require first.has_rate_in_force(rates), first.follows(path)
+  require second.has_rate_in_force(rates), second.follows(path)
+
+  claim whole.has_rate_in_force(rates) and whole.follows(path)
+
+  prove first.charges(first.stretch.from.at) and second.charges(second.stretch.from.at)
+
+  rates.name_settles_rate(first.stretch.from.at, second.stretch.from.at)
+  prove first.step == second.step
+}
+
+proof fn adding_keeps_them_right(
+  before: [Leg],
+  piece: Leg,
+  after: [Leg],
+  path: Trace,
+  rates: Schedule,
+) {
+  spec last = before.size - 1
+
+  require rates.has_distinct_names(), are_right(before, path, rates)
+  require piece.has_rate_in_force(rates), piece.follows(path)
+  require after == before + [piece]
+    or (last >= 0
+      and after.size == before.size
+      and after[..last] == before[..last]
+      and is_joined(before[last], piece, after[last]))
+
+  claim are_right(after, path, rates)
+
+  if after.size == before.size {
+    joining_keeps_them_right(before[last], piece, after[last], path, rates)
+  }
+}
