@@ -12,7 +12,7 @@ pub Charging is Json
 
 // The next step is charged after `left / per_step` of a step. These are big integers because
 // `per_step` becomes a multiple of every step size that the trip meets.
-pub type Countdown { charging: Charging, left: Integer, per_step: Integer }
+pub type Countdown { pub readonly charging: Charging, left: Integer, per_step: Integer }
   claim @per_step.value() > 0
 
   // A step that's due has always been charged.
@@ -21,6 +21,23 @@ pub type Countdown { charging: Charging, left: Integer, per_step: Integer }
 // The steps that an amount of time or distance brought. The first came `first_after` into that
 // amount, and each of the others one step's size later.
 pub data Steps { count: Int, first_after: Int } where count >= 1 and first_after >= 1
+
+// An exact number of steps, `parts / per_step`. It's negative while there's some allowance left.
+pub spec data Progress { parts: Int, per_step: Int } where per_step > 0
+
+pub spec fn Progress.plus(self, amount: Int, step_size: Int) -> Progress {
+  require step_size > 0
+
+  Progress { parts: @parts * step_size + amount * @per_step, per_step: @per_step * step_size }
+}
+
+// How many steps have been completed, or begun.
+pub spec fn Progress.steps_due(self, charging: Charging) -> Int {
+  match charging {
+    :when_completed => max(@parts.floor_div(@per_step), 0)
+    :when_begun => max(@parts.ceil_div(@per_step), 0)
+  }
+}
 
 // Begins with an allowance of `allowance / step_size` steps, which are never charged.
 pub fn Countdown.new(charging: Charging, allowance: Int, step_size: Int) -> Countdown {

@@ -1,6 +1,7 @@
 // The library's entry point: replays a recorded trip under a tariff, and returns its receipt.
 import json { Json }
 import ./charges { Charge, Count }
+import ./countdown { Charging }
 import ./legs
 import ./meter { Meter, Step }
 import ./route { Crossing, Route }
@@ -74,7 +75,7 @@ pub fn replay(prices: Tariff, trip: Trip) -> Receipt {
 
   // The meter opens at the first moment's rate, and each leg has the right rate and basis.
   claim if succeeds {
-    is_metered(result.meter, result.trace, Schedule.new(prices, result.route))
+    is_metered(result.meter, result.trace, Schedule.new(prices, result.route), prices.charge_steps)
   }
 
   // It has a line for each charge that's owed, and no others.
@@ -115,7 +116,9 @@ fn run_meter(prices: Tariff, path: Trace, zones: Route) -> Meter {
     legs.runs_between(result.legs.map(each => each.leg), path.start(), path.end())
   }
 
-  claim if succeeds { is_metered(result, path, Schedule.new(prices, zones)) }
+  claim if succeeds {
+    is_metered(result, path, Schedule.new(prices, zones), prices.charge_steps)
+  }
 
   rates = Schedule.new(prices, zones)
   opening = rates.period(path.start().at, path.end().at).rate
@@ -123,7 +126,7 @@ fn run_meter(prices: Tariff, path: Trace, zones: Route) -> Meter {
   all_legs = legs.split(path, rates)
   for index, leg in all_legs {
     invariant running.legs.map(each => each.leg) == all_legs[..index]
-    invariant running.opens_at(opening)
+    invariant running.opens_at(opening, prices.charge_steps)
 
     running.advance(leg)
   }
@@ -153,9 +156,9 @@ pub spec fn Trip.suits(self, prices: Tariff) -> Bool {
   @distance_unit == prices.distance_unit and charges.are_offered(prices, @extras)
 }
 
-pub spec fn is_metered(metered: Meter, path: Trace, rates: Schedule) -> Bool {
+pub spec fn is_metered(metered: Meter, path: Trace, rates: Schedule, charging: Charging) -> Bool {
   rates.rate_at(path.start().at) is some(opening)
-    and metered.opens_at(opening)
+    and metered.opens_at(opening, charging)
     and legs.are_right(metered.legs.map(each => each.leg), path, rates)
 }
 

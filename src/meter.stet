@@ -1,6 +1,6 @@
 // The meter, which turns legs into steps. It keeps a count for each leg and works out the single
 // steps on request, so a wild odometer reading can't fill the memory.
-import ./countdown { Charging, Countdown, Steps }
+import ./countdown { Charging, Countdown, Progress, Steps }
 import ./legs { Basis, Leg }
 import ./tariff { Rate }
 import ./trace { Reading, Trace }
@@ -12,6 +12,7 @@ pub type Meter {
   pub readonly legs: List<MeteredLeg>,
   pub readonly fare: Price,
   countdown: Countdown,
+  allowance: ProofOnly<Progress>,  // as the progress that the meter begins with
 }
   claim @fare.units
     == @opening_fare.units
@@ -29,6 +30,25 @@ pub type Meter {
     }
   }
 
+  // After each leg, the steps so far are just those that all the time and distance so far add up
+  // to, less the allowance. So whatever is carried from one leg to the next is exact.
+  claim every done in 0..=@legs.size {
+    steps_in(@legs[..done])
+      == progress_after(@allowance, @legs[..done]).steps_due(@countdown.charging)
+  }
+
+  claim @countdown.stands_at(progress_after(@allowance, @legs), steps_in(@legs))
+
+  // The fare after each leg is the one before it plus that leg's steps, and the last is the
+  // meter's.
+  claim every i, metered in @legs {
+    metered.fare_after.units
+      == fare_shown(@opening_fare, @legs[..i]).units
+        + metered.step_count() * metered.leg.step.price.units
+  }
+
+  claim @fare == fare_shown(@opening_fare, @legs)
+
 pub data MeteredLeg { leg: Leg, steps: Steps?, fare_after: Price }
 
 // One rise of the meter, to `fare`. Steps are numbered from 1.
@@ -36,6 +56,7 @@ pub data Step { number: Int, reading: Reading, rate_name: Str, basis: Basis, far
 
 pub fn Meter.new(opening: Rate, charging: Charging) -> Meter {
   claim result.opening_fare == opening.opening_fare and result.legs.is_empty()
+  claim result.opens_at(opening, charging)
 
   Meter {
     opening_rate: opening.name,
@@ -43,10 +64,13 @@ pub fn Meter.new(opening: Rate, charging: Charging) -> Meter {
     legs: [],
     fare: opening.opening_fare,
     countdown: Countdown.new(charging, opening.allowance.units, opening.step.distance.units),
+    allowance: proof_only(
+      Progress { parts: -opening.allowance.units, per_step: opening.step.distance.units }
+    ),
   }
 }
 
-// Runs the meter through the next leg. If that fails, the meter is of no further use.
+// Runs the meter through the next leg. If that fails, the meter is left as it was.
 pub fn Meter.advance(edit self, leg: Leg) {
   claim @fare >= old @fare and @opening_fare == old @opening_fare
   claim (@fare - old @fare).units == 0 or (@fare - old @fare).units % leg.step.price.units == 0
@@ -54,8 +78,20 @@ pub fn Meter.advance(edit self, leg: Leg) {
     @legs.map(each => each.leg) == (old @legs).map(each => each.leg) + [leg]
   }
 
-  steps = @countdown.spend(leg.amount(), leg.step_size())
+  claim if fails { identical(self, old self) }
+
+  var next = @countdown
+  steps = next.spend(leg.amount(), leg.step_size())
+  spec progress = progress_after(@allowance, @legs)
+  spec count = steps?.count else 0
+  proof next.keeps_pace(@countdown, progress, steps_in(@legs), leg.amount(), leg.step_size(), count)
+  proof next.has_charged_what_is_due(
+    progress.plus(leg.amount(), leg.step_size()),
+    steps_in(@legs) + count,
+  )
+
   @fare = units.add(@fare, units.times(leg.step.price, steps?.count else 0))
+  @countdown = next
   @legs.push(MeteredLeg { leg, steps, fare_after: @fare })
 }
 
@@ -88,6 +124,27 @@ fn reading_after(path: Trace, leg: Leg, amount: Int) -> Reading {
   }
 }
 
-pub spec fn Meter.opens_at(self, rate: Rate) -> Bool {
-  @opening_rate == rate.name and @opening_fare == rate.opening_fare
+pub spec fn Meter.opens_at(self, rate: Rate, charging: Charging) -> Bool {
+  @opening_rate == rate.name
+    and @opening_fare == rate.opening_fare
+    and @allowance == Progress { parts: -rate.allowance.units, per_step: rate.step.distance.units }
+    and @countdown.charging == charging
+}
+
+spec fn steps_in(legs: [MeteredLeg]) -> Int { legs.sum(metered => metered.steps?.count else 0) }
+
+// Each leg adds either its time or its distance, as a fraction of its own rate's step.
+spec fn progress_after(start: Progress, legs: [MeteredLeg]) -> Progress {
+  last = legs.last() else return start
+  before = progress_after(start, legs[..legs.size - 1])
+  from = last.leg.stretch.from
+  to = last.leg.stretch.to
+  match last.leg.basis {
+    :time => before.plus(to.at.micros() - from.at.micros(), last.leg.step.seconds.units)
+    :distance => before.plus(to.odometer.units - from.odometer.units, last.leg.step.distance.units)
+  }
+}
+
+spec fn fare_shown(opening_fare: Price, legs: [MeteredLeg]) -> Price {
+  legs.last()?.fare_after else opening_fare
 }

@@ -45,3 +45,16 @@ test "a step that's completed just as the rate changes has the old price" {
   expect steps_of([reading(0, 0), reading(80, 0.8)], [crossing(75, "country")])
     == [(reading(75, 0.75), :distance, 3.40)]
 }
+
+test "a leg that costs too much leaves the meter as it was" {
+  day = city_tariff().rates[2]
+  stretch = trace.Stretch { from: reading(0, 0), to: reading(60, 0.8) }
+  leg = Leg { stretch, rate_name: day.name, step: day.step, basis: :distance }
+  var dear = copy leg
+  dear.step.price = Money.units(Int.max_value())
+
+  var meter = Meter.new(day, :when_completed)
+  expect meter.advance(dear) fails units.TooLarge {}
+  meter.advance(leg)
+  expect meter.fare == 3.40
+}

@@ -36,3 +36,48 @@ proof fn charges_what_is_due(
   claim not is_due(before.charging, left)
   claim if count > 0 { is_due(before.charging, left - before.per_step.value()) }
 }
+
+// Whether the countdown is as it should be after this much progress, with this many steps charged.
+pub spec fn Countdown.stands_at(self, progress: Progress, charged: Int) -> Bool {
+  next = if @charging is :when_completed { charged + 1 } else { charged }
+  @left.value() * progress.per_step
+      == @per_step.value() * (next * progress.per_step - progress.parts)
+    and charged >= 0
+    and (charged == 0 or is_due(@charging, @left.value() - @per_step.value()))
+}
+
+pub proof fn Countdown.has_charged_what_is_due(self, progress: Progress, charged: Int) {
+  require @stands_at(progress, charged)
+
+  claim charged == progress.steps_due(@charging)
+}
+
+// What `spend` claims of the countdown that it leaves.
+pub spec fn Countdown.follows(
+  self,
+  before: Countdown,
+  amount: Int,
+  step_size: Int,
+  count: Int,
+) -> Bool {
+  @charging == before.charging
+    and @left.value() * before.per_step.value() * step_size
+      == @per_step.value()
+        * (before.left.value() * step_size + (count * step_size - amount) * before.per_step.value())
+    and (count == 0 or is_due(@charging, @left.value() - @per_step.value()))
+}
+
+pub proof fn Countdown.keeps_pace(
+  self,
+  before: Countdown,
+  progress: Progress,
+  charged: Int,
+  amount: Int,
+  step_size: Int,
+  count: Int,
+) {
+  require amount >= 0, step_size > 0, count >= 0
+  require before.stands_at(progress, charged), @follows(before, amount, step_size, count)
+
+  claim @stands_at(progress.plus(amount, step_size), charged + count)
+}
