@@ -1,5 +1,7 @@
 // The meter, which turns legs into steps. It keeps a count for each leg and works out the single
 // steps on request, so a wild odometer reading can't fill the memory.
+part proofs/meter
+
 import ./countdown { Charging, Countdown, Progress, Steps }
 import ./legs { Basis, Leg }
 import ./tariff { Rate }
@@ -99,18 +101,47 @@ pub fn MeteredLeg.step_count(self) -> Int { @steps?.count else 0 }
 
 // Visits every step in order. `path` has to be the trace that the legs were cut from.
 pub fn Meter.each_step<E>(self, path: Trace, visit: fn(Step) fails E) {
+  // Each step has the next number, and raises the fare by one step of the leg that it falls in.
+  claim before list_step(step, _) {
+    step.number == list_step.calls.size + 1
+      and step.fare.units == fare_at(@opening_fare, @legs, step.number)
+      and any i in 0..@legs.size {
+        leg = @legs[i].leg
+        steps_in(@legs[..i]) < step.number <= steps_in(@legs[..i + 1])
+          and step.fare.units
+            == fare_at(@opening_fare, @legs, step.number - 1) + leg.step.price.units
+          and step.rate_name == leg.rate_name
+          and step.basis == leg.basis
+      }
+  }
+
+  // None is left out, and the last one shows the meter's fare.
+  claim if succeeds { list_step.calls.size == steps_in(@legs) }
+  claim before list_step(step, _) { step.number < steps_in(@legs) or step.fare == @fare }
+
+  proof fare_at_ends(@opening_fare, @legs)
   var number = 0, fare: Money = @opening_fare
-  for metered in @legs {
+  for position, metered in @legs {
+    invariant number == list_step.calls.size and number == steps_in(@legs[..position])
+    invariant fare.units == fare_at(@opening_fare, @legs, number)
+
     leg = metered.leg
     steps = metered.steps else continue
     for index in 0..steps.count {
+      invariant number == list_step.calls.size and number == steps_in(@legs[..position]) + index
+      invariant fare.units == fare_at(@opening_fare, @legs, number)
+
+      proof fare_at_rises(@opening_fare, @legs, position, number + 1)
       number += 1
       fare += leg.step.price
       reading = reading_after(path, leg, steps.first_after + index * leg.step_size())
-      visit(Step { number, reading, rate_name: leg.rate_name, basis: leg.basis, fare })
+      list_step(Step { number, reading, rate_name: leg.rate_name, basis: leg.basis, fare }, visit)
     }
   }
 }
+
+// A claim can't name the calls of a closure, so every call of `visit` has to go through here.
+fn list_step<E>(step: Step, visit: fn(Step) fails E) { visit(step) }
 
 // When and where the leg had run up this much of its time or distance.
 fn reading_after(path: Trace, leg: Leg, amount: Int) -> Reading {
@@ -147,4 +178,14 @@ spec fn progress_after(start: Progress, legs: [MeteredLeg]) -> Progress {
 
 spec fn fare_shown(opening_fare: Price, legs: [MeteredLeg]) -> Price {
   legs.last()?.fare_after else opening_fare
+}
+
+// The fare once this many of the legs' steps have been charged.
+spec fn fare_at(opening_fare: Price, legs: [MeteredLeg], steps: Int) -> Int {
+  claim if steps == 0 { result == opening_fare.units }
+
+  last = legs.last() else return opening_fare.units
+  earlier = legs[..legs.size - 1]
+  in_last = max(steps - steps_in(earlier), 0)
+  fare_at(opening_fare, earlier, steps - in_last) + in_last * last.leg.step.price.units
 }
