@@ -1,12 +1,14 @@
 // The library's entry point: replays a recorded trip under a tariff, and returns its receipt.
+part proofs/fare
+
 import json { Json }
 import ./charges { Charge, Count }
 import ./countdown { Charging }
-import ./legs
+import ./legs { Leg }
 import ./meter { Meter, Step }
 import ./route { Crossing, Route }
 import ./schedule { Schedule }
-import ./tariff { FixedFare, Tariff }
+import ./tariff { FixedFare, Rate, Tariff }
 import ./trace { Reading, Trace }
 import ./units { DistanceUnit, Price }
 
@@ -63,6 +65,19 @@ pub fn replay(prices: Tariff, trip: Trip) -> Receipt {
   // Nor is a trip that the tariff can't make sense of.
   claim if succeeds { prices.is_consistent() and trip.suits(prices) }
 
+  // Any other trip is priced, if the time zone exists, there's always a rate, and the sums fit.
+  claim if prices.is_consistent() and trip.is_possible(prices.zones) and trip.suits(prices) {
+    start = trip.readings[0]
+    end = trip.readings[trip.readings.size - 1]
+    passed = Route.new(prices.zones, trip.start_zone, trip.crossings, start.at, end.at)
+    if Schedule.new(prices, passed) returns rates
+        and rates.covers(start.at, end.at)
+        and most_total(prices, start, end, charges.owed(prices, passed, trip.extras))
+          <= Int.max_value() {
+      succeeds
+    }
+  }
+
   // The receipt is for this trip and this tariff.
   claim if succeeds {
     result.tariff == prices
@@ -100,12 +115,32 @@ pub fn Receipt.each_step<E>(self, visit: fn(Step) fails E) { @meter.each_step(@t
 fn price(prices: Tariff, path: Trace, zones: Route, extras: Map<Text, Count>) -> Receipt {
   proved require prices.is_consistent()
 
+  claim if Schedule.new(prices, zones) returns rates
+      and rates.covers(path.start().at, path.end().at)
+      and charges.are_offered(prices, extras)
+      and most_total(prices, path.start(), path.end(), charges.owed(prices, zones, extras))
+        <= Int.max_value() {
+    succeeds
+  }
+
   metered = run_meter(prices, path, zones)
   fixed_fare = prices.fixed_fare(zones.start_zone, zones.end_zone())
   lines = charges.incurred(prices, zones, extras).map(charge => line_for(charge, fixed_fare))
 
   var total = fixed_fare?.price else metered.fare
-  for line in lines { total = units.add(total, line.amount) }
+  spec base = total.units
+  spec owed = charges.owed(prices, zones, extras)
+  prove base
+    <= most_metered(prices.rates, path.start(), path.end())
+      + prices.fixed_fares.sum(fixed => fixed.price.units)
+  proof lines_cost_at_most(lines, owed)
+  for index, line in lines {
+    invariant total.units == base + lines[..index].sum(each => each.amount.units)
+
+    prove lines[..index + 1].sum(each => each.amount.units) <= lines.sum(each => each.amount.units)
+    total = units.add(total, line.amount)
+  }
+
   Receipt { tariff: prices, trace: path, route: zones, meter: metered, fixed_fare, lines, total }
 }
 
@@ -120,14 +155,26 @@ fn run_meter(prices: Tariff, path: Trace, zones: Route) -> Meter {
     is_metered(result, path, Schedule.new(prices, zones), prices.charge_steps)
   }
 
+  spec most = most_metered(prices.rates, path.start(), path.end())
+
+  claim if succeeds { result.fare.units <= most }
+  claim if Schedule.new(prices, zones) returns in_force
+      and in_force.covers(path.start().at, path.end().at)
+      and most <= Int.max_value() {
+    succeeds
+  }
+
   rates = Schedule.new(prices, zones)
   opening = rates.period(path.start().at, path.end().at).rate
   var running = Meter.new(opening, prices.charge_steps)
   all_legs = legs.split(path, rates)
+  proof legs_cost_at_most(all_legs, path, rates, opening)
   for index, leg in all_legs {
     invariant running.legs.map(each => each.leg) == all_legs[..index]
     invariant running.opens_at(opening, prices.charge_steps)
+    invariant running.fare.units <= opening.opening_fare.units + most_for(all_legs[..index])
 
+    proof most_for_grows(all_legs, index)
     running.advance(leg)
   }
 
@@ -160,6 +207,23 @@ pub spec fn is_metered(metered: Meter, path: Trace, rates: Schedule, charging: C
   rates.rate_at(path.start().at) is some(opening)
     and metered.opens_at(opening, charging)
     and legs.are_right(metered.legs.map(each => each.leg), path, rates)
+}
+
+// More than the trip could cost: every fixed fare and every charge, as well as the meter.
+pub spec fn most_total(prices: Tariff, start: Reading, end: Reading, owed: [Charge]) -> Int {
+  most_metered(prices.rates, start, end)
+    + prices.fixed_fares.sum(fixed => fixed.price.units)
+    + owed.sum(charge => charge.count * charge.price.units)
+}
+
+// Every rate's opening fare, and a step of every rate for each microsecond and each millionth.
+spec fn most_metered(rates: [Rate], start: Reading, end: Reading) -> Int {
+  rates.sum(rate => rate.opening_fare.units)
+    + rates.sum(rate => rate.step.price.units) * span(start, end)
+}
+
+spec fn span(start: Reading, end: Reading) -> Int {
+  end.at.micros() - start.at.micros() + end.odometer.units - start.odometer.units
 }
 
 // An extra reading along a stretch of constant speed changes nothing on the receipt.

@@ -41,6 +41,7 @@ pub fn split(path: Trace, rates: Schedule) -> List<Leg> {
 
   claim if succeeds { runs_between(result, path.start(), path.end()) }
   claim if succeeds { are_right(result, path, rates) }
+  claim if rates.covers(path.start().at, path.end().at) { succeeds }
   claim if fails NoRate(gap) {
     path.start().at <= gap.at <= path.end().at and rates.rate_at(gap.at) is none
   }

@@ -82,6 +82,12 @@ pub fn Meter.advance(edit self, leg: Leg) {
 
   claim if fails { identical(self, old self) }
 
+  // A step takes at least a microsecond or a millionth, which limits what the leg can cost.
+  spec most = old @fare.units + leg.amount() * leg.step.price.units
+
+  claim @fare.units <= most
+  claim if most <= Int.max_value() { succeeds }
+
   var next = @countdown
   steps = next.spend(leg.amount(), leg.step_size())
   spec progress = progress_after(@allowance, @legs)

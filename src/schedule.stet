@@ -2,12 +2,13 @@
 part proofs/schedule
 
 import time
+import tzdata
 import zone
 import ./hours { Hours, no_change_is_skipped }
 import ./route { Route }
 import ./tariff { Rate, Tariff, are_distinct }
 
-pub type Schedule { rates: [Rate], local_time: zone.Zone, route: read Route }
+pub type Schedule { pub readonly rates: [Rate], local_time: zone.Zone, route: read Route }
 
 // The rate can't change before `until`, though it needn't change then.
 pub data Period { rate: read Rate, until: Moment }
@@ -19,6 +20,7 @@ NoRate is Shown {
 }
 
 pub fn Schedule.new(tariff: Tariff, route: Route) -> Schedule {
+  claim succeeds == (tzdata.load(tariff.time_zone) is not none)
   claim if succeeds {
     result.rates == tariff.rates
       and result.route == route
@@ -80,6 +82,13 @@ pub spec fn Schedule.rate_at(self, at: Moment) -> Rate? {
 pub spec fn Schedule.keeps(self, rate: Rate, from: Moment, until: Moment) -> Bool {
   every moment: Moment {
     if from <= moment < until { @rate_at(moment) == rate }
+  }
+}
+
+// Whether every moment of a trip has a rate. The last needs none, unless it's also the first.
+pub spec fn Schedule.covers(self, start: Moment, end: Moment) -> Bool {
+  @rate_at(start) is not none and every moment: Moment {
+    if start <= moment < end { @rate_at(moment) is not none }
   }
 }
 
