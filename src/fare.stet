@@ -59,6 +59,9 @@ pub data Line { charge: Charge, is_included: Bool, amount: Price }
 
 // Fails if the tariff or the trip doesn't make sense, with a failure that prints the reason.
 pub fn replay(prices: Tariff, trip: Trip) -> Receipt {
+  // The only recursion is in the arithmetic of very large integers.
+  claim never panics except ["deep recursion"]
+
   // A record that can't be true is never priced.
   claim if succeeds { trip.is_possible(prices.zones) }
 

@@ -57,12 +57,14 @@ pub fn split(path: Trace, rates: Schedule) -> List<Leg> {
     while from.at < steady.to.at {
       invariant runs_between(legs, path.start(), from) and steady.from.at <= from.at
       invariant if from.at >= steady.to.at { from == steady.to }
+      invariant from == steady.from or trace.is_between(steady.from, from, steady.to)
       invariant rates.keeps(period.rate, from.at, period.until) and are_right(legs, path, rates)
 
       if from.at >= period.until { period = rates.period(from.at, path.end().at) }
 
       // The basis comes from the whole steady stretch, since `to` may have been rounded.
       to = steady.reading_at(min(period.until, steady.to.at))
+      proof trace.never_goes_back(steady, from, to)
       stretch = Stretch { from, to }
       basis = basis_for(steady, period.rate.step)
       spec before = legs

@@ -56,3 +56,10 @@ pub proof fn corners_are_in_order(path: Trace) {
     every earlier in 0..later { leads_to(path.corners[earlier], path.corners[later]) }
   }
 }
+
+pub proof fn never_goes_back(steady: Stretch, earlier: Reading, later: Reading) {
+  require earlier == steady.from or is_between(steady.from, earlier, steady.to)
+  require is_between(steady.from, later, steady.to), earlier.at < later.at
+
+  claim earlier.odometer <= later.odometer
+}
