@@ -1,4 +1,5 @@
-// Proves that an extra reading along a stretch of constant speed leaves a trace as it was.
+// Proves that a trace agrees with its readings, and that an extra reading along a stretch of
+// constant speed leaves it as it was.
 part of trace
 
 // Whether `more` is `readings` with one more at `index`, which agrees with the constant speed
@@ -62,4 +63,75 @@ pub proof fn never_goes_back(steady: Stretch, earlier: Reading, later: Reading) 
   require is_between(steady.from, later, steady.to), earlier.at < later.at
 
   claim earlier.odometer <= later.odometer
+}
+
+// Dropping readings never moves the car: each corner is a reading, and each reading is exactly on
+// the way from one corner to the next.
+pub proof fn corners_agree_with_readings(readings: [Reading]) {
+  require is_possible(readings)
+  decreases readings.size
+
+  claim every corner in corners_of(readings) { readings.has(corner) }
+  claim every reading in readings { is_along(corners_of(readings), reading) }
+  claim are_in_order(corners_of(readings))
+
+  spec earlier = readings[..readings.size - 1]
+  spec next = readings[readings.size - 1]
+  prove corners_of(readings) == extended(corners_of(earlier), next)
+  if earlier.size > 0 {
+    corners_agree_with_readings(earlier)
+    ends_with_last(earlier)
+    extends_in_order(corners_of(earlier), next)
+    prove every reading in earlier { is_along(corners_of(readings), reading) } by {
+      stays_along(corners_of(earlier), next, reading)
+    }
+  }
+}
+
+spec fn is_along(corners: [Reading], reading: Reading) -> Bool {
+  corners.first() == reading
+    or any i in 1..corners.size { is_on_the_way(corners[i - 1], reading, corners[i]) }
+}
+
+spec fn are_in_order(corners: [Reading]) -> Bool {
+  every i in 1..corners.size { leads_to(corners[i - 1], corners[i]) }
+}
+
+spec fn can_extend(corners: [Reading], next: Reading) -> Bool {
+  are_in_order(corners) and corners.last() is some(last) and (last == next or leads_to(last, next))
+}
+
+proof fn extends_in_order(corners: [Reading], next: Reading) {
+  require can_extend(corners, next)
+
+  spec longer = extended(corners, next)
+
+  claim are_in_order(longer) and is_along(longer, next)
+  claim every corner in longer { corner == next or corners.has(corner) }
+
+  if longer.size > 1 {
+    prove is_on_the_way(longer[longer.size - 2], next, longer[longer.size - 1])
+  }
+}
+
+proof fn stays_along(corners: [Reading], next: Reading, reading: Reading) {
+  require can_extend(corners, next), is_along(corners, reading)
+
+  spec longer = extended(corners, next)
+
+  claim is_along(longer, reading)
+
+  prove every i in 1..corners.size {
+    if is_on_the_way(corners[i - 1], reading, corners[i]) {
+      is_on_the_way(longer[i - 1], reading, longer[i])
+    }
+  } by {
+    if longer[i] != corners[i] { stays_on_the_way(corners[i - 1], reading, corners[i], next) }
+  }
+}
+
+proof fn stays_on_the_way(a: Reading, reading: Reading, b: Reading, c: Reading) {
+  require a.at < b.at < c.at, is_straight(a, b, c), is_on_the_way(a, reading, b)
+
+  claim is_on_the_way(a, reading, c)
 }
