@@ -1,0 +1,92 @@
+// Lists and prints the steps of trips whose numbers aren't round, and may be as large as their
+// types allow. That `replay` can't panic is proved, but that these can't is only tested here.
+import ./countdown { Charging }
+import ./fare { Receipt, Trip }
+import ./printing
+import ./route { Crossing }
+import ./samples { after, city_tariff }
+import ./tariff { Rate, StepSize, Tariff }
+import ./trace { Reading }
+import ./units { Distance }
+
+type Micros = Int where 1 <= it <= 200_000_000_000  // a little over two days
+
+// The car may leave or enter the country partway through a drive.
+data Drive { micros: Micros, odometer: Distance, crosses_after: Micros }
+
+data Case {
+  town: StepSize,
+  country: StepSize,
+  allowance: Distance,
+  charging: Charging,
+  drives: List<Drive>,
+}
+
+data Enough {}
+
+fn Case.tariff(self) -> Tariff {
+  Tariff {
+    ..city_tariff(),
+    rates: [
+      Rate { name: "country", zones: ["country"], opening_fare: 4, step: @country },
+      Rate { name: "town", opening_fare: 3, allowance: @allowance, step: @town },
+    ],
+    charge_steps: @charging,
+  }
+}
+
+fn Case.trip(self) -> Trip {
+  odometers = @drives.map(drive => drive.odometer).sorted()
+  var at = after(0)
+  var trip = Trip {
+    distance_unit: :km,
+    readings: [Reading { at, odometer: 0 }],
+    start_zone: "center",
+  }
+
+  for index, drive in @drives {
+    if drive.crosses_after <= drive.micros {
+      into = if trip.crossings.size % 2 == 0 { "country" } else { "center" }
+      trip.crossings.push(Crossing { at: at + drive.crosses_after * 1us, into })
+    }
+
+    at += drive.micros * 1us
+    trip.readings.push(Reading { at, odometer: odometers[index] })
+  }
+
+  trip
+}
+
+// Checks the first thousand steps, since there may be billions.
+fn check_steps(receipt: Receipt) {
+  var last = receipt.trace.start(), leg_index = 0, in_earlier_legs = 0
+  receipt.each_step(step => {
+    while step.number - in_earlier_legs > receipt.meter.legs[leg_index].step_count() {
+      in_earlier_legs += receipt.meter.legs[leg_index].step_count()
+      leg_index += 1
+    }
+
+    stretch = receipt.meter.legs[leg_index].leg.stretch
+    expect stretch.from.at < step.reading.at <= stretch.to.at
+    expect stretch.from.odometer <= step.reading.odometer <= stretch.to.odometer
+    expect last.at <= step.reading.at and last.odometer <= step.reading.odometer
+    last = step.reading
+    if step.number == 1000 { fail Enough {} }
+  }) catch Enough(_) {}
+}
+
+test "whatever the numbers, the steps are in order and each falls in its own leg" (case: Case) {
+  receipt = fare.replay(case.tariff(), case.trip()) catch units.TooLarge(_) { return }
+  check_steps(receipt)
+  expect printing.receipt_text(receipt).ends_with(" {receipt.total}\n")
+}
+
+test "a step can fall on the largest odometer reading" {
+  most = units.Length.units(Int.max_value())
+  step = StepSize { price: 0.01, distance: most, seconds: 60 }
+  drives: List<Drive> = [Drive { micros: 1, odometer: most, crosses_after: 2 }]
+  case = Case { town: step, country: step, allowance: 0, charging: :when_completed, drives }
+  var text = ""
+  printing.write_steps(fare.replay(case.tariff(), case.trip()), line => text.add(line))
+  expect text.lines()[1..] == ["   1  12:00:00  9223372036854.776     3.01  distance  town"]
+}
