@@ -56,8 +56,9 @@ pub fn split(path: Trace, rates: Schedule) -> List<Leg> {
     steady = Stretch { from: path.corners[index - 1], to: path.corners[index] }
     while from.at < steady.to.at {
       invariant runs_between(legs, path.start(), from) and steady.from.at <= from.at
-      invariant if from.at >= steady.to.at { from == steady.to }
       invariant from == steady.from or trace.is_between(steady.from, from, steady.to)
+
+      // `period` may be left over from an earlier piece, but it's right for as long as it lasts.
       invariant rates.keeps(period.rate, from.at, period.until) and are_right(legs, path, rates)
 
       if from.at >= period.until { period = rates.period(from.at, path.end().at) }

@@ -50,9 +50,8 @@ pub fn Schedule.period(self, at: Moment, limit: Moment) -> Period {
   if @local_time.next_change(at) is some(clock_change) { until = min(until, clock_change) }
 
   spec latest = until
-  for index, each in @rates {
+  for each in @rates {
     invariant until <= latest and (at < until or limit <= at)
-    invariant every earlier in @rates[..index] { all_last(earlier.hours, clock, until - at) }
 
     spec so_far = until
     for position, hours in each.hours {

@@ -153,7 +153,6 @@ fn require_distinct(names: [Text]) {
   var seen = Set<Text>()
   for index, name in names {
     invariant every each: Text { seen.has(each) == names[..index].has(each) }
-    invariant are_distinct(names[..index])
 
     if seen.has(name) { fail Problem.repeated_name(name) }
     seen.add(name)

@@ -5,16 +5,6 @@ spec fn most_for(all_legs: [Leg]) -> Int {
   all_legs.sum(leg => leg.amount() * leg.step.price.units)
 }
 
-proof fn most_for_grows(all_legs: [Leg], index: Int) {
-  require 0 <= index < all_legs.size
-
-  spec leg = all_legs[index]
-
-  claim most_for(all_legs[..index + 1])
-    == most_for(all_legs[..index]) + leg.amount() * leg.step.price.units
-  claim most_for(all_legs[..index + 1]) <= most_for(all_legs)
-}
-
 proof fn legs_cost_at_most(all_legs: [Leg], path: Trace, rates: Schedule, opening: Rate) {
   require legs.runs_between(all_legs, path.start(), path.end()),
     legs.are_right(all_legs, path, rates)
@@ -25,14 +15,11 @@ proof fn legs_cost_at_most(all_legs: [Leg], path: Trace, rates: Schedule, openin
 
   spec dearest = rates.rates.sum(rate => rate.step.price.units)
   prove every leg in all_legs { leg.step.price.units <= dearest } by {
-    prove leg.charges(leg.stretch.from.at)
     prove rates.rate_at(leg.stretch.from.at) is some(rate)
       and rates.rates.has(rate)
       and rate.step == leg.step
   }
 
-  prove rates.rates.has(opening)
-  prove opening.opening_fare.units <= rates.rates.sum(rate => rate.opening_fare.units)
   fits_in_span(all_legs, path.start(), path.end(), dearest)
 }
 
@@ -45,8 +32,6 @@ proof fn fits_in_span(all_legs: [Leg], start: Reading, end: Reading, dearest: In
 
   if all_legs.last() is some(last) {
     fits_in_span(all_legs[..all_legs.size - 1], start, last.stretch.from, dearest)
-    prove 0 <= last.amount() <= span(last.stretch.from, end)
-    prove last.amount() * last.step.price.units <= dearest * span(last.stretch.from, end)
   }
 }
 

@@ -40,9 +40,9 @@ proof fn joining_keeps_them_right(
 
   claim whole.has_rate_in_force(rates) and whole.follows(path)
 
-  prove first.charges(first.stretch.from.at) and second.charges(second.stretch.from.at)
-
   rates.name_settles_rate(first.stretch.from.at, second.stretch.from.at)
+
+  // The two share a rate's name, so they share its step too.
   prove first.step == second.step
 }
 

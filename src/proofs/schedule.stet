@@ -24,9 +24,7 @@ proof fn rate_lasts(
   claim schedule.rate_at(later) == schedule.rate_at(at)
 
   spec in_zone = schedule.route.zone_during(at)
-  prove schedule.route.zone_during(later) == in_zone
   spec later_clock = clock + (later - at)
-  prove later_clock.micros() == later.micros() + offset.seconds * 1_000_000
   prove every rate in schedule.rates {
     rate.is_for(in_zone, later_clock.micros()) == rate.is_for(in_zone, clock.micros())
   } by {

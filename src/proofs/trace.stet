@@ -30,7 +30,6 @@ pub proof fn extra_reading_is_dropped(readings: [Reading], more: [Reading], inde
   ends_with_last(readings[..index])
   extends_alike(corners_of(readings[..index]), extra, b)
   prove corners_of(more[..index + 1]) == extended(corners_of(readings[..index]), extra)
-  prove corners_of(more[..index + 2]) == extended(corners_of(more[..index + 1]), b)
 }
 
 proof fn stays_between(a: Reading, extra: Reading, b: Reading) {
@@ -77,11 +76,8 @@ pub proof fn corners_agree_with_readings(readings: [Reading]) {
 
   spec earlier = readings[..readings.size - 1]
   spec next = readings[readings.size - 1]
-  prove corners_of(readings) == extended(corners_of(earlier), next)
   if earlier.size > 0 {
     corners_agree_with_readings(earlier)
-    ends_with_last(earlier)
-    extends_in_order(corners_of(earlier), next)
     prove every reading in earlier { is_along(corners_of(readings), reading) } by {
       stays_along(corners_of(earlier), next, reading)
     }
@@ -99,19 +95,6 @@ spec fn are_in_order(corners: [Reading]) -> Bool {
 
 spec fn can_extend(corners: [Reading], next: Reading) -> Bool {
   are_in_order(corners) and corners.last() is some(last) and (last == next or leads_to(last, next))
-}
-
-proof fn extends_in_order(corners: [Reading], next: Reading) {
-  require can_extend(corners, next)
-
-  spec longer = extended(corners, next)
-
-  claim are_in_order(longer) and is_along(longer, next)
-  claim every corner in longer { corner == next or corners.has(corner) }
-
-  if longer.size > 1 {
-    prove is_on_the_way(longer[longer.size - 2], next, longer[longer.size - 1])
-  }
 }
 
 proof fn stays_along(corners: [Reading], next: Reading, reading: Reading) {
