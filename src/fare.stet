@@ -177,7 +177,7 @@ fn run_meter(prices: Tariff, path: Trace, zones: Route) -> Meter {
     invariant running.opens_at(opening, prices.charge_steps)
     invariant running.fare.units <= opening.opening_fare.units + most_for(all_legs[..index])
 
-    running.advance(leg)
+    running = running.advance(leg)
   }
 
   running

@@ -72,35 +72,45 @@ pub fn Meter.new(opening: Rate, charging: Charging) -> Meter {
   }
 }
 
-// Runs the meter through the next leg. If that fails, the meter is left as it was.
-pub fn Meter.advance(edit self, leg: Leg) {
-  claim @fare >= old @fare and @opening_fare == old @opening_fare
-  claim (@fare - old @fare).units == 0 or (@fare - old @fare).units % leg.step.price.units == 0
-  claim if succeeds {
-    @legs.map(each => each.leg) == (old @legs).map(each => each.leg) + [leg]
-  }
-
-  claim if fails { identical(self, old self) }
-
+// Runs the meter through the next leg. It takes the meter, so that a failure can't leave one whose
+// countdown is ahead of its legs.
+pub fn Meter.advance(take self, leg: Leg) -> Meter {
   // A step takes at least a microsecond or a millionth, which limits what the leg can cost.
   spec most = old @fare.units + leg.amount() * leg.step.price.units
 
-  claim @fare.units <= most
   claim if most <= Int.max_value() { succeeds }
+  claim if succeeds { old @fare.units <= result.fare.units <= most }
+  claim if succeeds {
+    result.opening_fare == old @opening_fare
+      and result.opening_rate == old @opening_rate
+      and result.allowance == old @allowance
+      and result.countdown.charging == old @countdown.charging
+  }
 
-  var next = @countdown
-  steps = next.spend(leg.amount(), leg.step_size())
+  claim if succeeds {
+    rise = (result.fare - old @fare).units
+    rise == 0 or rise % leg.step.price.units == 0
+  }
+
+  claim if succeeds {
+    result.legs.map(each => each.leg) == (old @legs).map(each => each.leg) + [leg]
+  }
+
+  spec before = @countdown
   spec progress = progress_after(@allowance, @legs)
-  spec count = steps?.count else 0
-  proof next.keeps_pace(@countdown, progress, steps_in(@legs), leg.amount(), leg.step_size(), count)
-  proof next.has_charged_what_is_due(
+  spec charged = steps_in(@legs)
+
+  steps = @countdown.spend(leg.amount(), leg.step_size())
+  count = steps?.count else 0
+  proof @countdown.keeps_pace(before, progress, charged, leg.amount(), leg.step_size(), count)
+  proof @countdown.has_charged_what_is_due(
     progress.plus(leg.amount(), leg.step_size()),
-    steps_in(@legs) + count,
+    charged + count,
   )
 
-  @fare = units.add(@fare, units.times(leg.step.price, steps?.count else 0))
-  @countdown = next
+  @fare = units.add(@fare, units.times(leg.step.price, count))
   @legs.push(MeteredLeg { leg, steps, fare_after: @fare })
+  self
 }
 
 pub fn MeteredLeg.step_count(self) -> Int { @steps?.count else 0 }

@@ -8,7 +8,7 @@ fn steps_of(readings: [Reading], crossings: [Crossing] = []) -> List<(Reading, B
   path = Trace.new(readings)
   zones = Route.new(city.zones, "center", crossings, path.start().at, path.end().at)
   var meter = Meter.new(city.rates[2], :when_completed)
-  for leg in legs.split(path, Schedule.new(city, zones)) { meter.advance(leg) }
+  for leg in legs.split(path, Schedule.new(city, zones)) { meter = meter.advance(leg) }
 
   var steps = List<(Reading, Basis, Money)>()
   meter.each_step(path, step => steps.push((step.reading, step.basis, step.fare)))
@@ -46,15 +46,14 @@ test "a step that's completed just as the rate changes has the old price" {
     == [(reading(75, 0.75), :distance, 3.40)]
 }
 
-test "a leg that costs too much leaves the meter as it was" {
+test "a leg that costs too much can't spoil the caller's meter" {
   day = city_tariff().rates[2]
   stretch = trace.Stretch { from: reading(0, 0), to: reading(60, 0.8) }
   leg = Leg { stretch, rate_name: day.name, step: day.step, basis: :distance }
   var dear = copy leg
   dear.step.price = Money.units(Int.max_value())
 
-  var meter = Meter.new(day, :when_completed)
+  meter = Meter.new(day, :when_completed)
   expect meter.advance(dear) fails units.TooLarge {}
-  meter.advance(leg)
-  expect meter.fare == 3.40
+  expect meter.advance(leg).fare == 3.40
 }
