@@ -22,9 +22,11 @@ SPEC.md is a brief, so these were decided here.
 - The odometer at a change of rate is rounded down to a millionth of the unit. The remainder goes to the next leg.
 - A reading that's off the steady line, even just by the logger's rounding, counts as a change of speed.
 - Time is kept to the microsecond, and anything finer is dropped.
+- A leap second, 23:59:60, is read as the first second of the next day, so readings within it can be refused as out of order.
 - A repeated reading is accepted. A trip of one reading costs the opening fare.
 - A crossing has to lie between the first reading and the last, and to enter a different zone. Crossings at one moment happen in the order given.
 - A crossing at the first reading affects the opening rate, but the pickup is still in `start_zone`. One at the last reading sets the drop-off zone.
 - A trip is refused if no rate covers some moment of it, even if it has a fixed fare.
 - Tolls, zone charges, extras and fixed fares are the same at all hours. If several tolls match a crossing, all are charged.
 - A tariff is refused if two fixed fares cover the same journey, or if two zones, two rates or two charges share a name.
+- A trip is refused if its total or its metered fare is too large to count, which is above about 92 quadrillion.

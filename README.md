@@ -25,7 +25,7 @@ Build it with `stet build`, and then:
 
     Charged 14.00, which is 1.20 too much.
 
-`--steps` also lists when and where each step of the meter was charged. The exit code is 1 if `--charged` differs from the total, 2 if the input is refused, and otherwise 0, unless output is lost.
+`--steps` also lists when and where each step of the meter was charged. The exit code is 1 if `--charged` differs from the total, 2 if the input is refused, 3 if output is lost, and otherwise 0.
 
 ## The library
 
@@ -72,19 +72,30 @@ pub fn show(tariff_json: Str, trip_json: Str) {
 
 ## What's proved
 
-These hold for every trip that gets a receipt.
+These hold for every receipt that `fare.replay` returns.
 
-- **No moment is charged for both time and distance.** Each moment of the trip is in exactly one leg, which has one basis. A leg earns no more steps than its own time or distance pays for, apart from one that was partly run up before it.
-- **The meter rises only in whole steps, and never falls.** Its fare is the opening fare plus a whole number of each leg's step price.
+- **No moment is charged for both time and distance.** Each moment of the trip is in exactly one leg. The leg is charged by time if the car was crawling at that moment, and otherwise by distance. It ends where the readings put the car, to the millionth below.
+- **Each moment has the right rate:** the first that's for the car's zone and the local time, by its hours, days and dates. The opening fare and the allowance are those of the first moment's rate.
+- **The meter has exactly the steps that are due, so nothing is lost or added when the rate changes.** Count each leg's time or distance as an exact fraction of its own rate's step, add them up, and take off the allowance. After every leg, the steps so far are that sum rounded down, or up for `when_begun`, and none while it's negative.
+- **The meter rises only in whole steps, and never falls.** The fare after a leg is the fare before it plus its steps at its price, from the opening fare to the meter's. The meter's list of single steps has each one in order, one step's price above the one before, and ends at the meter's fare.
 - **An extra reading along a stretch of constant speed changes nothing** on the receipt.
-- **The count toward the next step loses nothing and gains nothing,** whatever amounts and step sizes it's given, and no step is counted early or left uncounted. That the meter gives it the right ones is only tested.
-- **The total is the fixed fare or else the meter, plus the receipt's lines.** Each line is its count times its price, or nothing if it's marked as included.
-- **The readings are accepted exactly when they're possible:** there is at least one, neither time nor the odometer runs backward, and no moment has two different readings.
+- **The bill has every toll, zone charge and extra that's owed, and no others,** each with its count and the tariff's price. It has a fixed fare just when the tariff has one from the pickup's zone to the drop-off's, and no journey has two.
+- **The total is the fixed fare or else the meter, plus the receipt's lines.** Each line is its count times its price, or nothing if there's a fixed fare that lists it as included.
+
+These hold for every tariff and trip that it's given.
+
+- **A record that can't be true is refused.** There has to be a reading, neither time nor the odometer may run backward, and no moment may have two different readings. Crossings have to be in order, within the trip, and each into a different zone.
+- **So is a trip that the tariff can't price:** one in another unit, with an unknown zone or extra, or with a moment that no rate covers. So is a tariff with an unknown time zone, a name that's unknown or repeated, or fixed fares that overlap.
+- **Any other trip gets a receipt, unless its amounts are huge.** The proof needs a generous estimate of the fare to fit in 64 bits. That covers, for example, any trip of up to a day and 1,000 km or miles, if the rates' step prices add up to at most a million, and the opening fares, fixed fares and charges owed to at most a trillion.
+- **It never panics.** That leaves out running out of memory, or out of stack in the arithmetic of very large integers. That it finishes isn't proved.
+
+The proofs begin at a `Tariff` and a `Trip`, and end at the `Receipt` and its meter's list of steps. They take the local time from a copy of the tz database that's built into the program.
 
 ## What's only tested
 
-- The rate and the basis that each leg gets, the allowance, and the time and running fare of each listed step. These are compared with a simple meter that runs a second at a time, on generated tariffs and trips.
-- Weekdays, dates and clock changes, which charges and fixed fare apply, the checks on tariffs and crossings, reading the files and printing. These have example tests.
+- The moment and the odometer reading of each listed step, and that `Receipt.each_step` passes on the meter's whole list. These are compared with a simple meter that runs a second at a time, on generated tariffs and trips.
+- That listing the steps and printing don't panic, on generated numbers of any size. Their indexes and sums are checked at run time.
+- Reading the files, the printed receipt, the reason that's given for a refusal, and the exit codes. These have example tests.
 - Size. A week of readings, one a second, takes about a second and under 400 MB.
 
-Some indexes and internal preconditions are checked at run time. Time zones come from a copy of the tz database that's built into the program.
+In case a claim misstates its rule, the fare, the rates and the bill are also compared with simple models that share no code with the library.
