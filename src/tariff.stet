@@ -85,20 +85,21 @@ Problem is Shown {
 pub fn Tariff.validate(self) {
   claim succeeds == @is_consistent()
 
-  require_distinct(@zones)
-  require_distinct(@rates.map(rate => rate.name))
+  zones = distinct(@zones)
+  _ = distinct(@rates.map(rate => rate.name))
   for rate in @rates {
-    for name in rate.zones { @require_zone(name) }
+    for name in rate.zones { require_zone(zones, name) }
   }
 
-  require_distinct(@charge_names())
-  for charge in @zone_charges { @require_zone(charge.zone) }
+  charges = distinct(@charge_names())
+  for charge in @zone_charges { require_zone(zones, charge.zone) }
   for toll in @tolls {
-    if toll.from is some(from) { @require_zone(from) }
-    @require_zone(toll.to)
+    if toll.from is some(from) { require_zone(zones, from) }
+    require_zone(zones, toll.to)
   }
 
-  for fixed in @fixed_fares { @validate_fixed_fare(fixed) }
+  fare_counts = count_by_journey(@fixed_fares)
+  for fixed in @fixed_fares { fixed.validate(zones, charges, fare_counts) }
 }
 
 pub fn Tariff.fixed_fare(self, pickup: Str, dropoff: Str) -> FixedFare? {
@@ -122,19 +123,37 @@ pub fn FixedFare.applies(self, pickup: Str, dropoff: Str) -> Bool {
   (@from == pickup and @to == dropoff) or (@both_ways and @from == dropoff and @to == pickup)
 }
 
-fn Tariff.validate_fixed_fare(self, fixed: FixedFare) {
-  claim succeeds == @allows(fixed)
+// The zones of a pickup and a drop-off.
+type Journey = (Text, Text)
 
-  @require_zone(fixed.from)
-  @require_zone(fixed.to)
-  for name in fixed.includes {
-    if not @charge_names().has(name) { fail Problem.unknown_charge(name) }
+fn FixedFare.validate(self, zones: Set<Text>, charges: Set<Text>, fare_counts: Map<Journey, Int>) {
+  require_zone(zones, @from)
+  require_zone(zones, @to)
+  for name in @includes {
+    if not charges.has(name) { fail Problem.unknown_charge(name) }
   }
 
   // If two fares overlap, one of them also applies in the direction that the other is written in.
-  if @fixed_fares.count(other => other.applies(fixed.from, fixed.to)) > 1 {
-    fail Problem.two_fixed_fares(fixed.from, fixed.to)
+  if fare_counts.get((@from, @to)) != 1 { fail Problem.two_fixed_fares(@from, @to) }
+}
+
+// How many of the fares apply to each journey that has any.
+fn count_by_journey(fares: [FixedFare]) -> Map<Journey, Int> {
+  claim every from: Text, to: Text {
+    (result.get((from, to)) else 0) == fares.count(fixed => fixed.is_for(from, to))
   }
+
+  var counts = Map<Journey, Int>()
+  for index, fixed in fares {
+    invariant every from: Text, to: Text {
+      (counts.get((from, to)) else 0) == fares[..index].count(each => each.is_for(from, to))
+    }
+
+    counts.increment((fixed.from, fixed.to))
+    if fixed.both_ways and fixed.from != fixed.to { counts.increment((fixed.to, fixed.from)) }
+  }
+
+  counts
 }
 
 fn Tariff.charge_names(self) -> List<Text> {
@@ -143,12 +162,16 @@ fn Tariff.charge_names(self) -> List<Text> {
     + @extras.map(extra => extra.name)
 }
 
-fn Tariff.require_zone(self, name: Str) {
-  if not @zones.has(name) { fail Problem.unknown_zone(name) }
+fn require_zone(zones: Set<Text>, name: Str) {
+  if not zones.has(name) { fail Problem.unknown_zone(name) }
 }
 
-fn require_distinct(names: [Text]) {
+// The names as a set. Fails if one is given twice.
+fn distinct(names: [Text]) -> Set<Text> {
   claim succeeds == are_distinct(names)
+  claim if succeeds {
+    every each: Text { result.has(each) == names.has(each) }
+  }
 
   var seen = Set<Text>()
   for index, name in names {
@@ -157,6 +180,8 @@ fn require_distinct(names: [Text]) {
     if seen.has(name) { fail Problem.repeated_name(name) }
     seen.add(name)
   }
+
+  seen
 }
 
 // Whether every name is given once, every name that's used is given, and no fixed fares overlap.
