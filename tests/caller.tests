@@ -1,0 +1,89 @@
+// Does what README.md offers a caller. This imports the library by its name, so it sees only what
+// another program would.
+import time { TimeOfDay }
+import taxi_fare {
+  Crossing,
+  Extra,
+  FixedFare,
+  Hours,
+  Rate,
+  Reading,
+  StepSize,
+  Tariff,
+  Toll,
+  Trip,
+  ZoneCharge,
+}
+
+// A time counted from noon UTC on Thursday, 7 January 2027.
+fn after(seconds: Int) -> Moment {
+  (time.parse("2027-01-07T12:00:00Z") else never) + seconds * 1s
+}
+
+fn tariff() -> Tariff {
+  daytime = Hours { until: TimeOfDay { hour: 18, minute: 0, second: 0, ms: 0 }, days: [:thu] }
+  step = StepSize { price: 0.40, distance: 0.5, seconds: 60 }
+  Tariff {
+    currency: "GBP",
+    distance_unit: :km,
+    time_zone: "Europe/London",
+    zones: ["town", "airport"],
+    rates: [Rate { name: "day", hours: [daytime], opening_fare: 3, step }],
+    charge_steps: :when_begun,
+    tolls: [Toll { name: "Bridge", to: "airport", price: 2 }],
+    zone_charges: [ZoneCharge { name: "Rank", zone: "town", on: :pickup, price: 1 }],
+    extras: [Extra { name: "Bag", price: 0.50 }],
+    fixed_fares: [FixedFare { name: "Flat", from: "town", to: "airport", price: 20 }],
+  }
+}
+
+fn trip() -> Trip {
+  Trip {
+    distance_unit: :km,
+    readings: [Reading { at: after(0), odometer: 10 }, Reading { at: after(100), odometer: 11 }],
+    start_zone: "town",
+    crossings: [Crossing { at: after(50), into: "airport" }],
+    extras: Map.of_pairs([("Bag", 2)]),
+  }
+}
+
+test "a caller can build a tariff and a trip, and read every part of the receipt" {
+  receipt = taxi_fare.replay(tariff(), trip())
+  expect receipt.total == 24 and receipt.fixed_fare?.name == "Flat"
+  expect receipt.lines.map(line => (line.charge.name, line.amount))
+    == [("Bridge", 2), ("Rank", 1), ("Bag", 1)]
+  expect receipt.tariff == tariff()
+  expect receipt.trace.end().odometer == 11 and receipt.route.end_zone() == "airport"
+  expect receipt.meter.fare == 3.80
+  expect receipt.meter.legs.map(each => (each.leg.stretch.length(), each.step_count())) == [(1, 2)]
+
+  var fares = List<taxi_fare.Money>()
+  receipt.each_step(step => fares.push(step.fare))
+  expect fares == [3.40, 3.80]
+}
+
+test "a caller can print the receipt, its steps and a verdict" {
+  receipt = taxi_fare.replay(tariff(), trip())
+  expect taxi_fare.receipt_text(receipt).ends_with(" 24.00\n")
+  expect taxi_fare.verdict(receipt, 25) == "Charged 25.00, which is 1.00 too much."
+
+  var steps = ""
+  taxi_fare.write_steps(receipt, line => steps.add(line))
+  expect steps.ends_with("3.80  distance  day\n")
+}
+
+test "a caller can tell each kind of refusal from the others" {
+  expect taxi_fare.replay(Tariff { ..tariff(), time_zone: "Moon" }, trip())
+    fails taxi_fare.TariffProblem.unknown_time_zone("Moon")
+  expect taxi_fare.replay(Tariff { ..tariff(), rates: [] }, trip()) fails taxi_fare.NoRate { .. }
+  expect taxi_fare.replay(tariff(), Trip { ..trip(), readings: [] })
+    fails taxi_fare.ReadingProblem.no_readings
+  expect taxi_fare.replay(tariff(), Trip { ..trip(), start_zone: "airport" })
+    fails taxi_fare.RouteProblem.already_there(0)
+  expect taxi_fare.replay(tariff(), Trip { ..trip(), distance_unit: :mi })
+    fails taxi_fare.WrongUnit { .. }
+  expect taxi_fare.replay(Tariff { ..tariff(), extras: [] }, trip())
+    fails taxi_fare.UnknownExtra { name: "Bag" }
+  expect taxi_fare.replay(tariff(), Trip { ..trip(), extras: Map.of_pairs([("Bag", 1 << 62)]) })
+    fails taxi_fare.TooLarge {}
+}
