@@ -4,9 +4,9 @@ A library that checks a disputed taxi fare against what the car recorded, and a 
 
 ## The command
 
-Build it with `stet build`, and then:
+Build it with `stet build src/taxi-fare/main.stet -o tmp/taxi-fare`, and then:
 
-    $ tmp/main examples/tariff.json examples/trip.json --charged 14.00
+    $ tmp/taxi-fare examples/tariff.json examples/trip.json --charged 14.00
     Pickup    center   2027-01-07 21:55:00 GMT  48210.000 km
     Drop-off  suburbs  2027-01-07 22:02:00 GMT  48212.700 km
 
@@ -29,18 +29,16 @@ Build it with `stet build`, and then:
 
 ## The library
 
-`fare.replay` takes a `Tariff` and a `Trip`, and returns a `Receipt` or fails with the reason. It does no input or output. From a module in src/:
+`taxi_fare.replay` takes a `Tariff` and a `Trip`, and returns a `Receipt` or fails with the reason. It does no input or output. [taxi_fare.stet](taxi_fare.stet) lists the whole interface. In your own project, run `stet add DIR cabs/taxi_fare`, with this folder as DIR and any scope in place of `cabs`. Then:
 
 ```stet
 import json
-import ./fare { Trip }
-import ./printing
-import ./tariff { Tariff }
+import cabs/taxi_fare { Tariff, Trip }
 
 pub fn show(tariff_json: Str, trip_json: Str) {
   prices = json.decode_strict<Tariff>(tariff_json)
-  receipt = fare.replay(prices, json.decode_strict<Trip>(trip_json))
-  Console.print(printing.receipt_text(receipt))
+  receipt = taxi_fare.replay(prices, json.decode_strict<Trip>(trip_json))
+  Console.print(taxi_fare.receipt_text(receipt))
   receipt.each_step(step => Console.print("{step.reading.at}: {step.fare}"))
 }
 ```
@@ -72,7 +70,7 @@ pub fn show(tariff_json: Str, trip_json: Str) {
 
 ## What's proved
 
-These hold for every receipt that `fare.replay` returns.
+These hold for every receipt that `replay` returns.
 
 - **No moment is charged for both time and distance.** Each moment of the trip is in exactly one leg. The leg is charged by time if the car was crawling at that moment, and otherwise by distance. It ends where the readings put the car, to the millionth below.
 - **Each moment has the right rate:** the first that's for the car's zone and the local time, by its hours, days and dates. The opening fare and the allowance are those of the first moment's rate.

@@ -113,7 +113,9 @@ pub fn replay(prices: Tariff, trip: Trip) -> Receipt {
 }
 
 // Visits every step of the meter in order.
-pub fn Receipt.each_step<E>(self, visit: fn(Step) fails E) { @meter.each_step(@trace, visit) }
+pub fn Receipt.each_step<E>(self, visit: fn(Step) fails E) fails E {
+  @meter.each_step(@trace, visit)
+}
 
 fn price(prices: Tariff, path: Trace, zones: Route, extras: Map<Text, Count>) -> Receipt {
   proved require prices.is_consistent()

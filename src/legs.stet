@@ -107,7 +107,7 @@ pub spec fn are_right(legs: [Leg], path: Trace, rates: Schedule) -> Bool {
   every leg in legs { leg.has_rate_in_force(rates) and leg.follows(path) }
 }
 
-pub spec fn Leg.has_rate_in_force(self, rates: Schedule) -> Bool {
+internal spec fn Leg.has_rate_in_force(self, rates: Schedule) -> Bool {
   every moment: Moment {
     if @charges(moment) {
       rates.rate_at(moment) is some(rate) and rate.name == @rate_name and rate.step == @step

@@ -56,7 +56,7 @@ pub data MeteredLeg { leg: Leg, steps: Steps?, fare_after: Price }
 // One rise of the meter, to `fare`. Steps are numbered from 1.
 pub data Step { number: Int, reading: Reading, rate_name: Str, basis: Basis, fare: Money }
 
-pub fn Meter.new(opening: Rate, charging: Charging) -> Meter {
+internal fn Meter.new(opening: Rate, charging: Charging) -> Meter {
   claim result.opening_fare == opening.opening_fare and result.legs.is_empty()
   claim result.opens_at(opening, charging)
 
@@ -74,7 +74,7 @@ pub fn Meter.new(opening: Rate, charging: Charging) -> Meter {
 
 // Runs the meter through the next leg. It takes the meter, so that a failure can't leave one whose
 // countdown is ahead of its legs.
-pub fn Meter.advance(take self, leg: Leg) -> Meter {
+internal fn Meter.advance(take self, leg: Leg) -> Meter {
   // A step takes at least a microsecond or a millionth, which limits what the leg can cost.
   spec most = old @fare.units + leg.amount() * leg.step.price.units
 
@@ -116,7 +116,7 @@ pub fn Meter.advance(take self, leg: Leg) -> Meter {
 pub fn MeteredLeg.step_count(self) -> Int { @steps?.count else 0 }
 
 // Visits every step in order. `path` has to be the trace that the legs were cut from.
-pub fn Meter.each_step<E>(self, path: Trace, visit: fn(Step) fails E) {
+internal fn Meter.each_step<E>(self, path: Trace, visit: fn(Step) fails E) {
   // Each step has the next number, and raises the fare by one step of the leg that it falls in.
   claim before list_step(step, _) {
     step.number == list_step.calls.size + 1

@@ -9,13 +9,13 @@ import ./units { Length, Price }
 
 // Where the trip went, what the meter did on each leg, and the bill.
 pub fn receipt_text(receipt: Receipt) -> Text {
-  local_time = receipt.tariff.local_time()
+  local_time = local_time_of(receipt)
   [ends_table(receipt, local_time), legs_table(receipt, local_time), bill_table(receipt)].join("\n")
 }
 
 // Passes `add` a heading, and then a line for each step. There may be too many to hold at once.
 pub fn write_steps<E>(receipt: Receipt, add: fn(Str) fails E) {
-  local_time = receipt.tariff.local_time()
+  local_time = local_time_of(receipt)
   add(step_row("Step", "At", "Odometer", "Meter", "By", "Rate"))
   receipt.each_step(step => {
     at = local_time.format("%T", step.reading.at)
@@ -35,6 +35,10 @@ pub fn verdict(receipt: Receipt, charged: Price) -> Text {
   }
 
   "Charged {charged}, which is correct."
+}
+
+fn local_time_of(receipt: Receipt) -> zone.Zone {
+  receipt.tariff.local_time() catch _ { panic("replay refuses an unknown time zone") }
 }
 
 fn ends_table(receipt: Receipt, local_time: zone.Zone) -> Text {

@@ -22,7 +22,7 @@ pub type Route { pub readonly start_zone: Text, pub readonly crossings: List<Cro
   claim every i in 1..@crossings.size { @crossings[i - 1].at <= @crossings[i].at }
 
 // Checks the crossings of a trip that lasts from `start` to `end`, among the tariff's `zones`.
-pub fn Route.new(
+internal fn Route.new(
   zones: [Text],
   start_zone: Str,
   crossings: [Crossing],

@@ -82,7 +82,7 @@ Problem is Shown {
 
 // Refuses a tariff whose names don't agree. A misspelled zone would otherwise never match, and the
 // fare would be wrong with no sign of it.
-pub fn Tariff.validate(self) {
+internal fn Tariff.validate(self) {
   claim succeeds == @is_consistent()
 
   zones = distinct(@zones)
@@ -108,7 +108,7 @@ pub fn Tariff.fixed_fare(self, pickup: Str, dropoff: Str) -> FixedFare? {
   @fixed_fares.first_where(fixed => fixed.applies(pickup, dropoff))
 }
 
-pub fn Tariff.local_time(self) -> zone.Zone {
+internal fn Tariff.local_time(self) -> zone.Zone {
   tzdata.load(@time_zone) else fail Problem.unknown_time_zone(@time_zone)
 }
 

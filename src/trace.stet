@@ -27,7 +27,7 @@ pub type Trace { pub readonly corners: List<Reading> }
   claim @corners.size > 0
   claim every i in 1..@corners.size { leads_to(@corners[i - 1], @corners[i]) }
 
-pub fn Trace.new(readings: [Reading]) -> Trace {
+internal fn Trace.new(readings: [Reading]) -> Trace {
   claim succeeds == is_possible(readings)
   claim if succeeds { result.corners == corners_of(readings) }
   claim if succeeds {
@@ -61,7 +61,7 @@ pub fn Trace.start(self) -> Reading { @corners[0] }
 pub fn Trace.end(self) -> Reading { @corners[@corners.size - 1] }
 
 // Where the car was at a moment of the trip, rounded down to a millionth of the unit.
-pub fn Trace.reading_at(self, at: Moment) -> Reading {
+internal fn Trace.reading_at(self, at: Moment) -> Reading {
   require @start().at <= at <= @end().at
 
   index = @corners.partition_point(corner => corner.at < at)
@@ -70,7 +70,7 @@ pub fn Trace.reading_at(self, at: Moment) -> Reading {
 }
 
 // The first moment at which the odometer showed this much, to the microsecond.
-pub fn Trace.first_reaches(self, odometer: Distance) -> Moment {
+internal fn Trace.first_reaches(self, odometer: Distance) -> Moment {
   require odometer <= @end().odometer
 
   index = @corners.partition_point(corner => corner.odometer < odometer)
@@ -91,7 +91,7 @@ pub fn Stretch.duration(self) -> Duration { @to.at - @from.at }
 pub fn Stretch.length(self) -> Distance { @to.odometer - @from.odometer }
 
 // Where the car was at this moment, if its speed was constant.
-pub fn Stretch.reading_at(self, at: Moment) -> Reading {
+internal fn Stretch.reading_at(self, at: Moment) -> Reading {
   require @from.at <= at <= @to.at
 
   claim result.at == at

@@ -2,7 +2,7 @@
 # Adds the library to another program, as a taxi company would, and runs that program.
 set -eu
 
-library=$(cd "$(dirname "$0")/.." && pwd)
+library=$PWD
 folder=$(mktemp -d)
 trap 'rm -rf "$folder"' EXIT
 

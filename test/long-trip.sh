@@ -3,6 +3,13 @@
 # stops and starts at every reading, and the rate changes twice a day.
 set -eu
 
+# A package's scripts start in its folder, and have to build its command.
+folder=$(mktemp -d)
+trap 'rm -rf "$folder"' EXIT
+export PROGRAM="$folder/taxi-fare"
+stet build src/taxi-fare/main.stet -o "$PROGRAM"
+cd "$folder"
+
 cat > tariff.json <<'END'
 {
   "currency": "GBP", "distance_unit": "km", "time_zone": "Europe/London", "zones": ["city"],

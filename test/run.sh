@@ -1,6 +1,13 @@
 #!/bin/sh
-# Tests the output and exit codes of the built program, $PROGRAM. It runs in an empty folder.
+# Tests the output and exit codes of the built command.
 set -eu
+
+# A package's scripts start in its folder, and have to build its command.
+folder=$(mktemp -d)
+trap 'rm -rf "$folder"' EXIT
+export PROGRAM="$folder/taxi-fare"
+stet build src/taxi-fare/main.stet -o "$PROGRAM"
+cd "$folder"
 
 # Runs a command, saves what it prints in the files out and err, and checks its exit code.
 expect_exit() {

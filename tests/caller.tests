@@ -2,17 +2,7 @@
 // another program would.
 import time { TimeOfDay }
 import taxi_fare {
-  Crossing,
-  Extra,
-  FixedFare,
-  Hours,
-  Rate,
-  Reading,
-  StepSize,
-  Tariff,
-  Toll,
-  Trip,
-  ZoneCharge,
+  Crossing, Extra, FixedFare, Hours, Rate, Reading, StepSize, Tariff, Toll, Trip, ZoneCharge,
 }
 
 // A time counted from noon UTC on Thursday, 7 January 2027.
@@ -73,17 +63,24 @@ test "a caller can print the receipt, its steps and a verdict" {
 }
 
 test "a caller can tell each kind of refusal from the others" {
-  expect taxi_fare.replay(Tariff { ..tariff(), time_zone: "Moon" }, trip())
-    fails taxi_fare.TariffProblem.unknown_time_zone("Moon")
-  expect taxi_fare.replay(Tariff { ..tariff(), rates: [] }, trip()) fails taxi_fare.NoRate { .. }
-  expect taxi_fare.replay(tariff(), Trip { ..trip(), readings: [] })
-    fails taxi_fare.ReadingProblem.no_readings
-  expect taxi_fare.replay(tariff(), Trip { ..trip(), start_zone: "airport" })
-    fails taxi_fare.RouteProblem.already_there(0)
-  expect taxi_fare.replay(tariff(), Trip { ..trip(), distance_unit: :mi })
-    fails taxi_fare.WrongUnit { .. }
-  expect taxi_fare.replay(Tariff { ..tariff(), extras: [] }, trip())
-    fails taxi_fare.UnknownExtra { name: "Bag" }
-  expect taxi_fare.replay(tariff(), Trip { ..trip(), extras: Map.of_pairs([("Bag", 1 << 62)]) })
-    fails taxi_fare.TooLarge {}
+  nowhere = Tariff { ..tariff(), time_zone: "Moon" }
+  expect taxi_fare.replay(nowhere, trip()) fails taxi_fare.TariffProblem.unknown_time_zone("Moon")
+
+  no_rates = Tariff { ..tariff(), rates: [] }
+  expect taxi_fare.replay(no_rates, trip()) fails taxi_fare.NoRate { .. }
+
+  no_extras = Tariff { ..tariff(), extras: [] }
+  expect taxi_fare.replay(no_extras, trip()) fails taxi_fare.UnknownExtra { name: "Bag" }
+
+  unrecorded = Trip { ..trip(), readings: [] }
+  expect taxi_fare.replay(tariff(), unrecorded) fails taxi_fare.ReadingProblem.no_readings
+
+  from_airport = Trip { ..trip(), start_zone: "airport" }
+  expect taxi_fare.replay(tariff(), from_airport) fails taxi_fare.RouteProblem.already_there(0)
+
+  in_miles = Trip { ..trip(), distance_unit: :mi }
+  expect taxi_fare.replay(tariff(), in_miles) fails taxi_fare.WrongUnit { .. }
+
+  overloaded = Trip { ..trip(), extras: Map.of_pairs([("Bag", 1 << 62)]) }
+  expect taxi_fare.replay(tariff(), overloaded) fails taxi_fare.TooLarge {}
 }

@@ -5,10 +5,7 @@ import cli
 import io
 import json { Json }
 import system
-import ./fare { Receipt, Trip }
-import ./printing
-import ./tariff { Tariff }
-import ./units { Price }
+import taxi_fare { Price, Receipt, Tariff, TariffProblem, Trip }
 
 // Replays a taxi trip under a tariff, and prints its receipt.
 data Options {
@@ -33,19 +30,19 @@ fn read_json<T: Json + Owned>(file: cli.File) -> T {
 fn replay_files(options: Options) -> Receipt {
   prices = read_json<Tariff>(options.tariff)
   trip = read_json<Trip>(options.trip)
-  fare.replay(prices, trip) catch e {
-    file = if e is tariff.Problem(_) { options.tariff } else { options.trip }
+  taxi_fare.replay(prices, trip) catch e {
+    file = if e is TariffProblem(_) { options.tariff } else { options.trip }
     fail BadInput { message: "{file.text()}: {e}" }
   }
 }
 
 fn print_receipt(receipt: Receipt, options: Options) {
   io.with_stdout(add => {
-    add(printing.receipt_text(receipt))
-    if options.charged is some(charged) { add("\n{printing.verdict(receipt, charged)}\n") }
+    add(taxi_fare.receipt_text(receipt))
+    if options.charged is some(charged) { add("\n{taxi_fare.verdict(receipt, charged)}\n") }
     if options.steps {
       add("\n")
-      printing.write_steps(receipt, line => add(line))
+      taxi_fare.write_steps(receipt, line => add(line))
     }
   })
 }

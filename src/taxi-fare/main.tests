@@ -1,6 +1,6 @@
 // These tests run the real main on a simulated machine.
 import server/scenarios { CommandResult, read_file, run_command, write_file }
-import ./samples { tariff_json, trip_json }
+import ../samples { tariff_json, trip_json }
 
 fn with_samples(scene: fn()) {
   scenarios.run(

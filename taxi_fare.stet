@@ -1,0 +1,90 @@
+// Checks a taxi fare against what the car recorded. This is all that a caller sees. The work, and
+// the claims about it, are in src/.
+pub module
+
+import ./src/charges
+import ./src/countdown
+import ./src/fare
+import ./src/hours
+import ./src/legs
+import ./src/meter
+import ./src/printing
+import ./src/route
+import ./src/schedule
+import ./src/tariff
+import ./src/trace
+import ./src/units
+
+// Replays a trip under a tariff. Fails if either doesn't make sense, with a failure that prints the
+// reason.
+pub fn replay(prices: Tariff, trip: Trip) -> Receipt
+    fails TariffProblem | ReadingProblem | RouteProblem | WrongUnit | UnknownExtra | NoRate | TooLarge {
+  // So all that's claimed of `fare.replay` holds here too.
+  claim same as fare.replay
+  claim never panics except ["deep recursion"]
+
+  fare.replay(prices, trip)
+}
+
+// Where the trip went, what the meter did on each leg, and the bill.
+pub fn receipt_text(receipt: Receipt) -> Text { printing.receipt_text(receipt) }
+
+// Passes `add` a heading, and then a line for each step of the meter.
+pub fn write_steps<E>(receipt: Receipt, add: fn(Str) fails E) fails E {
+  printing.write_steps(receipt, add)
+}
+
+// How the amount that the passenger was charged compares with the receipt's total.
+pub fn verdict(receipt: Receipt, charged: Price) -> Text { printing.verdict(receipt, charged) }
+
+// Quantities.
+pub type Money = units.Money
+pub type Price = units.Price
+pub type Length = units.Length
+pub type Distance = units.Distance
+pub type DistanceUnit = units.DistanceUnit
+pub type Seconds = tariff.Seconds
+pub type Count = charges.Count
+
+// A tariff and its parts.
+pub type Tariff = tariff.Tariff
+pub type Rate = tariff.Rate
+pub type Hours = hours.Hours
+pub type Weekday = hours.Weekday
+pub type StepSize = tariff.StepSize
+pub type StepDistance = tariff.StepDistance
+pub type StepSeconds = tariff.StepSeconds
+pub type Charging = countdown.Charging
+pub type Toll = tariff.Toll
+pub type ZoneCharge = tariff.ZoneCharge
+pub type Occasion = tariff.Occasion
+pub type Extra = tariff.Extra
+pub type FixedFare = tariff.FixedFare
+
+// A trip and its parts.
+pub type Trip = fare.Trip
+pub type Reading = trace.Reading
+pub type Crossing = route.Crossing
+
+// A receipt and its parts.
+pub type Receipt = fare.Receipt
+pub type Line = fare.Line
+pub type Charge = charges.Charge
+pub type Trace = trace.Trace
+pub type Route = route.Route
+pub type Meter = meter.Meter
+pub type MeteredLeg = meter.MeteredLeg
+pub type Leg = legs.Leg
+pub type Stretch = trace.Stretch
+pub type Basis = legs.Basis
+pub type Steps = countdown.Steps
+pub type Step = meter.Step
+
+// The reasons for a refusal.
+pub type TariffProblem = tariff.Problem
+pub type ReadingProblem = trace.Problem
+pub type RouteProblem = route.Problem
+pub type WrongUnit = fare.WrongUnit
+pub type UnknownExtra = charges.UnknownExtra
+pub type NoRate = schedule.NoRate
+pub type TooLarge = units.TooLarge
