@@ -109,6 +109,11 @@ pub fn Tariff.fixed_fare(self, pickup: Str, dropoff: Str) -> FixedFare? {
 }
 
 internal fn Tariff.local_time(self) -> zone.Zone {
+  // The claims about rates call this too, so they would agree with a wrong clock.
+  claim if succeeds {
+    tzdata.load(@time_zone) is some(named) and identical(result, named)
+  }
+
   tzdata.load(@time_zone) else fail Problem.unknown_time_zone(@time_zone)
 }
 
