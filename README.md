@@ -50,7 +50,7 @@ pub fn show(tariff_json: Str, trip_json: Str) {
 | A trip's field | Meaning |
 |-|-|
 | `distance_unit` | `km` or `mi`, the same as the tariff's |
-| `readings` | `{at, odometer}`, in order. Times are RFC 3339. Speed is taken to be constant between two readings |
+| `readings` | `{at, odometer}`, in order. Times are RFC 3339. Speed is taken to be constant between two readings. Each is taken as exact, so frequent readings of a coarse odometer overstate the fare |
 | `start_zone` | The zone of the pickup. The car is in one zone at a time |
 | `crossings`? | `{at, into}`, in order |
 | `extras`? | A count for each extra's name |
@@ -59,9 +59,9 @@ pub fn show(tariff_json: Str, trip_json: Str) {
 |-|-|
 | `currency`, `distance_unit`, `time_zone` | Such as `GBP`, `km` and `Europe/London` |
 | `zones` | Every zone's name |
-| `rates` | `{name, zones?, hours?, opening_fare, allowance?, step}`. At each moment, the first that applies is used. `allowance` is the distance that the opening fare pays for |
+| `rates` | `{name, zones?, hours?, opening_fare, allowance?, step}`. At each moment, the first that applies is used. `allowance` is the distance that the opening fare pays for at this rate. If the rate changes, what's left is carried over as steps |
 | a rate's `step` | `{price, distance, seconds}`: the price of that distance, or of that time when crawling |
-| a rate's `hours` | A list of `{from?, until?, days?, dates?}` in local time. They may run past midnight, and belong to the day on which they begin. A time that's left out is midnight, and days are `mon` to `sun` |
+| a rate's `hours` | A list of `{from?, until?, days?, dates?}` in local time. They may run past midnight, and belong to the day on which they begin. A time that's left out is midnight, and days are `mon` to `sun`. With both `days` and `dates`, a day has to be in both. An empty list, here or for a rate's `zones` or `hours`, restricts nothing |
 | `charge_steps`? | `when_completed`, the default, or `when_begun` for a tariff that says "or part thereof" |
 | `tolls`? | `{name, from?, to, price}`, charged at every such crossing |
 | `zone_charges`? | `{name, zone, on?, price}`, charged once, on a `visit` (the default), `pickup` or `dropoff` |
@@ -74,15 +74,15 @@ These hold for every receipt that `replay` returns.
 
 - **No moment is charged for both time and distance.** Each moment of the trip is in exactly one leg. The leg is charged by time if the car was crawling at that moment, and otherwise by distance. It ends where the readings put the car, to the millionth below.
 - **Each moment has the right rate:** the first that's for the car's zone and the local time, by its hours, days and dates. The opening fare and the allowance are those of the first moment's rate.
-- **The meter has exactly the steps that are due, so nothing is lost or added when the rate changes.** Count each leg's time or distance as an exact fraction of its own rate's step, add them up, and take off the allowance. After every leg, the steps so far are that sum rounded down, or up for `when_begun`, and none while it's negative.
+- **The meter has exactly the steps that its legs add up to, so a part of a step is carried over when the rate changes.** Count each leg's time or distance as an exact fraction of its own rate's step, add them up, and take off the allowance, counted in the first rate's steps. After every leg, the steps so far are that sum rounded down, or up for `when_begun`, and none while it's negative.
 - **The meter rises only in whole steps, and never falls.** The fare after a leg is the fare before it plus its steps at its price, from the opening fare to the meter's. The meter's list of single steps has each one in order, one step's price above the one before, and ends at the meter's fare.
-- **An extra reading along a stretch of constant speed changes nothing** on the receipt.
+- **An extra reading along a stretch of constant speed changes nothing** on the receipt, if it's exactly where that speed puts the car. One that's been rounded can change the fare.
 - **The bill has every toll, zone charge and extra that's owed, and no others,** each with its count and the tariff's price. It has a fixed fare just when the tariff has one from the pickup's zone to the drop-off's, and no journey has two.
 - **The total is the fixed fare or else the meter, plus the receipt's lines.** Each line is its count times its price, or nothing if there's a fixed fare that lists it as included.
 
 These hold for every tariff and trip that it's given.
 
-- **A record that can't be true is refused.** There has to be a reading, neither time nor the odometer may run backward, and no moment may have two different readings. Crossings have to be in order, within the trip, and each into a different zone.
+- **A record that contradicts itself is refused.** There has to be a reading, neither time nor the odometer may run backward, and no moment may have two different readings. Crossings have to be in order, within the trip, and each into a different zone. A speed or a duration that no taxi could manage isn't refused.
 - **So is a trip that the tariff can't price:** one in another unit, with an unknown zone or extra, or with a moment that no rate covers. So is a tariff with an unknown time zone, a name that's unknown or repeated, or fixed fares that overlap.
 - **Any other trip gets a receipt, unless its amounts are huge.** The proof needs a generous estimate of the fare to fit in 64 bits. That covers, for example, any trip of up to a day and 1,000 km or miles, if the rates' step prices add up to at most a million, and the opening fares, fixed fares and charges owed to at most a trillion.
 - **It never panics.** That leaves out running out of memory, or out of stack in the arithmetic of very large integers. That it finishes isn't proved.
@@ -94,6 +94,7 @@ The proofs begin at a `Tariff` and a `Trip`, and end at the `Receipt` and its me
 - The moment and the odometer reading of each listed step, and that `Receipt.each_step` passes on the meter's whole list. These are compared with a simple meter that runs a second at a time, on generated tariffs and trips.
 - That listing the steps and printing don't panic, on generated numbers of any size. Their indexes and sums are checked at run time.
 - Reading the files, the printed receipt, the reason that's given for a refusal, and the exit codes. These have example tests.
-- Size. A week of readings, one a second, takes about a second and under 400 MB.
+- Size. A week of readings, one a second, takes about a second and under 400 MB. A tariff with a fixed fare between every two of 260 zones takes a tenth of a second.
+- That another program can add the library, and use all of its interface.
 
 In case a claim misstates its rule, the fare, the rates and the bill are also compared with simple models that share no code with the library.

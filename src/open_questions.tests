@@ -1,0 +1,62 @@
+// The examples in NOTES.md's open questions, with today's answers. The owner may want others.
+import ./fare { Trip }
+import ./hours { Hours }
+import ./route { Crossing }
+import ./samples { city_tariff, crossing, moment, reading }
+import ./trace { Reading }
+import ./units { Length }
+
+const ten_pm = 10 * 3600  // when the night rate begins, in seconds after noon
+
+fn trip(readings: [Reading], start_zone: Str = "suburbs", crossings: [Crossing] = []) -> Trip {
+  Trip { distance_unit: :km, readings: copy readings, start_zone, crossings: copy crossings }
+}
+
+// 10 km at a steady 36 km/h, read every second from an odometer that moves by this many meters.
+fn steady_trip(meters: Int) -> Trip {
+  trip(List.filled_by(1001, at => reading(at, Length.units(at * 10 / meters * meters * 1000))))
+}
+
+test "an odometer that's slow to move looks like a car that stops and starts" {
+  expect fare.replay(city_tariff(), steady_trip(10)).total == 18.20
+  expect fare.replay(city_tariff(), steady_trip(100)).total == 24.20
+}
+
+test "no speed or duration is too great to be priced" {
+  expect fare.replay(city_tariff(), trip([reading(0, 0), reading(1, 500)])).total == 802.20
+
+  clock_reset = trip([Reading { at: Moment.epoch(), odometer: 0 }, reading(0, 1)])
+  expect fare.replay(city_tariff(), clock_reset).total > 14_000_000
+}
+
+test "an empty list of dates means every date" {
+  var prices = city_tariff()
+  prices.rates[1].hours = [Hours { dates: [] }]
+  expect fare.replay(prices, trip([reading(0, 0)])).meter.opening_rate == "night"
+}
+
+// The allowance of 0.5 km is two day steps, and two night steps are only 0.4 km.
+test "what's left of the allowance is carried into another rate as steps" {
+  var prices = city_tariff()
+  prices.charge_steps = :when_begun
+  expect fare.replay(prices, trip([reading(0, 0), reading(45, 0.45)])).total == 3
+  expect fare.replay(prices, trip([reading(ten_pm - 1, 0), reading(ten_pm + 44, 0.45)])).total
+    == 3.40
+}
+
+// Exactly, 2.5 country steps, 2/3 of a day step and 5/6 of a night step make the fourth step just
+// as the car is back in the country, and the fare is 5.80.
+test "rounding the odometer at a change of rate can move a step that falls just there" {
+  readings = [reading(ten_pm - 80, 0), reading(ten_pm + 40, 1)]
+  crossings = [crossing(ten_pm - 20, "suburbs"), crossing(ten_pm + 20, "country")]
+  expect fare.replay(city_tariff(), trip(readings, "country", crossings)).total == 5.90
+}
+
+test "a reading in a leap second clashes with one a second later" {
+  leap = trip([
+    Reading { at: moment("2016-12-31T23:59:60Z"), odometer: 0 },
+    Reading { at: moment("2017-01-01T00:00:00Z"), odometer: 0.01 },
+  ])
+
+  expect fare.replay(city_tariff(), leap) fails trace.Problem.odometer_jumps(1)
+}
