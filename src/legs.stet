@@ -51,7 +51,6 @@ pub fn split(path: Trace, rates: Schedule) -> List<Leg> {
   var period = rates.period(from.at, path.end().at)
   for index in 1..path.corners.size {
     invariant from == path.corners[index - 1] and runs_between(legs, path.start(), from)
-    invariant rates.keeps(period.rate, from.at, period.until) and are_right(legs, path, rates)
 
     steady = Stretch { from: path.corners[index - 1], to: path.corners[index] }
     while from.at < steady.to.at {

@@ -40,6 +40,8 @@ internal fn Route.new(
   for index, crossing in crossings {
     invariant zone == if index == 0 { start_zone } else { crossings[index - 1].into }
     invariant since == if index == 0 { start } else { crossings[index - 1].at }
+
+    // Each crossing is only compared with the one before, and that makes all so far possible.
     invariant is_possible(zones, start_zone, crossings[..index], start, end)
 
     if not zones.has(crossing.into) { fail Problem.unknown_zone(crossing.into) }
