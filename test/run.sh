@@ -7,6 +7,7 @@ folder=$(mktemp -d)
 trap 'rm -rf "$folder"' EXIT
 export PROGRAM="$folder/taxi-fare"
 stet build src/taxi-fare/main.stet -o "$PROGRAM"
+examples=$PWD/examples
 cd "$folder"
 
 # Runs a command, saves what it prints in the files out and err, and checks its exit code.
@@ -23,6 +24,15 @@ expect_exit() {
 
 expect_text() {
   grep -qF -- "$2" "$1" || { echo "expected '$2' in $1, but got: $(cat "$1")"; exit 1; }
+}
+
+# Runs a command, which has to give this reason and print no receipt.
+expect_refusal() {
+  reason=$1
+  shift
+  expect_exit 2 "$@"
+  expect_text err "$reason"
+  [ ! -s out ] || { echo "$*: expected no output, but got: $(cat out)"; exit 1; }
 }
 
 cat > tariff.json <<'END'
@@ -61,6 +71,13 @@ if [ -c /dev/full ]; then
   expect_exit 3 sh -c '"$PROGRAM" tariff.json trip.json --charged 7.20 > /dev/full'
   expect_text err 'the output is incomplete'
 fi
+
+sed 's/"odometer": 101/"odometer": 600/' trip.json > wild.json
+expect_refusal 'too fast: readings[1]' "$PROGRAM" tariff.json wild.json
+
+# This gets one second of processor time. Replaying its 8,000 years of nights would take longer.
+sed 's/2027-01-07T22:02/9999-01-01T00:00/' "$examples/trip.json" > endless.json
+expect_refusal 'too long' sh -c 'ulimit -t 1; "$PROGRAM" "$1" endless.json' sh "$examples/tariff.json"
 
 expect_exit 2 "$PROGRAM" tariff.json missing
 expect_text err 'no such file or folder'
