@@ -194,6 +194,7 @@ fn line_for(charge: Charge, fixed_fare: FixedFare?) -> Line {
 // Whether a real car could have recorded this, among these zones.
 pub spec fn Trip.is_possible(self, zones: [Text]) -> Bool {
   trace.is_possible(@readings)
+    and trace.is_within_limits(@readings, @distance_unit)
     and route.is_possible(
       zones,
       @start_zone,

@@ -3,7 +3,7 @@
 part proofs/trace
 
 import json { Json }
-import ./units { Distance, Length }
+import ./units { Distance, DistanceUnit, Length }
 
 pub data Reading is Json { at: Moment, odometer: Distance }
 
@@ -112,10 +112,33 @@ fn has_one_speed(a: Reading, b: Reading, c: Reading) -> Bool {
 
 pub spec fn leads_to(a: Reading, b: Reading) -> Bool { a.at < b.at and a.odometer <= b.odometer }
 
-// Whether a real car could have recorded these. A logger may write the same reading twice.
+// Whether these agree with each other. A logger may write the same reading twice.
 pub spec fn is_possible(readings: [Reading]) -> Bool {
   readings.size > 0 and every i in 1..readings.size {
     readings[i - 1] == readings[i] or leads_to(readings[i - 1], readings[i])
+  }
+}
+
+// Whether the trip is neither too long nor too fast for a taxi. The limits are written out here,
+// so that the claims don't share the code's constants.
+pub spec fn is_within_limits(readings: [Reading], unit: DistanceUnit) -> Bool {
+  not is_too_long(readings) and every later in 0..readings.size {
+    every earlier in 0..later { can_reach(readings[earlier], readings[later], unit) }
+  }
+}
+
+spec fn is_too_long(readings: [Reading]) -> Bool {
+  readings.size > 0
+    and readings[readings.size - 1].at.micros() - readings[0].at.micros() > 168h.micros()
+}
+
+// Whether the odometer gains at most 1 km plus 5 km a minute, or 1 mile plus 3 miles a minute.
+spec fn can_reach(from: Reading, to: Reading, unit: DistanceUnit) -> Bool {
+  beyond_spare = to.odometer.units - from.odometer.units - 1_000_000
+  elapsed = to.at.micros() - from.at.micros()
+  match unit {
+    :km => beyond_spare * 1m.micros() <= 5_000_000 * elapsed
+    :mi => beyond_spare * 1m.micros() <= 3_000_000 * elapsed
   }
 }
 
