@@ -68,6 +68,15 @@ pub fn show(tariff_json: Str, trip_json: Str) {
 | `extras`? | `{name, price}`, charged for each one |
 | `fixed_fares`? | `{name, from, to, both_ways?, price, includes?}`, by the zones of the pickup and drop-off. `includes` names the charges that it pays for |
 
+## The limits on a trip
+
+These are the same for every tariff, and apply with a fixed fare too. A trip that's exactly at a limit is priced.
+
+- **Speed.** Between any two readings, next to each other or not, the odometer may gain at most 1 km plus 5 km a minute, pro rata. For a trip in miles, it's 1 mile plus 3 miles a minute. The spare km or mile allows for the tick of a coarse odometer. The refusal names the earliest reading that's too far beyond an earlier one.
+- **Length.** The last reading may be at most 168 hours of elapsed time after the first.
+
+A wrong reading within these limits isn't noticed, and is priced as if it were true.
+
 ## What's proved
 
 These hold for every receipt that `replay` returns.
@@ -82,7 +91,8 @@ These hold for every receipt that `replay` returns.
 
 These hold for every tariff and trip that it's given.
 
-- **A record that contradicts itself is refused.** There has to be a reading, neither time nor the odometer may run backward, and no moment may have two different readings. Crossings have to be in order, within the trip, and each into a different zone. A speed or a duration that no taxi could manage isn't refused.
+- **A record that contradicts itself is refused.** There has to be a reading, neither time nor the odometer may run backward, and no moment may have two different readings. Crossings have to be in order, within the trip, and each into a different zone.
+- **So is a trip that's too fast or too long** by the limits above.
 - **So is a trip that the tariff can't price:** one in another unit, with an unknown zone or extra, or with a moment that no rate covers. So is a tariff with an unknown time zone, a name that's unknown or repeated, or fixed fares that overlap.
 - **Any other trip gets a receipt, unless its amounts are huge.** The proof needs a generous estimate of the fare to fit in 64 bits. That covers, for example, any trip of up to a day and 1,000 km or miles, if the rates' step prices add up to at most a million, and the opening fares, fixed fares and charges owed to at most a trillion.
 - **It never panics.** That leaves out running out of memory, or out of stack in the arithmetic of very large integers. That it finishes isn't proved.
@@ -97,4 +107,4 @@ The proofs begin at a `Tariff` and a `Trip`, and end at the `Receipt` and its me
 - Size. A week of readings, one a second, takes about a second and under 400 MB. A tariff with a fixed fare between every two of 260 zones takes a tenth of a second.
 - That another program can add the library, and use all of its interface.
 
-In case a claim misstates its rule, the fare, the rates and the bill are also compared with simple models that share no code with the library.
+In case a claim misstates its rule, the fare, the rates, the bill and the limits are also compared with simple models that share no code with the library.

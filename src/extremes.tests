@@ -1,24 +1,29 @@
 // Lists and prints the steps of trips whose numbers aren't round, and may be as large as their
-// types allow. That `replay` can't panic is proved, but that these can't is only tested here.
+// types and a trip's limits allow. That `replay` can't panic is proved, but that these can't is
+// only tested here.
 import ./countdown { Charging }
 import ./fare { Receipt, Trip }
+import ./limits_model { at_top_speed }
 import ./printing
 import ./route { Crossing }
 import ./samples { after, city_tariff }
 import ./tariff { Rate, StepSize, Tariff }
 import ./trace { Reading }
-import ./units { Distance }
+import ./units { Distance, Length }
+
+const largest = Length.units(Int.max_value())
 
 type Micros = Int where 1 <= it <= 200_000_000_000  // a little over two days
 
 // The car may leave or enter the country partway through a drive.
-data Drive { micros: Micros, odometer: Distance, crosses_after: Micros }
+data Drive { micros: Micros, length: Distance, crosses_after: Micros }
 
 data Case {
   town: StepSize,
   country: StepSize,
   allowance: Distance,
   charging: Charging,
+  first_odometer: Distance,
   drives: List<Drive>,
 }
 
@@ -35,23 +40,27 @@ fn Case.tariff(self) -> Tariff {
   }
 }
 
+// A drive is cut short where it would be too fast, or overflow the odometer, and the trip ends
+// before it's too long.
 fn Case.trip(self) -> Trip {
-  odometers = @drives.map(drive => drive.odometer).sorted()
-  var at = after(0)
-  var trip = Trip {
-    distance_unit: :km,
-    readings: [Reading { at, odometer: 0 }],
-    start_zone: "center",
-  }
-
-  for index, drive in @drives {
+  var last = Reading { at: after(0), odometer: @first_odometer }
+  var trip = Trip { distance_unit: :km, readings: [last], start_zone: "center" }
+  for drive in @drives {
+    at = last.at + drive.micros * 1us
+    if at > after(0) + 168h { break }
     if drive.crosses_after <= drive.micros {
       into = if trip.crossings.size % 2 == 0 { "country" } else { "center" }
-      trip.crossings.push(Crossing { at: at + drive.crosses_after * 1us, into })
+      trip.crossings.push(Crossing { at: last.at + drive.crosses_after * 1us, into })
     }
 
-    at += drive.micros * 1us
-    trip.readings.push(Reading { at, odometer: odometers[index] })
+    var length: Length = min(drive.length, largest - last.odometer)
+    for earlier in trip.readings {
+      gained = last.odometer - earlier.odometer
+      length = min(length, 1 + at_top_speed(at - earlier.at, :km) - gained)
+    }
+
+    last = Reading { at, odometer: last.odometer + length }
+    trip.readings.push(last)
   }
 
   trip
@@ -82,10 +91,16 @@ test "whatever the numbers, the steps are in order and each falls in its own leg
 }
 
 test "a step can fall on the largest odometer reading" {
-  most = units.Length.units(Int.max_value())
-  step = StepSize { price: 0.01, distance: most, seconds: 60 }
-  drives: List<Drive> = [Drive { micros: 1, odometer: most, crosses_after: 2 }]
-  case = Case { town: step, country: step, allowance: 0, charging: :when_completed, drives }
+  step = StepSize { price: 0.01, distance: 1, seconds: 60 }
+  case = Case {
+    town: step,
+    country: step,
+    allowance: 0,
+    charging: :when_completed,
+    first_odometer: largest - 1,
+    drives: [Drive { micros: 1, length: 1, crosses_after: 2 }],
+  }
+
   var text = ""
   printing.write_steps(fare.replay(case.tariff(), case.trip()), line => text.add(line))
   expect text.lines()[1..] == ["   1  12:00:00  9223372036854.776     3.01  distance  town"]

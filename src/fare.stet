@@ -106,8 +106,10 @@ pub fn replay(prices: Tariff, trip: Trip) -> Receipt {
     fail WrongUnit { trip: trip.distance_unit, tariff: prices.distance_unit }
   }
 
-  // The readings are used only here, which is why one that the trace drops can't change the fare.
   path = Trace.new(trip.readings)
+  trace.check_limits(trip.readings, trip.distance_unit)
+
+  // The readings aren't used again, which is why one that the trace drops can't change the fare.
   zones = Route.new(prices.zones, trip.start_zone, trip.crossings, path.start().at, path.end().at)
   price(prices, path, zones, trip.extras)
 }
@@ -246,4 +248,7 @@ pub proof fn extra_reading_changes_nothing(
   }
 
   if trace.is_possible(trip.readings) { trace.extra_reading_is_dropped(trip.readings, more, index) }
+  if trace.is_within_limits(trip.readings, trip.distance_unit) {
+    trace.extra_reading_is_within_limits(trip.readings, more, index, trip.distance_unit)
+  }
 }

@@ -35,9 +35,12 @@ test "miles aren't priced as kilometers" {
   expect replay(city_tariff(), trip) fails WrongUnit { trip: :mi, tariff: :km }
 }
 
-test "a wild reading is priced without listing its steps" {
-  trip = Trip { ..short_trip("suburbs"), readings: [reading(0, 0), reading(1, 1_000_000_000_000)] }
-  expect replay(city_tariff(), trip).total == 1_600_000_000_002.20
+// The farthest that a car can go is 50,401 km, which is 50 billion steps of a millimeter.
+test "a trip is priced without listing its steps" {
+  var fine = city_tariff()
+  for edit rate in fine.rates { rate.step.distance = 0.000001 }
+  trip = Trip { ..short_trip("suburbs"), readings: [reading(0, 0), reading(168 * 3600, 50_401)] }
+  expect replay(fine, trip).total == 20_160_200_003
 }
 
 test "a fare that's too large to count is refused" {

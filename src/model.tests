@@ -4,6 +4,7 @@ import time
 import ./countdown { Charging }
 import ./fare { Trip }
 import ./hours { Hours }
+import ./limits_model { first_too_fast }
 import ./route { Crossing }
 import ./samples { moment }
 import ./tariff { Rate, StepSize, Tariff }
@@ -135,7 +136,15 @@ fn Case.trip(self) -> Trip {
   trip
 }
 
-test "every step agrees with a meter that runs a second at a time" (case: Case) {
+// The case as far as it's possible. If one of its drives is too fast, all of it has to be refused.
+fn Case.possible_part(self) -> Case {
+  index = first_too_fast(@trip().readings, :km) else return self
+  expect fare.replay(@tariff(), @trip()) fails trace.Problem.too_fast(_)
+  Case { ..self, drives: copy @drives[..index - 1] }
+}
+
+test "every step agrees with a meter that runs a second at a time" (drawn: Case) {
+  case = drawn.possible_part()
   receipt = fare.replay(case.tariff(), case.trip())
   var rises = List<Rise>()
   receipt.each_step(step => rises.push(Rise {
@@ -147,13 +156,15 @@ test "every step agrees with a meter that runs a second at a time" (case: Case) 
   expect (rises, receipt.total.units) == model(case)
 }
 
-test "getting out sooner never costs more" (case: Case, further: Drive) {
-  longer = Case { ..case, drives: case.drives + [further] }
+test "getting out sooner never costs more" (drawn: Case, further: Drive) {
+  longer = Case { ..drawn, drives: drawn.drives + [further] }.possible_part()
+  case = Case { ..longer, drives: copy longer.drives[..longer.drives.size - 1] }
   expect fare.replay(case.tariff(), case.trip()).total
     <= fare.replay(longer.tariff(), longer.trip()).total
 }
 
-test "extra readings at each eighth of every stretch change nothing" (case: Case) {
+test "extra readings at each eighth of every stretch change nothing" (drawn: Case) {
+  case = drawn.possible_part()
   trip = case.trip()
   var readings: List<Reading> = [trip.readings[0]]
   for index, drive in case.drives {

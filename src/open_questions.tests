@@ -22,13 +22,6 @@ test "an odometer that's slow to move looks like a car that stops and starts" {
   expect fare.replay(city_tariff(), steady_trip(100)).total == 24.20
 }
 
-test "no speed or duration is too great to be priced" {
-  expect fare.replay(city_tariff(), trip([reading(0, 0), reading(1, 500)])).total == 802.20
-
-  clock_reset = trip([Reading { at: Moment.epoch(), odometer: 0 }, reading(0, 1)])
-  expect fare.replay(city_tariff(), clock_reset).total > 14_000_000
-}
-
 test "an empty list of dates means every date" {
   var prices = city_tariff()
   prices.rates[1].hours = [Hours { dates: [] }]

@@ -75,6 +75,13 @@ test "a caller can tell each kind of refusal from the others" {
   unrecorded = Trip { ..trip(), readings: [] }
   expect taxi_fare.replay(tariff(), unrecorded) fails taxi_fare.ReadingProblem.no_readings
 
+  var wild = trip()
+  wild.readings[1].odometer = 500
+  expect taxi_fare.replay(tariff(), wild) fails taxi_fare.ReadingProblem.too_fast(1)
+
+  wild.readings[1].at += 168h
+  expect taxi_fare.replay(tariff(), wild) fails taxi_fare.ReadingProblem.too_long
+
   from_airport = Trip { ..trip(), start_zone: "airport" }
   expect taxi_fare.replay(tariff(), from_airport) fails taxi_fare.RouteProblem.already_there(0)
 
