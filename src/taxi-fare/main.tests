@@ -119,3 +119,10 @@ test "a tariff whose names don't agree gets a reason, and no price" with scenari
       == refusal(`tariff: there are two fixed fares from "airport" to "center"`)
   })
 }
+
+test "a tariff with an emptied list gets a reason, and no price" with scenarios {
+  with_samples(() => {
+    expect run_edited("tariff", `["2027-12-25"]`, "[]")
+      == refusal(`tariff: the rate "night" has an empty list of dates`)
+  })
+}
