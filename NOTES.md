@@ -4,7 +4,6 @@
 SPEC.md is a brief, so these were decided here. The amounts are for examples/tariff.json.
 
 - **How finely does the odometer read?** Every reading is taken as exact, so one that the logger has rounded counts as a change of speed, and can raise the fare. 10 km at a steady 36 km/h costs 18.20. Read every second from an odometer that shows tenths of a kilometer, it looks like stops and starts, and costs 24.20. Even whole meters can add 3% near the changeover speed. Instead, a trip could state its odometer's resolution, and have its speed judged over longer stretches.
-- **Does an empty list of `zones`, `hours`, `days` or `dates` mean all or none?** All, as if it were left out. So a holiday rate whose last date is deleted applies every day. Instead, such a tariff could be refused.
 - **Is a step charged when it's completed, or when it's begun?** Towns do both. It's charged when completed, which favors the passenger, unless the tariff says otherwise.
 - **What is "moving quickly"?** At least one step's distance in one step's time, which is the speed at which both earn the same. A tariff can't set another changeover speed.
 - **Is the allowance a distance or a time?** It's given as a distance, and crawling spends it too: one step's time uses up one step's distance.
@@ -21,6 +20,7 @@ SPEC.md is a brief, so these were decided here. The amounts are for examples/tar
 5. The lines of my receipt add up to its total, and I never pay both a fixed fare and the meter.
 6. A record that can't be true, such as an odometer that runs backward, is refused and not priced.
 7. A trip that's too fast or too long by README.md's limits is refused, and no other trip is refused for its speed or length.
+8. An empty list never makes a rate apply more widely.
 
 ## Other rules
 - The opening fare and the allowance are those of the rate in force at the first reading. A later rate's don't count.

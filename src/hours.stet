@@ -46,6 +46,27 @@ pub proof fn no_change_is_skipped(hours: Hours, clock: LocalClock, later: LocalC
   claim hours.include(later.micros()) == hours.include(clock.micros())
 }
 
+// Deleting days or dates, even the last of them, never makes the hours cover more.
+pub proof fn fewer_days_never_widen(
+  hours: Hours,
+  days: List<Weekday>,
+  dates: List<Date>,
+  fewer_days: List<Weekday>,
+  fewer_dates: List<Date>,
+  clock: LocalClock,
+) {
+  require every day in fewer_days { days.has(day) }
+  require every date in fewer_dates { dates.has(date) }
+
+  claim if (Hours { ..hours, days: fewer_days }).covers(clock) {
+    Hours { ..hours, days }.covers(clock)
+  }
+
+  claim if (Hours { ..hours, dates: fewer_dates }).covers(clock) {
+    Hours { ..hours, dates }.covers(clock)
+  }
+}
+
 // Whether the hours began today or yesterday, on one of their days, and haven't ended since.
 // `clock` is a LocalClock in microseconds.
 pub spec fn Hours.include(self, clock: Int) -> Bool {

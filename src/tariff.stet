@@ -228,6 +228,28 @@ pub proof fn fixed_fares_never_overlap(prices: Tariff, pickup: Str, dropoff: Str
   claim prices.fixed_fares.count(fixed => fixed.is_for(pickup, dropoff)) <= 1
 }
 
+// Deleting zones or hours, even the last of them, never makes a rate apply more widely.
+pub proof fn shorter_lists_never_widen(
+  rate: Rate,
+  zones: List<Text>,
+  hours: List<Hours>,
+  fewer_zones: List<Text>,
+  fewer_hours: List<Hours>,
+  in_zone: Str,
+  clock: LocalClock,
+) {
+  require every name in fewer_zones { zones.has(name) }
+  require every each in fewer_hours { hours.has(each) }
+
+  claim if (Rate { ..rate, zones: fewer_zones }).applies(in_zone, clock) {
+    Rate { ..rate, zones }.applies(in_zone, clock)
+  }
+
+  claim if (Rate { ..rate, hours: fewer_hours }).applies(in_zone, clock) {
+    Rate { ..rate, hours }.applies(in_zone, clock)
+  }
+}
+
 // Whether `found` is a fixed fare of the tariff's for this journey, or none if there isn't one.
 pub spec fn Tariff.has_fixed_fare(self, pickup: Str, dropoff: Str, found: FixedFare?) -> Bool {
   if found is some(fixed) {
