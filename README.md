@@ -61,7 +61,7 @@ pub fn show(tariff_json: Str, trip_json: Str) {
 | `zones` | Every zone's name |
 | `rates` | `{name, zones?, hours?, opening_fare, allowance?, step}`. At each moment, the first that applies is used. `allowance` is the distance that the opening fare pays for at this rate. If the rate changes, what's left is carried over as steps |
 | a rate's `step` | `{price, distance, seconds}`: the price of that distance, or of that time when crawling |
-| a rate's `hours` | A list of `{from?, until?, days?, dates?}` in local time. They may run past midnight, and belong to the day on which they begin. A time that's left out is midnight, and days are `mon` to `sun`. With both `days` and `dates`, a day has to be in both. An empty list, here or for a rate's `zones` or `hours`, restricts nothing |
+| a rate's `hours` | A list of `{from?, until?, days?, dates?}` in local time. They may run past midnight, and belong to the day on which they begin. A time that's left out is midnight, and days are `mon` to `sun`. With both `days` and `dates`, a day has to be in both. `days`, `dates` and a rate's `zones` and `hours` restrict nothing if they're left out. If one is given but empty, the tariff is refused |
 | `charge_steps`? | `when_completed`, the default, or `when_begun` for a tariff that says "or part thereof" |
 | `tolls`? | `{name, from?, to, price}`, charged at every such crossing |
 | `zone_charges`? | `{name, zone, on?, price}`, charged once, on a `visit` (the default), `pickup` or `dropoff` |
@@ -93,7 +93,8 @@ These hold for every tariff and trip that it's given.
 
 - **A record that contradicts itself is refused.** There has to be a reading, neither time nor the odometer may run backward, and no moment may have two different readings. Crossings have to be in order, within the trip, and each into a different zone.
 - **So is a trip that's too fast or too long** by the limits above.
-- **So is a trip that the tariff can't price:** one in another unit, with an unknown zone or extra, or with a moment that no rate covers. So is a tariff with an unknown time zone, a name that's unknown or repeated, or fixed fares that overlap.
+- **So is a trip that the tariff can't price:** one in another unit, with an unknown zone or extra, or with a moment that no rate covers. So is a tariff with an unknown time zone, a name that's unknown or repeated, a rate with an empty list of `zones`, `hours`, `days` or `dates`, or fixed fares that overlap.
+- **Deleting an item from one of those lists never makes it match more,** even if it's the last.
 - **Any other trip gets a receipt, unless its amounts are huge.** The proof needs a generous estimate of the fare to fit in 64 bits. That covers, for example, any trip of up to a day and 1,000 km or miles, if the rates' step prices add up to at most a million, and the opening fares, fixed fares and charges owed to at most a trillion.
 - **It never panics.** That leaves out running out of memory, or out of stack in the arithmetic of very large integers. That it finishes isn't proved.
 

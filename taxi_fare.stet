@@ -82,6 +82,7 @@ pub type Step = meter.Step
 
 // The reasons for a refusal.
 pub type TariffProblem = tariff.Problem
+pub type RateList = tariff.RateList
 pub type ReadingProblem = trace.Problem
 pub type RouteProblem = route.Problem
 pub type WrongUnit = fare.WrongUnit

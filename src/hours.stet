@@ -6,13 +6,16 @@ pub type Weekday = mon | tue | wed | thu | fri | sat | sun
 
 // The hours begin at `from` and last until the clock next shows `until`, so they may run past
 // midnight, and last a whole day if the two are equal. `days` and `dates` are about the day on
-// which they begin. An empty list doesn't restrict them.
-pub data Hours is Json {
+// which they begin. A list that's left out doesn't restrict them, and an empty one matches no day.
+pub data Hours {
   from: TimeOfDay = midnight,
   until: TimeOfDay = midnight,
-  days: List<Weekday> = [],
-  dates: List<Date> = [],
+  days: List<Weekday>? = none,
+  dates: List<Date>? = none,
 }
+
+// Some programs write an empty list as null, so that mustn't be read as one that's left out.
+pub Hours is Json { null_is_none = false }
 
 // What a local clock shows, as the time since it showed the start of 1970.
 pub type LocalClock = Duration
@@ -28,8 +31,8 @@ pub fn Hours.covers(self, clock: LocalClock) -> Bool {
   opened_after_closing = since_opening <= time_since(@until, clock)
 
   opened_after_closing
-    and (@days.is_empty() or @days.has(weekday))
-    and (@dates.is_empty() or @dates.any(date => date.day_number() == day))
+    and (@days is not some(days) or days.has(weekday))
+    and (@dates is not some(dates) or dates.any(date => date.day_number() == day))
 }
 
 // How long `covers` is sure to keep its answer, if the clock isn't changed.
@@ -80,8 +83,8 @@ pub spec fn Hours.include(self, clock: Int) -> Bool {
 
 // Day 0 is 1 January 1970, and day 4 is the Monday after it.
 spec fn Hours.begin_on(self, day: Int) -> Bool {
-  (@days.is_empty() or any weekday in @days { Int(weekday) == (day - 4).floor_mod(7) })
-    and (@dates.is_empty() or any date in @dates { date.day_number() == day })
+  (@days is not some(days) or any weekday in days { Int(weekday) == (day - 4).floor_mod(7) })
+    and (@dates is not some(dates) or any date in dates { date.day_number() == day })
 }
 
 // How long ago the clock last showed this time of day.

@@ -1,6 +1,5 @@
 // The examples in NOTES.md's open questions, with today's answers. The owner may want others.
 import ./fare { Trip }
-import ./hours { Hours }
 import ./route { Crossing }
 import ./samples { city_tariff, crossing, moment, reading }
 import ./trace { Reading }
@@ -20,12 +19,6 @@ fn steady_trip(meters: Int) -> Trip {
 test "an odometer that's slow to move looks like a car that stops and starts" {
   expect fare.replay(city_tariff(), steady_trip(10)).total == 18.20
   expect fare.replay(city_tariff(), steady_trip(100)).total == 24.20
-}
-
-test "an empty list of dates means every date" {
-  var prices = city_tariff()
-  prices.rates[1].hours = [Hours { dates: [] }]
-  expect fare.replay(prices, trip([reading(0, 0)])).meter.opening_rate == "night"
 }
 
 // The allowance of 0.5 km is two day steps, and two night steps are only 0.4 km.

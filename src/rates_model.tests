@@ -8,7 +8,7 @@ import ./hours { Hours, Weekday }
 import ./route { Crossing }
 import ./samples { moment }
 import ./schedule { NoRate }
-import ./tariff { Rate, StepSize, Tariff }
+import ./tariff { Problem, Rate, RateList, StepSize, Tariff }
 import ./trace { Reading }
 
 // Each trip lasts three days, during which the clocks change, or a year or an era begins.
@@ -29,6 +29,7 @@ type DayOfTrip = Int where 0 <= it <= 3
 type Few<T> = List<T> where it.size <= 3
 
 // The days and the dates are given by how far into the trip they are, so that they often match.
+// A list that has nothing in it here is left out of the tariff.
 data Window { from: HalfHour, until: HalfHour, days: Few<DayOfTrip>, dates: Few<DayOfTrip> }
 data Rule { places: Few<Place>, windows: Few<Window> }
 
@@ -85,9 +86,13 @@ fn Case.hours(self, window: Window) -> Hours {
   Hours {
     from: TimeOfDay.from_ms_since_midnight(window.from * 30m.ms()),
     until: TimeOfDay.from_ms_since_midnight(window.until * 30m.ms()),
-    days: window.days.map(day => weekday_of(@date(day))),
-    dates: window.dates.map(day => @date(day)),
+    days: unless_empty(window.days.map(day => weekday_of(@date(day)))),
+    dates: unless_empty(window.dates.map(day => @date(day))),
   }
+}
+
+fn unless_empty<T>(take items: List<T>) -> List<T>? {
+  if items.is_empty() { none } else { items }
 }
 
 fn weekday_of(date: Date) -> Weekday {
@@ -99,8 +104,8 @@ fn Case.tariff(self) -> Tariff {
   for position, rule in @all_rules() {
     rates.push(Rate {
       name: "rate {position}",
-      zones: rule.places.map(place => "{place.name}"),
-      hours: rule.windows.map(window => @hours(window)),
+      zones: unless_empty(rule.places.map(place => "{place.name}")),
+      hours: unless_empty(rule.windows.map(window => @hours(window))),
       opening_fare: 3,
       step: StepSize { price: 1, distance: 1, seconds: 60 },
     })
@@ -140,4 +145,33 @@ test "each half hour has the rate that the calendar gives, or the trip is refuse
 
   expect names == expected
   expect receipt.meter.opening_rate == expected[0]
+}
+
+test "a tariff is refused if any one list in any of its rates is emptied" (case: Case) {
+  for position, rate in case.tariff().rates {
+    var emptied: List<(RateList, Rate)> = [
+      (:zones, Rate { ..rate, zones: [] }),
+      (:hours, Rate { ..rate, hours: [] }),
+    ]
+    windows: List<Hours> = rate.hours else []
+    for index in 0..windows.size {
+      var no_days = windows, no_dates = windows
+      no_days[index].days = []
+      no_dates[index].dates = []
+      emptied.push((:days, Rate { ..rate, hours: no_days }))
+      emptied.push((:dates, Rate { ..rate, hours: no_dates }))
+    }
+
+    for (field, changed) in emptied {
+      var prices = case.tariff()
+      prices.rates[position] = changed
+      problem = refusal(prices, case.trip())
+      expect problem == Problem.empty_list(rate.name, field)
+    }
+  }
+}
+
+fn refusal(prices: Tariff, trip: Trip) -> Problem? {
+  _ = fare.replay(prices, trip) catch Problem(problem) { return problem }
+  none
 }

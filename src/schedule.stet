@@ -53,10 +53,11 @@ pub fn Schedule.period(self, at: Moment, limit: Moment) -> Period {
   for each in @rates {
     invariant until <= latest and (at < until or limit <= at)
 
+    all_hours = each.hours else continue
     spec so_far = until
-    for position, hours in each.hours {
+    for position, hours in all_hours {
       invariant until <= so_far and (at < until or limit <= at)
-      invariant all_last(each.hours[..position], clock, until - at)
+      invariant all_last(all_hours[..position], clock, until - at)
 
       until = min(until, at + hours.unchanged_for(clock))
     }

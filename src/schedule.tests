@@ -44,7 +44,8 @@ test "a rate applies in each of its zones" {
 test "a period ends when any of a rate's hours begin" {
   // Saturday's night hours are taken away, which leaves Sunday's to begin at midnight.
   var tariff = city_tariff()
-  tariff.rates[1].hours[0].days = [:mon]
+  edit night_hours = tariff.rates[1].hours else never
+  night_hours[0].days = [:mon]
   expect period_of(tariff, [], moment("2027-01-09T23:00:00Z"))
     == ("day", moment("2027-01-10T00:00:00Z"))
 }

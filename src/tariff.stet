@@ -19,16 +19,19 @@ pub data Tariff is Json {
   fixed_fares: List<FixedFare> = [],
 }
 
-// The opening fare and its allowance count only if the trip begins at this rate. An empty list of
-// zones or hours doesn't restrict where or when it applies.
-pub data Rate is Json {
+// The opening fare and its allowance count only if the trip begins at this rate. A list of zones or
+// hours that's left out doesn't restrict where or when it applies, and an empty one is refused.
+pub data Rate {
   name: Text,
-  zones: List<Text> = [],
-  hours: List<Hours> = [],
+  zones: List<Text>? = none,
+  hours: List<Hours>? = none,
   opening_fare: Price,
   allowance: Distance = 0,
   step: StepSize,
 }
+
+// Some programs write an empty list as null, so that mustn't be read as one that's left out.
+pub Rate is Json { null_is_none = false }
 
 // A step of the meter costs `price`, and buys either `distance` or `seconds`.
 pub data StepSize is Json { price: Price, distance: StepDistance, seconds: StepSeconds }
@@ -67,6 +70,9 @@ pub type Problem =
   | unknown_charge(Text)
   | repeated_name(Text)
   | two_fixed_fares(from: Text, to: Text)
+  | empty_list(rate: Text, field: RateList)
+
+pub type RateList = zones | hours | days | dates
 
 Problem is Shown {
   fn text(self) -> Text {
@@ -76,19 +82,22 @@ Problem is Shown {
       :unknown_charge(name) => "a fixed fare includes \"{name}\", but there's no such charge"
       :repeated_name(name) => "the name \"{name}\" is given twice"
       :two_fixed_fares(from, to) => "there are two fixed fares from \"{from}\" to \"{to}\""
+      :empty_list(rate, field) => "the rate \"{rate}\" has an empty list of {field.name}"
     }
   }
 }
 
-// Refuses a tariff whose names don't agree. A misspelled zone would otherwise never match, and the
-// fare would be wrong with no sign of it.
+// Refuses a tariff whose names don't agree, or that has a rate with an empty list. A misspelled
+// zone or an empty list would otherwise never match, and the fare would be wrong with no sign of
+// it.
 internal fn Tariff.validate(self) {
   claim succeeds == @is_consistent()
 
   zones = distinct(@zones)
   _ = distinct(@rates.map(rate => rate.name))
   for rate in @rates {
-    for name in rate.zones { require_zone(zones, name) }
+    if rate.empty_list() is some(field) { fail Problem.empty_list(rate.name, field) }
+    for name in rate.zones else [] { require_zone(zones, name) }
   }
 
   charges = distinct(@charge_names())
@@ -120,8 +129,20 @@ internal fn Tariff.local_time(self) -> zone.Zone {
 pub fn Rate.applies(self, in_zone: Str, clock: LocalClock) -> Bool {
   claim result == @is_for(in_zone, clock.micros())
 
-  (@zones.is_empty() or @zones.has(in_zone))
-    and (@hours.is_empty() or @hours.any(hours => hours.covers(clock)))
+  (@zones is not some(zones) or zones.has(in_zone))
+    and (@hours is not some(hours) or hours.any(each => each.covers(clock)))
+}
+
+// One of the rate's lists that's given but empty, if there is one.
+fn Rate.empty_list(self) -> RateList? {
+  claim (result is none) == @has_no_empty_list()
+
+  if @zones?.size == 0 { return :zones }
+  hours = try @hours
+  if hours.is_empty() { return :hours }
+  if hours.any(each => each.days?.size == 0) { return :days }
+  if hours.any(each => each.dates?.size == 0) { return :dates }
+  none
 }
 
 pub fn FixedFare.applies(self, pickup: Str, dropoff: Str) -> Bool {
@@ -189,17 +210,24 @@ fn distinct(names: [Text]) -> Set<Text> {
   seen
 }
 
-// Whether every name is given once, every name that's used is given, and no fixed fares overlap.
+// Whether every name is given once, every name that's used is given, no rate has an empty list, and
+// no fixed fares overlap.
 pub spec fn Tariff.is_consistent(self) -> Bool {
   are_distinct(@zones)
     and are_distinct(@rates.map(rate => rate.name))
     and are_distinct(@names_on_bills())
     and every rate in @rates {
-      every name in rate.zones { @zones.has(name) }
+      rate.has_no_empty_list() and every name in (rate.zones else []) { @zones.has(name) }
     }
     and every charge in @zone_charges { @zones.has(charge.zone) }
     and every toll in @tolls { @zones.has(toll.to) and @zones.has(toll.from else toll.to) }
     and every fixed in @fixed_fares { @allows(fixed) }
+}
+
+spec fn Rate.has_no_empty_list(self) -> Bool {
+  @zones is not some([])
+    and @hours is not some([])
+    and every each in (@hours else []) { each.days is not some([]) and each.dates is not some([]) }
 }
 
 spec fn Tariff.allows(self, fixed: FixedFare) -> Bool {
@@ -260,8 +288,8 @@ pub spec fn Tariff.has_fixed_fare(self, pickup: Str, dropoff: Str, found: FixedF
 }
 
 pub spec fn Rate.is_for(self, in_zone: Str, clock: Int) -> Bool {
-  (@zones.is_empty() or any name in @zones { name == in_zone })
-    and (@hours.is_empty() or any each in @hours { each.include(clock) })
+  (@zones is not some(zones) or any name in zones { name == in_zone })
+    and (@hours is not some(hours) or any each in hours { each.include(clock) })
 }
 
 pub spec fn FixedFare.is_for(self, pickup: Str, dropoff: Str) -> Bool {

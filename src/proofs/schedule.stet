@@ -19,7 +19,7 @@ proof fn rate_lasts(
   require clock.micros() == at.micros() + offset.seconds * 1_000_000
   require schedule.local_time.offset_at(later) == offset
   require every crossing in schedule.route.crossings { crossing.at <= at or later < crossing.at }
-  require every rate in schedule.rates { all_last(rate.hours, clock, span) }
+  require every rate in schedule.rates { all_last(rate.hours else [], clock, span) }
 
   claim schedule.rate_at(later) == schedule.rate_at(at)
 
@@ -28,7 +28,7 @@ proof fn rate_lasts(
   prove every rate in schedule.rates {
     rate.is_for(in_zone, later_clock.micros()) == rate.is_for(in_zone, clock.micros())
   } by {
-    prove every each in rate.hours {
+    prove every each in (rate.hours else []) {
       each.include(later_clock.micros()) == each.include(clock.micros())
     } by {
       no_change_is_skipped(each, clock, later_clock)
