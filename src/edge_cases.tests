@@ -1,4 +1,4 @@
-// The examples in NOTES.md's open questions, with today's answers. The owner may want others.
+// Examples of the rules in NOTES.md whose answers may look wrong, but are what the owner wants.
 import ./fare { Trip }
 import ./route { Crossing }
 import ./samples { city_tariff, crossing, moment, reading }
