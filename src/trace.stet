@@ -60,8 +60,6 @@ internal fn Trace.new(readings: [Reading]) -> Trace {
   first = readings.first() else fail Problem.no_readings
   var corners: List<Reading> = [first]
   for index in 1..readings.size {
-    invariant corners.size > 0 and corners[0] == first
-
     last = readings[index - 1]
     reading = readings[index]
     if reading == last { continue }

@@ -46,8 +46,6 @@ pub proof fn extra_reading_is_within_limits(
   spec b = readings[index]
   prove every later in 0..more.size { not is_too_fast(more, later, unit) } by {
     prove every earlier in 0..later { can_reach(more[earlier], more[later], unit) } by {
-      prove not is_too_fast(readings, index - 1, unit) and not is_too_fast(readings, index, unit)
-      prove not is_too_fast(readings, if later > index { later - 1 } else { later }, unit)
       stays_in_reach(a, more[index], b, more[earlier], unit)
       stays_in_reach(a, more[index], b, more[later], unit)
     }
