@@ -94,8 +94,8 @@ These hold for every tariff and trip that it's given.
 - **A record that contradicts itself is refused.** There has to be a reading, neither time nor the odometer may run backward, and no moment may have two different readings. Crossings have to be in order, within the trip, and each into a different zone.
 - **So is a trip that's too fast or too long** by the limits above.
 - **So is a trip that the tariff can't price:** one in another unit, with an unknown zone or extra, or with a moment that no rate covers. So is a tariff with an unknown time zone, a name that's unknown or repeated, a rate with an empty list of `zones`, `hours`, `days` or `dates`, or fixed fares that overlap.
-- **Deleting an item from one of those lists never makes it match more,** even if it's the last.
-- **Any other trip gets a receipt, unless its amounts are huge.** The proof needs a generous estimate of the fare to fit in 64 bits. That covers, for example, any trip of up to a day and 1,000 km or miles, if the rates' step prices add up to at most a million, and the opening fares, fixed fares and charges owed to at most a trillion.
+- **Any other trip gets a receipt, unless its amounts are huge.** The proof needs a generous estimate of the fare to fit in 64 bits. That covers, for example, any such trip of up to a day and 1,000 km or miles, if the rates' step prices add up to at most a million, and the opening fares, fixed fares and charges owed to at most a trillion.
+- **Deleting an item from a rate's `zones`, `hours`, `days` or `dates` never makes that list match more,** even if it's the last.
 - **It never panics.** That leaves out running out of memory, or out of stack in the arithmetic of very large integers. That it finishes isn't proved.
 
 The proofs begin at a `Tariff` and a `Trip`, and end at the `Receipt` and its meter's list of steps. They take the local time from a copy of the tz database that's built into the program.
