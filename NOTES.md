@@ -9,6 +9,10 @@
 6. A record that can't be true, such as an odometer that runs backward, is refused and not priced.
 7. A trip that's too fast or too long by README.md's limits is refused, and no other trip is refused for its speed or length.
 8. An empty list never makes a rate apply more widely.
+9. With an odometer tick, the drive that I'm charged for fits every reading, never goes backward, and covers just the recorded distance.
+10. On a trip at one rate, no other such drive costs less, so a larger tick never raises my fare.
+11. A tick never excuses a record: it's refused or not by its readings as recorded.
+12. A margin never changes my receipt, and only the metered fare adds to it.
 
 ## Other rules
 - A step is charged when it's completed, unless the tariff says otherwise.
@@ -18,7 +22,11 @@
 - A fixed fare replaces the metered fare, even if that's lower. Tolls, zone charges and extras are added, unless it includes them.
 - The odometer at a change of rate is rounded down to a millionth of the unit, and the remainder goes to the next leg. A step that falls just there, or at the trip's end, may get the other rate's price, or be gained or lost.
 - A leap second, 23:59:60, is read as the first second of the next day, so a trip with readings in both seconds can be refused.
-- Readings are taken as exact, so one that the logger has rounded counts as a change of speed, and can raise the fare.
+- Unless the trip gives an odometer tick, readings are taken as exact, so one that the logger has rounded counts as a change of speed, and can raise the fare.
+- With a tick, the first and last readings are still taken as exact, and so is a repeat of either.
+- A tick that's null, or has more than six decimal places, is refused.
+- A receipt names a tick above 0 even if it made no difference, as with a fixed fare.
+- With `--margin 0`, the verdict on a wrong charge still names the margin, as 0.00.
 - The opening fare and the allowance are those of the rate in force at the first reading. A later rate's don't count.
 - A step has the price of the rate under which it's charged. One that's completed just as the rate changes has the old price.
 - Time is kept to the microsecond, and anything finer is dropped.
