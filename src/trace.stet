@@ -77,6 +77,14 @@ internal fn Trace.new(readings: [Reading]) -> Trace {
   Trace { corners }
 }
 
+// A drive that was worked out, and not recorded.
+internal fn Trace.from_corners(take corners: List<Reading>) -> Trace {
+  proved require corners.size > 0
+  proved require every i in 1..corners.size { leads_to(corners[i - 1], corners[i]) }
+
+  Trace { corners }
+}
+
 pub fn Trace.start(self) -> Reading { @corners[0] }
 
 pub fn Trace.end(self) -> Reading { @corners[@corners.size - 1] }
