@@ -11,6 +11,7 @@ import ./src/meter
 import ./src/printing
 import ./src/route
 import ./src/schedule
+import ./src/steadiest
 import ./src/tariff
 import ./src/trace
 import ./src/units
@@ -64,6 +65,7 @@ pub type FixedFare = tariff.FixedFare
 // A trip and its parts.
 pub type Trip = fare.Trip
 pub type Reading = trace.Reading
+pub type OdometerTick = steadiest.OdometerTick
 pub type Crossing = route.Crossing
 
 // A receipt and its parts.

@@ -8,6 +8,7 @@ import ./legs { Leg }
 import ./meter { Meter, Step }
 import ./route { Crossing, Route }
 import ./schedule { Schedule }
+import ./steadiest { OdometerTick }
 import ./tariff { FixedFare, Rate, Tariff }
 import ./trace { Reading, Trace }
 import ./units { DistanceUnit, Price }
@@ -19,6 +20,7 @@ pub data Trip is Json {
   start_zone: Text,
   crossings: List<Crossing> = [],
   extras: Map<Text, Count> = Map(),
+  odometer_tick: OdometerTick = 0,  // With 0, the readings are exact.
 }
 
 pub data WrongUnit { trip: DistanceUnit, tariff: DistanceUnit }
@@ -31,7 +33,8 @@ WrongUnit is Shown {
 
 pub type Receipt {
   pub readonly tariff: Tariff,
-  pub readonly trace: Trace,
+  pub readonly odometer_tick: OdometerTick,
+  pub readonly trace: Trace,  // the drive that's priced, which is the steadiest if there's a tick
   pub readonly route: Route,
   pub readonly meter: Meter,
   pub readonly fixed_fare: FixedFare?,  // If there is one, it's charged in place of the meter.
@@ -84,7 +87,8 @@ pub fn replay(prices: Tariff, trip: Trip) -> Receipt {
   // The receipt is for this trip and this tariff.
   claim if succeeds {
     result.tariff == prices
-      and result.trace.corners == trace.corners_of(trip.readings)
+      and result.odometer_tick == trip.odometer_tick
+      and (trip.odometer_tick > 0 or result.trace.corners == trace.corners_of(trip.readings))
       and result.trace.start() == trip.readings[0]
       and result.trace.end() == trip.readings[trip.readings.size - 1]
       and result.route.start_zone == trip.start_zone
@@ -106,12 +110,13 @@ pub fn replay(prices: Tariff, trip: Trip) -> Receipt {
     fail WrongUnit { trip: trip.distance_unit, tariff: prices.distance_unit }
   }
 
-  path = Trace.new(trip.readings)
+  recorded = Trace.new(trip.readings)
   trace.check_limits(trip.readings, trip.distance_unit)
 
   // The readings aren't used again, which is why one that the trace drops can't change the fare.
+  path = steadiest.drive(recorded, trip.odometer_tick)
   zones = Route.new(prices.zones, trip.start_zone, trip.crossings, path.start().at, path.end().at)
-  price(prices, path, zones, trip.extras)
+  price(prices, path, trip.odometer_tick, zones, trip.extras)
 }
 
 // Visits every step of the meter in order.
@@ -119,7 +124,13 @@ pub fn Receipt.each_step<E>(self, visit: fn(Step) fails E) fails E {
   @meter.each_step(@trace, visit)
 }
 
-fn price(prices: Tariff, path: Trace, zones: Route, extras: Map<Text, Count>) -> Receipt {
+fn price(
+  prices: Tariff,
+  path: Trace,
+  odometer_tick: OdometerTick,
+  zones: Route,
+  extras: Map<Text, Count>,
+) -> Receipt {
   proved require prices.is_consistent()
 
   claim if Schedule.new(prices, zones) returns rates
@@ -148,7 +159,16 @@ fn price(prices: Tariff, path: Trace, zones: Route, extras: Map<Text, Count>) ->
     total = units.add(total, line.amount)
   }
 
-  Receipt { tariff: prices, trace: path, route: zones, meter: metered, fixed_fare, lines, total }
+  Receipt {
+    tariff: prices,
+    odometer_tick,
+    trace: path,
+    route: zones,
+    meter: metered,
+    fixed_fare,
+    lines,
+    total,
+  }
 }
 
 fn run_meter(prices: Tariff, path: Trace, zones: Route) -> Meter {

@@ -10,7 +10,8 @@ import ./units { Length, Price }
 // Where the trip went, what the meter did on each leg, and the bill.
 pub fn receipt_text(receipt: Receipt) -> Text {
   local_time = local_time_of(receipt)
-  [ends_table(receipt, local_time), legs_table(receipt, local_time), bill_table(receipt)].join("\n")
+  heading = ends_table(receipt, local_time) + tick_line(receipt)
+  [heading, legs_table(receipt, local_time), bill_table(receipt)].join("\n")
 }
 
 // Passes `add` a heading, and then a line for each step. There may be too many to hold at once.
@@ -61,6 +62,13 @@ fn end_row(
     local_time.format("%F %T %Z", reading.at),
     "{distance_text(reading.odometer)} {unit}",
   ]
+}
+
+fn tick_line(receipt: Receipt) -> Text {
+  if receipt.odometer_tick == 0 { return "" }
+  tick = receipt.odometer_tick.text().without_trailing_zeros()
+  unit = receipt.tariff.distance_unit.name
+  "Priced as the steadiest drive for an odometer tick of {tick} {unit}.\n"
 }
 
 fn legs_table(receipt: Receipt, local_time: zone.Zone) -> Text {

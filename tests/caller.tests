@@ -62,6 +62,15 @@ test "a caller can print the receipt, its steps and a verdict" {
   expect steps.ends_with("3.80  distance  day\n")
 }
 
+test "a caller can give an odometer tick, and read the drive that was priced" {
+  tick: taxi_fare.OdometerTick = 0.5
+  var coarse = Trip { ..trip(), odometer_tick: tick }
+  coarse.readings.insert(1, Reading { at: after(80), odometer: 10 })
+  receipt = taxi_fare.replay(tariff(), coarse)
+  expect receipt.odometer_tick == tick
+  expect receipt.trace.corners.map(corner => corner.odometer) == [10, 10.5, 11]
+}
+
 test "a caller can tell each kind of refusal from the others" {
   nowhere = Tariff { ..tariff(), time_zone: "Moon" }
   expect taxi_fare.replay(nowhere, trip()) fails taxi_fare.TariffProblem.unknown_time_zone("Moon")

@@ -89,6 +89,24 @@ test "a trip that can't be true gets a reason, and no price" with scenarios {
   })
 }
 
+fn run_with_tick(tick: Str) -> CommandResult {
+  run_edited("trip", `"start_zone"`, `"odometer_tick": ` + tick + `, "start_zone"`)
+}
+
+test "an odometer tick is a distance from 0 to 1" with scenarios {
+  with_samples(() => {
+    plain = run_command("tariff trip --charged 12.80")
+    expect run_with_tick("0") == plain
+    expect run_with_tick("1").stdout.contains("tick of 1 km.")
+
+    for tick in ["-0.1", "1.000001", "0.0000001", "1e30", "null"] {
+      refused = run_with_tick(tick)
+      expect refused.exit_code == 2 and refused.stdout == ""
+      expect refused.stderr.contains("odometer_tick")
+    }
+  })
+}
+
 test "a trip that the tariff can't price gets a reason, and no price" with scenarios {
   with_samples(() => {
     expect run_edited("trip", `"km"`, `"mi"`)
