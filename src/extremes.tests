@@ -7,6 +7,7 @@ import ./limits_model { at_top_speed }
 import ./printing
 import ./route { Crossing }
 import ./samples { after, city_tariff }
+import ./steadiest { OdometerTick }
 import ./tariff { Rate, StepSize, Tariff }
 import ./trace { Reading }
 import ./units { Distance, Length }
@@ -84,8 +85,12 @@ fn check_steps(receipt: Receipt) {
   }) catch Enough(_) {}
 }
 
-test "whatever the numbers, the steps are in order and each falls in its own leg" (case: Case) {
-  receipt = fare.replay(case.tariff(), case.trip()) catch units.TooLarge(_) { return }
+test "whatever the numbers, the steps are in order and each falls in its own leg" (
+  case: Case,
+  tick: OdometerTick,
+) {
+  trip = Trip { ..case.trip(), odometer_tick: each(Length(0), tick) }
+  receipt = fare.replay(case.tariff(), trip) catch units.TooLarge(_) { return }
   check_steps(receipt)
   expect printing.receipt_text(receipt).ends_with(" {receipt.total}\n")
 }

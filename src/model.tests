@@ -7,6 +7,7 @@ import ./hours { Hours }
 import ./limits_model { first_too_fast }
 import ./route { Crossing }
 import ./samples { moment }
+import ./steadiest { OdometerTick }
 import ./tariff { Rate, StepSize, Tariff }
 import ./trace { Reading }
 import ./units { Length, Money }
@@ -163,9 +164,12 @@ test "getting out sooner never costs more" (drawn: Case, further: Drive) {
     <= fare.replay(longer.tariff(), longer.trip()).total
 }
 
-test "extra readings at each eighth of every stretch change nothing" (drawn: Case) {
+test "extra readings at each eighth of every stretch change nothing" (
+  drawn: Case,
+  tick: OdometerTick,
+) {
   case = drawn.possible_part()
-  trip = case.trip()
+  trip = Trip { ..case.trip(), odometer_tick: each(Length(0), tick) }
   var readings: List<Reading> = [trip.readings[0]]
   for index, drive in case.drives {
     from = trip.readings[index]
@@ -180,4 +184,53 @@ test "extra readings at each eighth of every stretch change nothing" (drawn: Cas
   receipt = fare.replay(case.tariff(), trip)
   with_extra = fare.replay(case.tariff(), Trip { ..trip, readings })
   expect (with_extra.meter.legs, with_extra.total) == (receipt.meter.legs, receipt.total)
+}
+
+type TickMeters = Int where 0 <= it <= 1000
+
+fn Case.trip_with_tick(self, meters: TickMeters) -> Trip {
+  Trip { ..@trip(), odometer_tick: Length.units(meters * 1000) }
+}
+
+// The day rate always applies, though crossings and the start of the night still cut stretches.
+fn Case.flat_tariff(self) -> Tariff {
+  prices = @tariff()
+  nowhere = Rate { ..prices.rates[1], zones: ["moon"] }
+  Tariff { ..prices, zones: prices.zones + ["moon"], rates: [nowhere, @day.rate("day")] }
+}
+
+test "at one rate, a larger tick never raises the fare" (
+  drawn: Case,
+  a: TickMeters,
+  b: TickMeters,
+) {
+  case = drawn.possible_part()
+  fares = [0, min(a, b), max(a, b)].map(
+    tick => fare.replay(case.flat_tariff(), case.trip_with_tick(tick)).total
+  )
+  expect fares[0] >= fares[1] >= fares[2]
+}
+
+type Quarters = Int where 0 <= it <= 4
+
+// The rival is some quarters of a tick beyond each reading, as far as it can be without going
+// backward or passing the last.
+test "at one rate, no other drive that fits costs less" (
+  drawn: Case,
+  tick: TickMeters,
+  leads: List<Quarters>,
+) {
+  case = drawn.possible_part()
+  var rival = case.trip()
+  end = rival.readings[rival.readings.size - 1].odometer
+  for index in 1..rival.readings.size {
+    place =
+      rival.readings[index].odometer + Length.units(tick * 250 * (leads.get(index - 1) else 0))
+    rival.readings[index].odometer = min(max(place, rival.readings[index - 1].odometer), end)
+  }
+
+  // A rival that's too fast has no fare to compare.
+  if first_too_fast(rival.readings, :km) is not none { return }
+  expect fare.replay(case.flat_tariff(), case.trip_with_tick(tick)).total
+    <= fare.replay(case.flat_tariff(), rival).total
 }
