@@ -7,6 +7,7 @@ import ./src/countdown
 import ./src/fare
 import ./src/hours
 import ./src/legs
+import ./src/margin
 import ./src/meter
 import ./src/printing
 import ./src/route
@@ -35,12 +36,32 @@ pub fn write_steps<E>(receipt: Receipt, add: fn(Str) fails E) fails E {
   printing.write_steps(receipt, add)
 }
 
-// How the amount that the passenger was charged compares with the receipt's total.
-pub fn verdict(receipt: Receipt, charged: Price) -> Text { printing.verdict(receipt, charged) }
+// How the amount that the passenger was charged compares with the receipt's total, and with the
+// margin if one is given.
+pub fn verdict(receipt: Receipt, charged: Price, percent: Percent? = none) -> Text {
+  printing.verdict(receipt, charged, percent)
+}
+
+// How far off a charge may be: this percentage of the metered fare, rounded down, or nothing if
+// there's a fixed fare.
+pub fn margin_amount(receipt: Receipt, percent: Percent) -> Price {
+  claim same as margin.amount
+
+  margin.amount(receipt, percent)
+}
+
+// Whether a charge differs from the total by no more than that, either way.
+pub fn is_within_margin(receipt: Receipt, charged: Price, percent: Percent) -> Bool {
+  claim same as margin.allows
+
+  margin.allows(receipt, charged, percent)
+}
 
 // Quantities.
 pub type Money = units.Money
 pub type Price = units.Price
+pub type Hundredths = margin.Hundredths
+pub type Percent = margin.Percent
 pub type Length = units.Length
 pub type Distance = units.Distance
 pub type DistanceUnit = units.DistanceUnit

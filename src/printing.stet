@@ -4,6 +4,7 @@ import printf
 import unicode
 import zone
 import ./fare { Line, Receipt }
+import ./margin { Percent }
 import ./trace { Reading }
 import ./units { Length, Price }
 
@@ -25,17 +26,25 @@ pub fn write_steps<E>(receipt: Receipt, add: fn(Str) fails E) {
   })
 }
 
-// How the amount that the passenger was charged compares with the receipt's total.
-pub fn verdict(receipt: Receipt, charged: Price) -> Text {
-  if charged > receipt.total {
-    return "Charged {charged}, which is {charged - receipt.total} too much."
+// How the amount that the passenger was charged compares with the receipt's total, and with the
+// margin if one is given.
+pub fn verdict(receipt: Receipt, charged: Price, percent: Percent? = none) -> Text {
+  if charged == receipt.total { return "Charged {charged}, which is correct." }
+
+  opening = "Charged {charged}, which is {(charged - receipt.total).abs()}"
+  (fault, direction) = if charged > receipt.total {
+    ("too much", "over")
+  } else {
+    ("too little", "under")
   }
 
-  if charged < receipt.total {
-    return "Charged {charged}, which is {receipt.total - charged} too little."
+  given = percent else return "{opening} {fault}."
+  allowed = margin.amount(receipt, given)
+  if margin.allows(receipt, charged, given) {
+    "{opening} {direction}, and within the margin of {allowed}."
+  } else {
+    "{opening} {fault}, and outside the margin of {allowed}."
   }
-
-  "Charged {charged}, which is correct."
 }
 
 fn local_time_of(receipt: Receipt) -> zone.Zone {

@@ -64,6 +64,23 @@ test "the verdict gives the difference" {
   expect verdict(receipt, 12.80) == "Charged 12.80, which is correct."
 }
 
+test "with a margin, the verdict says whether the difference is within it" {
+  receipt = fare.replay(city_tariff(), evening_trip())
+  expect verdict(receipt, 13.19, 5)
+    == "Charged 13.19, which is 0.39 over, and within the margin of 0.39."
+  expect verdict(receipt, 12.41, 5)
+    == "Charged 12.41, which is 0.39 under, and within the margin of 0.39."
+  expect verdict(receipt, 13.20, 5)
+    == "Charged 13.20, which is 0.40 too much, and outside the margin of 0.39."
+  expect verdict(receipt, 12.40, 5)
+    == "Charged 12.40, which is 0.40 too little, and outside the margin of 0.39."
+  expect verdict(receipt, 12.80, 5) == "Charged 12.80, which is correct."
+  expect verdict(receipt, 13, 2.5)
+    == "Charged 13.00, which is 0.20 too much, and outside the margin of 0.19."
+  expect verdict(receipt, 13, 0)
+    == "Charged 13.00, which is 0.20 too much, and outside the margin of 0.00."
+}
+
 // The sample trip, in miles and five hours behind UTC, with the car in the country until 16:56.
 fn american_receipt() -> Receipt {
   prices = Tariff {

@@ -71,6 +71,16 @@ test "a caller can give an odometer tick, and read the drive that was priced" {
   expect receipt.trace.corners.map(corner => corner.odometer) == [10, 10.5, 11]
 }
 
+test "a caller can get the margin, and whether a charge is within it" {
+  percent: taxi_fare.Percent = 10
+  receipt = taxi_fare.replay(Tariff { ..tariff(), fixed_fares: [] }, trip())
+  expect receipt.total == 7.80 and taxi_fare.margin_amount(receipt, percent) == 0.38
+  expect taxi_fare.is_within_margin(receipt, 8.18, percent)
+  expect not taxi_fare.is_within_margin(receipt, 8.19, percent)
+  expect taxi_fare.verdict(receipt, 8, percent)
+    == "Charged 8.00, which is 0.20 over, and within the margin of 0.38."
+}
+
 test "a caller can tell each kind of refusal from the others" {
   nowhere = Tariff { ..tariff(), time_zone: "Moon" }
   expect taxi_fare.replay(nowhere, trip()) fails taxi_fare.TariffProblem.unknown_time_zone("Moon")
