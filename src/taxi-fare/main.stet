@@ -1,11 +1,11 @@
-// taxi-fare TARIFF TRIP [--steps] [--charged AMOUNT]
+// taxi-fare TARIFF TRIP [--steps] [--charged AMOUNT [--margin PERCENT]]
 //
 // Drives the library: reads two JSON files, replays the trip, and prints its receipt.
 import cli
 import io
 import json { Json }
 import system
-import taxi_fare { Price, Receipt, Tariff, TariffProblem, Trip }
+import taxi_fare { Percent, Price, Receipt, Tariff, TariffProblem, Trip }
 
 // Replays a taxi trip under a tariff, and prints its receipt.
 data Options {
@@ -13,10 +13,11 @@ data Options {
   trip: cli.File,    // what the car recorded, as JSON
   steps: Bool,       // list every step of the meter
   charged: Price?,   // compare this amount with the total, and exit with 1 if they differ
+  margin: Percent?,  // let that amount be off by this percentage of the metered fare
 }
 
 Options is cli.Cli {
-  tariff as "TARIFF", trip as "TRIP", charged as "--charged AMOUNT"
+  tariff as "TARIFF", trip as "TRIP", charged as "--charged AMOUNT", margin as "--margin PERCENT"
 }
 
 data BadInput { message: Text }
@@ -39,7 +40,10 @@ fn replay_files(options: Options) -> Receipt {
 fn print_receipt(receipt: Receipt, options: Options) {
   io.with_stdout(add => {
     add(taxi_fare.receipt_text(receipt))
-    if options.charged is some(charged) { add("\n{taxi_fare.verdict(receipt, charged)}\n") }
+    if options.charged is some(charged) {
+      add("\n{taxi_fare.verdict(receipt, charged, options.margin)}\n")
+    }
+
     if options.steps {
       add("\n")
       taxi_fare.write_steps(receipt, line => add(line))
@@ -49,6 +53,10 @@ fn print_receipt(receipt: Receipt, options: Options) {
 
 fn main() -> u8 {
   options = cli.read<Options>("taxi-fare") catch e { return cli.report(e) }
+  if options.margin is not none and options.charged is none {
+    return cli.report(cli.invalid("taxi-fare", "--margin needs --charged"))
+  }
+
   receipt = replay_files(options) catch e {
     return io.report(2, "taxi-fare: {system.unquoted_line(e.message)}")
   }
@@ -57,5 +65,6 @@ fn main() -> u8 {
     return io.report(3, "taxi-fare: the output is incomplete: {e}")
   }
 
-  if options.charged is some(charged) and charged != receipt.total { 1 } else { 0 }
+  charged = options.charged else return 0
+  if taxi_fare.is_within_margin(receipt, charged, options.margin else 0) { 0 } else { 1 }
 }

@@ -42,6 +42,46 @@ test "the exit code says whether the amount charged was right" with scenarios {
   })
 }
 
+test "a margin changes the verdict and the exit code, and not the receipt" with scenarios {
+  with_samples(() => {
+    receipt = run_command("tariff trip").stdout
+    cases: List<(Str, Int, Str)> = [
+      ("13.19 --margin 5", 0, "13.19, which is 0.39 over, and within the margin of 0.39"),
+      ("12.41 --margin 5", 0, "12.41, which is 0.39 under, and within the margin of 0.39"),
+      ("13.20 --margin 5", 1, "13.20, which is 0.40 too much, and outside the margin of 0.39"),
+      ("12.40 --margin 5", 1, "12.40, which is 0.40 too little, and outside the margin of 0.39"),
+      ("12.80 --margin 5", 0, "12.80, which is correct"),
+      ("13.00 --margin 2.5", 1, "13.00, which is 0.20 too much, and outside the margin of 0.19"),
+    ]
+
+    for (options, exit_code, verdict) in cases {
+      expect run_command("tariff trip --charged {options}")
+        == CommandResult { exit_code, stdout: "{receipt}\nCharged {verdict}.\n" }
+    }
+  })
+}
+
+test "no margin excuses a wrong fixed fare" with scenarios {
+  with_samples(() => {
+    write_file("trip", trip_json.replace("suburbs", "airport").replace(`"Bag": 2`, ""))
+    wrong = run_command("tariff trip --charged 33.51 --margin 100")
+    expect wrong.exit_code == 1
+    expect wrong.stdout.ends_with(
+      "\nCharged 33.51, which is 0.01 too much, and outside the margin of 0.00.\n"
+    )
+  })
+}
+
+test "a margin needs a charge, and is from 0 to 100 with up to two places" with scenarios {
+  with_samples(() => {
+    wrong = ["-1", "100.01", "2.555", "five", ""].map(bad => "--charged 12.80 --margin {bad}")
+    for options in wrong + ["--margin 5", "--margin 0"] {
+      refused = run_command("tariff trip {options}".trim())
+      expect refused.exit_code == 2 and refused.stdout == "" and refused.stderr.contains("--margin")
+    }
+  })
+}
+
 test "a refusal names the file that's at fault" with scenarios {
   with_samples(() => {
     expect run_command("tariff absent") == refusal("absent: no such file or folder")
