@@ -23,16 +23,38 @@ cat > tariff.json <<'END'
 }
 END
 
-awk 'BEGIN {
-  print "{\"distance_unit\": \"km\", \"start_zone\": \"city\", \"readings\": ["
-  for (t = 0; t <= 7 * 86400; t++) {
-    printf "%s{\"at\": \"2027-01-%02dT%02d:%02d:%02dZ\", \"odometer\": %.2f}\n", (t ? "," : ""),
-      1 + int(t / 86400), int(t / 3600) % 24, int(t / 60) % 60, t % 60, int(t / 2) / 100
-  }
-  print "]}"
-}' > trip.json
+# Writes trip.json, given some more of its fields, and a formula for the odometer after t seconds.
+write_trip() {
+  awk -v fields="$1" 'BEGIN {
+    print "{" fields "\"distance_unit\": \"km\", \"start_zone\": \"city\", \"readings\": ["
+    for (t = 0; t <= 7 * 86400; t++) {
+      printf "%s{\"at\": \"2027-01-%02dT%02d:%02d:%02dZ\", \"odometer\": %.6f}\n", (t ? "," : ""),
+        1 + int(t / 86400), int(t / 3600) % 24, int(t / 60) % 60, t % 60, '"$2"'
+    }
+    print "]}"
+  }' > trip.json
+}
 
 # Each rate has 151,200 seconds of standing and 1,512 km. That's 3,780 + 7,560 night steps and
 # 2,520 + 6,048 day steps, so the fare is 4 + 11,340 * 0.30 + 8,568 * 0.20.
+write_trip '' 'int(t / 2) / 100'
 "$PROGRAM" tariff.json trip.json --steps --charged 5119.60 > out
 tail -n 1 out | grep -q '^19908 .* 5119\.60 '
+
+# A slow search for the steadiest drive would need more processor time than this.
+run_quickly() { (ulimit -t 5; "$PROGRAM" tariff.json trip.json "$@" > out); }
+
+# With its tick, that trip is a steady 18 km/h, so the fare is 4 + 7,560 * 0.30 + 6,048 * 0.20.
+write_trip '"odometer_tick": 0.01, ' 'int(t / 2) / 100'
+run_quickly --charged 3481.60
+
+# This car gains speed all week, so the drive has many corners, and none is certain until thousands
+# of readings later. It follows the tops of the ranges, and stops crawling after 41,666 seconds.
+write_trip '"odometer_tick": 1, ' 'int(t * t / 20) / 1000000'
+run_quickly
+grep -q '^day  *distance  *11:34:26  *18:00:00  *123\.149 ' out
+
+# This one is the same in reverse, so the drive follows the bottoms.
+write_trip '"odometer_tick": 1, ' 'int(t * (14 * 86400 - t) / 20) / 1000000'
+run_quickly
+grep -q '^day  *distance  *06:00:00  *12:25:34  *123\.149 ' out
