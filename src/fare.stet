@@ -88,11 +88,19 @@ pub fn replay(prices: Tariff, trip: Trip) -> Receipt {
   claim if succeeds {
     result.tariff == prices
       and result.odometer_tick == trip.odometer_tick
-      and (trip.odometer_tick > 0 or result.trace.corners == trace.corners_of(trip.readings))
       and result.trace.start() == trip.readings[0]
       and result.trace.end() == trip.readings[trip.readings.size - 1]
       and result.route.start_zone == trip.start_zone
       and result.route.crossings == trip.crossings
+  }
+
+  // What's priced is the recorded drive, or with a tick the steadiest that fits.
+  claim if succeeds {
+    if trip.odometer_tick == 0 {
+      result.trace.corners == trace.corners_of(trip.readings)
+    } else {
+      steadiest.is_steadiest(result.trace.corners, trip.readings, trip.odometer_tick)
+    }
   }
 
   // The meter opens at the first moment's rate, and each leg has the right rate and basis.
@@ -115,6 +123,7 @@ pub fn replay(prices: Tariff, trip: Trip) -> Receipt {
 
   // The readings aren't used again, which is why one that the trace drops can't change the fare.
   path = steadiest.drive(recorded, trip.odometer_tick)
+  proof steadiest.dropped_readings_fit(path, recorded, trip.readings, trip.odometer_tick)
   zones = Route.new(prices.zones, trip.start_zone, trip.crossings, path.start().at, path.end().at)
   price(prices, path, trip.odometer_tick, zones, trip.extras)
 }

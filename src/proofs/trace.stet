@@ -118,7 +118,7 @@ pub proof fn corners_agree_with_readings(readings: [Reading]) {
   }
 }
 
-spec fn is_along(corners: [Reading], reading: Reading) -> Bool {
+pub spec fn is_along(corners: [Reading], reading: Reading) -> Bool {
   corners.first() == reading
     or any i in 1..corners.size { is_on_the_way(corners[i - 1], reading, corners[i]) }
 }
