@@ -122,10 +122,11 @@ pub fn replay(prices: Tariff, trip: Trip) -> Receipt {
   trace.check_limits(trip.readings, trip.distance_unit)
 
   // The readings aren't used again, which is why one that the trace drops can't change the fare.
-  path = steadiest.drive(recorded, trip.odometer_tick)
-  proof steadiest.dropped_readings_fit(path, recorded, trip.readings, trip.odometer_tick)
-  zones = Route.new(prices.zones, trip.start_zone, trip.crossings, path.start().at, path.end().at)
-  price(prices, path, trip.odometer_tick, zones, trip.extras)
+  zones =
+    Route.new(prices.zones, trip.start_zone, trip.crossings, recorded.start().at, recorded.end().at)
+  receipt = price(prices, recorded, trip.odometer_tick, zones, trip.extras)
+  proof steadiest.dropped_readings_fit(receipt.trace, recorded, trip.readings, trip.odometer_tick)
+  receipt
 }
 
 // Visits every step of the meter in order.
@@ -135,7 +136,7 @@ pub fn Receipt.each_step<E>(self, visit: fn(Step) fails E) fails E {
 
 fn price(
   prices: Tariff,
-  path: Trace,
+  recorded: Trace,
   odometer_tick: OdometerTick,
   zones: Route,
   extras: Map<Text, Count>,
@@ -143,13 +144,14 @@ fn price(
   proved require prices.is_consistent()
 
   claim if Schedule.new(prices, zones) returns rates
-      and rates.covers(path.start().at, path.end().at)
+      and rates.covers(recorded.start().at, recorded.end().at)
       and charges.are_offered(prices, extras)
-      and most_total(prices, path.start(), path.end(), charges.owed(prices, zones, extras))
+      and most_total(prices, recorded.start(), recorded.end(), charges.owed(prices, zones, extras))
         <= Int.max_value() {
     succeeds
   }
 
+  path = steadiest.drive(recorded, odometer_tick)
   metered = run_meter(prices, path, zones)
   fixed_fare = prices.fixed_fare(zones.start_zone, zones.end_zone())
   lines = charges.incurred(prices, zones, extras).map(charge => line_for(charge, fixed_fare))
