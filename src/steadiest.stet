@@ -55,7 +55,6 @@ fn pull_tight(bottoms: [Reading], tops: [Reading]) -> List<Reading> {
 
   var upper: List<Reading> = [bottoms[0]], lower: List<Reading> = [bottoms[0]], fork = 0
   for index in 1..bottoms.size {
-    invariant 0 <= fork < upper.size and fork < lower.size
     invariant upper[upper.size - 1].at == bottoms[index - 1].at
     invariant lower[0] == bottoms[0] and lower[lower.size - 1] == bottoms[index - 1]
     invariant Funnel { side: :top, string: upper, other: lower, fork }.is_right(
@@ -94,10 +93,7 @@ fn pull_to(
   // It comes away from each corner that it no longer bends around.
   while string.size - 1 > fork
       and not bends(side, string[string.size - 2], string[string.size - 1], point) {
-    invariant fork < string.size <= (old string).size
     invariant every i in 0..string.size { string[i] == (old string)[i] }
-    invariant string.size == (old string).size
-      or not is_bent(side, string[string.size - 1], (old string)[string.size], point)
 
     string.truncate(string.size - 1)
   }
@@ -107,7 +103,6 @@ fn pull_to(
   if string.size - 1 == fork {
     while shared + 1 < other.size
         and bends(side.opposite(), other[shared], other[shared + 1], point) {
-      invariant fork <= shared < other.size and string.size == shared + 1
       invariant every i in 0..string.size {
         string[i] == if i <= fork { (old string)[i] } else { other[i] }
       }

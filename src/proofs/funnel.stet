@@ -146,7 +146,7 @@ spec fn Funnel.is_pulled(self, point: Reading, after: Funnel) -> Bool {
       or line_clears(@other[last], @other[last + 1], point, @side))
 }
 
-// The same, of an open funnel and a point in the next range.
+// Whether an open funnel is pulled to an end of the next range.
 spec fn Funnel.moves_on(self, point: Reading, after: Funnel) -> Bool {
   @is_open()
     and @is_pulled(point, after)
@@ -176,10 +176,11 @@ proof fn pulling_keeps_it_right(
   claim after.flipped().is_right(other_ends, ends, other_done, done + 1)
 
   spec point = ends[done]
-  prove before.moves_on(point, after)
   stays_open(before, point, after)
   stays_held(before, point, after, ends, other_ends)
   clears_new_end(before, point, after)
+
+  // The ends that were taken in before are still cleared, on both sides.
   prove every i in 0..done { after.clears(ends[i], before.side) } by {
     still_clears(before, point, after, ends[i], before.side)
   }
@@ -195,16 +196,12 @@ proof fn stays_open(before: Funnel, point: Reading, after: Funnel) {
   claim after.is_open()
 
   spec last = after.string.size - 2
-  times_rise(before.string)
   times_rise(before.other)
   if last > 0 {
     compares_at_once(after.string[last - 1], after.string[last], point)
   }
 
   prove after.string[last].at < point.at
-  if after.fork + 1 < after.other.size {
-    swaps(after.other[after.fork], after.other[after.fork + 1], after.string[after.fork + 1])
-  }
 }
 
 proof fn stays_held(
@@ -261,9 +258,6 @@ proof fn clears_new_end(before: Funnel, point: Reading, after: Funnel) {
   claim after.clears(point, after.side)
 
   spec fork = after.fork
-  times_rise(after.string)
-  times_rise(after.other)
-  compares_at_once(after.string[after.string.size - 2], point, point)
   earlier_pieces_clear(after.string, fork, after.side, point, fork + 1)
   if fork + 1 < after.other.size {
     fans_out(after.string[fork], after.string[fork + 1], after.other[fork + 1], point)
@@ -308,8 +302,6 @@ proof fn times_rise(string: [Reading]) {
 }
 
 // The rest is the geometry of three or four points.
-proof fn swaps(a: Reading, b: Reading, c: Reading) { claim turn(a, b, c) == -turn(a, c, b) }
-
 proof fn compares_at_once(a: Reading, b: Reading, c: Reading) {
   claim if a.at < b.at and b.at == c.at {
     (turn(a, b, c) > 0) == (c.odometer > b.odometer)

@@ -13,10 +13,6 @@ proof fn tight_never_goes_back(string: [Reading], bottoms: [Reading], tops: [Rea
     if done > 2 {
       turns_at_a_standstill(string[done - 3], string[done - 2], string[done - 1])
     }
-
-    prove every bottom in bottoms {
-      if bottom.at < string[done - 1].at { bottom.odometer <= string[done - 1].odometer }
-    }
   }
 }
 
@@ -51,8 +47,6 @@ proof fn tight_is_steadiest(
       string[i - 1] == bottoms[j] or string[i - 1] == tops[j]
     }
 
-    prove clears(string, string.size, bottoms[j], :bottom)
-      and clears(string, string.size, tops[j], :top)
     clearing_both_ends_fits(string[i - 1], string[i], bottoms[j], tops[j], tick)
   }
 
@@ -60,14 +54,11 @@ proof fn tight_is_steadiest(
   prove every i in 1..string.size - 1 {
     any bottom in bottoms { holds(bottom, string[i - 1], string[i], string[i + 1], tick) }
   } by {
-    turns_at_a_standstill(string[i - 1], string[i], string[i + 1])
     prove string[i + 1].odometer.units <= end
     if turn(string[i - 1], string[i], string[i + 1]) > 0 or not bottoms.has(string[i]) {
       if tops.find(string[i]) is some(j) {
         prove holds(bottoms[j], string[i - 1], string[i], string[i + 1], tick)
       }
-    } else {
-      prove holds(string[i], string[i - 1], string[i], string[i + 1], tick)
     }
   }
 }
@@ -105,9 +96,6 @@ pub proof fn dropped_readings_fit(
 
   if is_steadiest(path.corners, recorded.corners, tick) {
     trace.corners_agree_with_readings(readings)
-    prove every corner in path.corners {
-      any each in recorded.corners { each.at == corner.at }
-    }
 
     prove every i in 1..path.corners.size {
       every reading in readings { fits(path.corners[i - 1], path.corners[i], reading, tick) }
@@ -137,7 +125,6 @@ proof fn fits_along(
     if trace.is_on_the_way(corners[i - 1], reading, corners[i]) { fits(from, to, reading, tick) }
   } by {
     if corners[i - 1].at < reading.at < corners[i].at and from.at <= reading.at <= to.at {
-      prove from.at <= corners[i - 1].at and corners[i].at <= to.at
       fits_between(from, to, corners[i - 1], reading, corners[i], tick)
     }
   }
@@ -159,8 +146,6 @@ proof fn fits_between(
   spec before = reading.at.micros() - a.at.micros()
   spec after = b.at.micros() - reading.at.micros()
   spec most = tick.units * (to.at.micros() - from.at.micros())
-  prove lead(from, to, reading) * (before + after)
-    == lead(from, to, a) * after + lead(from, to, b) * before
   mean_is_between(
     lead(from, to, reading),
     lead(from, to, a),
