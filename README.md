@@ -25,7 +25,37 @@ Build it with `stet build src/taxi-fare/main.stet -o tmp/taxi-fare`, and then:
 
     Charged 14.00, which is 1.20 too much.
 
-`--steps` also lists when and where each step of the meter was charged. The exit code is 1 if `--charged` differs from the total, 2 if the input is refused, 3 if output is lost, and otherwise 0.
+`--steps` also lists when and where each step of the meter was charged. The exit code is 1 if `--charged` differs from the total by more than any margin, 2 if the input is refused, 3 if output is lost, and otherwise 0.
+
+## A coarse odometer, and a margin
+
+Real cars log the odometer rounded down, often to a tenth of a km. Taken as exact, such a log is all stops and dashes, which overstates the fare. This trip gives `"odometer_tick": 0.1`, and would cost 7.40 without it:
+
+    $ tmp/taxi-fare examples/tariff.json examples/coarse-trip.json --charged 7.30 --margin 5
+    Pickup    suburbs  2027-01-07 12:00:00 GMT  0.000 km
+    Drop-off  suburbs  2027-01-07 12:07:00 GMT  2.000 km
+    Priced as the steadiest drive for an odometer tick of 0.1 km.
+
+    Rate  By            From      Until        km  Steps  Each  Meter
+    day   opening fare                                           3.00
+    day   distance      12:00:00  12:01:00  1.000      2  0.40   3.80
+    day   time          12:01:00  12:06:00  0.100      5  0.40   5.80
+    day   distance      12:06:00  12:07:00  0.900      3  0.40   7.00
+
+    Meter      7.00
+    Total GBP  7.00
+
+    Charged 7.30, which is 0.30 over, and within the margin of 0.35.
+
+**The tick** is a distance from 0 to 1, in the trip's unit. It says that the car was at least as far as each reading, and at most one tick further. Readings needn't be multiples of it. The trip is then priced as the *steadiest drive* that fits. Plot distance against time, and pull a string tight from the first reading to the last, both as recorded, through every other reading's range. Legs, steps and the car's place at a change of rate all follow that string. A record is still refused by its readings as recorded.
+
+**The margin** says how far off a charge may be, either way. `--margin` is a percentage from 0 to 100, with up to two decimal places. It needs `--charged`, and works with or without a tick. The margin is that percentage of the metered fare, opening fare included, rounded down to a hundredth. Tolls, zone charges and extras add nothing to it, and with a fixed fare it's 0.00.
+
+Both have their limits:
+
+- **The steadiest drive misses short stops, so its fare tends to be low.** On simulated town drives, logged in tenths of a km, it was about 5% low when they were logged each second, and 15% when each minute.
+- **Where the rate changes, a tick can also raise the fare,** since it can move distance to the dearer rate.
+- **A margin can hide a small wrong charge.**
 
 ## The library
 
@@ -43,14 +73,17 @@ pub fn show(tariff_json: Str, trip_json: Str) {
 }
 ```
 
+A `Trip` has an `odometer_tick`, as its file does. `taxi_fare.margin_amount(receipt, 5)` is a margin of 5% as money, and `taxi_fare.is_within_margin(receipt, charged, 5)` says whether a charge is within it. `taxi_fare.verdict(receipt, charged, 5)` puts that in words.
+
 ## The files
 
-[examples/](examples) has one of each. Money has up to two decimal places, and distances and seconds up to six. An unknown field is refused. Fields marked ? are optional.
+[examples/](examples) has samples of both. Money has up to two decimal places, and distances and seconds up to six. An unknown field is refused. Fields marked ? are optional.
 
 | A trip's field | Meaning |
 |-|-|
 | `distance_unit` | `km` or `mi`, the same as the tariff's |
-| `readings` | `{at, odometer}`, in order. Times are RFC 3339. Speed is taken to be constant between two readings. Each is taken as exact, so frequent readings of a coarse odometer overstate the fare |
+| `readings` | `{at, odometer}`, in order. Times are RFC 3339. Speed is taken to be constant between two readings. With no tick, each is taken as exact |
+| `odometer_tick`? | How far the car may have been beyond each reading, from 0, the default, to 1 |
 | `start_zone` | The zone of the pickup. The car is in one zone at a time |
 | `crossings`? | `{at, into}`, in order |
 | `extras`? | A count for each extra's name |
@@ -81,15 +114,17 @@ A wrong reading within these limits isn't noticed, and is priced as if it were t
 
 These hold for every receipt that `replay` returns.
 
-- **No moment is charged for both time and distance.** Each moment of the trip is in exactly one leg. The leg is charged by time if the car was crawling at that moment, and otherwise by distance. It ends where the readings put the car, to the millionth below.
+- **With a tick, the drive that's priced is the steadiest.** It runs from the first reading to the last, never goes backward, and is within every reading's range. It speeds up only at the top of a range, and slows only at the bottom of one. With no tick, it's the drive as recorded. The rules below are about that drive.
+- **No moment is charged for both time and distance.** Each moment of the trip is in exactly one leg. The leg is charged by time if the car was crawling at that moment, and otherwise by distance. It ends where the drive puts the car, to the millionth below.
 - **Each moment has the right rate:** the first that's for the car's zone and the local time, by its hours, days and dates. The opening fare and the allowance are those of the first moment's rate.
 - **The meter has exactly the steps that its legs add up to, so a part of a step is carried over when the rate changes.** Count each leg's time or distance as an exact fraction of its own rate's step, add them up, and take off the allowance, counted in the first rate's steps. After every leg, the steps so far are that sum rounded down, or up for `when_begun`, and none while it's negative.
 - **The meter rises only in whole steps, and never falls.** The fare after a leg is the fare before it plus its steps at its price, from the opening fare to the meter's. The meter's list of single steps has each one in order, one step's price above the one before, and ends at the meter's fare.
-- **An extra reading along a stretch of constant speed changes nothing** on the receipt, if it's exactly where that speed puts the car. One that's been rounded can change the fare.
+- **An extra reading along a stretch of constant speed changes nothing** on the receipt, if it's exactly on the way between the readings on either side, with a tick or without. One that's been rounded can change the fare.
 - **The bill has every toll, zone charge and extra that's owed, and no others,** each with its count and the tariff's price. It has a fixed fare just when the tariff has one from the pickup's zone to the drop-off's, and no journey has two.
 - **The total is the fixed fare or else the meter, plus the receipt's lines.** Each line is its count times its price, or nothing if there's a fixed fare that lists it as included.
+- **The margin is its percentage of the metered fare, rounded down, or nothing with a fixed fare.** A charge is within it just when it differs from the total by no more than that. So the right charge always is, and with a fixed fare no other is.
 
-These hold for every tariff and trip that it's given.
+These hold for every tariff and trip that it's given, whatever the tick.
 
 - **A record that contradicts itself is refused.** There has to be a reading, neither time nor the odometer may run backward, and no moment may have two different readings. Crossings have to be in order, within the trip, and each into a different zone.
 - **So is a trip that's too fast or too long** by the limits above.
@@ -98,14 +133,15 @@ These hold for every tariff and trip that it's given.
 - **Deleting an item from a rate's `zones`, `hours`, `days` or `dates` never makes that list match more,** even if it's the last.
 - **It never panics.** That leaves out running out of memory, or out of stack in the arithmetic of very large integers. That it finishes isn't proved.
 
-The proofs begin at a `Tariff` and a `Trip`, and end at the `Receipt` and its meter's list of steps. They take the local time from a copy of the tz database that's built into the program.
+The proofs begin at a `Tariff` and a `Trip`, and end at the `Receipt`, its meter's list of steps and its margin. They take the local time from a copy of the tz database that's built into the program.
 
 ## What's only tested
 
+- That on a trip at one rate, no other drive that fits costs less than the steadiest, and a larger tick never raises the fare. These are tried on generated tariffs, trips and rival drives.
 - The moment and the odometer reading of each listed step, and that `Receipt.each_step` passes on the meter's whole list. These are compared with a simple meter that runs a second at a time, on generated tariffs and trips.
 - That listing the steps and printing don't panic, on generated numbers of any size. Their indexes and sums are checked at run time.
-- Reading the files, the printed receipt, the reason that's given for a refusal, and the exit codes. These have example tests.
-- Size. A week of readings, one a second, takes about a second and under 400 MB. A tariff with a fixed fare between every two of 260 zones takes a tenth of a second.
+- Reading the files, the printed receipt and verdict, the reason that's given for a refusal, and the exit codes. These have example tests.
+- Size. A week of readings, one a second, takes about a second and under 400 MB, with a tick or without. A tariff with a fixed fare between every two of 260 zones takes a tenth of a second.
 - That another program can add the library, and use all of its interface.
 
-In case a claim misstates its rule, the fare, the rates, the bill and the limits are also compared with simple models that share no code with the library.
+In case a claim misstates its rule, the fare, the steadiest drive, the rates, the bill and the limits are also compared with simple models that share no code with the library.

@@ -66,6 +66,13 @@ expect_text out '0.70 too much'
 expect_exit 1 "$PROGRAM" tariff.json trip.json --charged 7.20
 expect_text out '0.70 too little'
 
+# README.md's example of a tick and a margin.
+expect_exit 0 "$PROGRAM" "$examples/tariff.json" "$examples/coarse-trip.json" --charged 7.30 --margin 5
+expect_text out 'Charged 7.30, which is 0.30 over, and within the margin of 0.35.'
+
+sed '/12:06:00/s/1\.0/0.95/' "$examples/coarse-trip.json" > backward.json
+expect_refusal 'readings[2] is lower' "$PROGRAM" "$examples/tariff.json" backward.json
+
 # A receipt that was lost mustn't look like a verdict on the amount.
 if [ -c /dev/full ]; then
   expect_exit 3 sh -c '"$PROGRAM" tariff.json trip.json --charged 7.20 > /dev/full'
