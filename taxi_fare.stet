@@ -28,6 +28,16 @@ pub fn replay(prices: Tariff, trip: Trip) -> Receipt
   fare.replay(prices, trip)
 }
 
+// The same, as if the record stopped at `until`, or for all of it if that's none. It also fails if
+// that time is before the first reading or after the last.
+pub fn replay_until(prices: Tariff, trip: Trip, until: Moment?) -> Receipt
+    fails TariffProblem | ReadingProblem | RouteProblem | WrongUnit | UnknownExtra | NoRate | TooLarge {
+  claim same as fare.replay_until
+  claim never panics except ["deep recursion"]
+
+  fare.replay_until(prices, trip, until)
+}
+
 // Where the trip went, what the meter did on each leg, and the bill.
 pub fn receipt_text(receipt: Receipt) -> Text { printing.receipt_text(receipt) }
 

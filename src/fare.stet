@@ -36,6 +36,7 @@ pub type Receipt {
   pub readonly odometer_tick: OdometerTick,
   pub readonly trace: Trace,  // the drive that's priced, which is the steadiest if there's a tick
   pub readonly route: Route,
+  pub readonly record_end: Moment,  // the last reading's time, which may be after the drop-off
   pub readonly meter: Meter,
   pub readonly fixed_fare: FixedFare?,  // If there is one, it's charged in place of the meter.
   pub readonly lines: List<Line>,
@@ -60,8 +61,12 @@ pub type Receipt {
 // A charge, and what it adds to the total, which is nothing if it's included in the fixed fare.
 pub data Line { charge: Charge, is_included: Bool, amount: Price }
 
-// Fails if the tariff or the trip doesn't make sense, with a failure that prints the reason.
-pub fn replay(prices: Tariff, trip: Trip) -> Receipt {
+// Prices the whole record. The claims are on `replay_until`.
+pub fn replay(prices: Tariff, trip: Trip) -> Receipt { replay_until(prices, trip, none) }
+
+// Prices the trip as if its record stopped at `until`, if that's given. Fails if the tariff or any
+// part of the record doesn't make sense, with a failure that prints the reason.
+pub fn replay_until(prices: Tariff, trip: Trip, until: Moment?) -> Receipt {
   // The only recursion is in the arithmetic of very large integers.
   claim never panics except ["deep recursion"]
 
@@ -124,7 +129,13 @@ pub fn replay(prices: Tariff, trip: Trip) -> Receipt {
   // The readings aren't used again, which is why one that the trace drops can't change the fare.
   zones =
     Route.new(prices.zones, trip.start_zone, trip.crossings, recorded.start().at, recorded.end().at)
-  receipt = price(prices, recorded, trip.odometer_tick, zones, trip.extras)
+  record_end = recorded.end().at
+  if until is some(at) {
+    shorter = recorded.until(at)
+    return price(prices, shorter, trip.odometer_tick, zones.until(at), trip.extras, record_end)
+  }
+
+  receipt = price(prices, recorded, trip.odometer_tick, zones, trip.extras, record_end)
   proof steadiest.dropped_readings_fit(receipt.trace, recorded, trip.readings, trip.odometer_tick)
   receipt
 }
@@ -140,6 +151,7 @@ fn price(
   odometer_tick: OdometerTick,
   zones: Route,
   extras: Map<Text, Count>,
+  record_end: Moment,
 ) -> Receipt {
   proved require prices.is_consistent()
 
@@ -175,6 +187,7 @@ fn price(
     odometer_tick,
     trace: path,
     route: zones,
+    record_end,
     meter: metered,
     fixed_fare,
     lines,

@@ -11,7 +11,7 @@ import ./units { Length, Price }
 // Where the trip went, what the meter did on each leg, and the bill.
 pub fn receipt_text(receipt: Receipt) -> Text {
   local_time = local_time_of(receipt)
-  heading = ends_table(receipt, local_time) + tick_line(receipt)
+  heading = ends_table(receipt, local_time) + tick_line(receipt) + runs_on_line(receipt, local_time)
   [heading, legs_table(receipt, local_time), bill_table(receipt)].join("\n")
 }
 
@@ -65,19 +65,21 @@ fn end_row(
   local_time: zone.Zone,
   unit: Str,
 ) -> List<Text> {
-  [
-    label,
-    place,
-    local_time.format("%F %T %Z", reading.at),
-    "{distance_text(reading.odometer)} {unit}",
-  ]
+  [label, place, date_and_time(reading.at, local_time), "{distance_text(reading.odometer)} {unit}"]
 }
+
+fn date_and_time(at: Moment, local_time: zone.Zone) -> Text { local_time.format("%F %T %Z", at) }
 
 fn tick_line(receipt: Receipt) -> Text {
   if receipt.odometer_tick == 0 { return "" }
   tick = receipt.odometer_tick.text().without_trailing_zeros()
   unit = receipt.tariff.distance_unit.name
   "Priced as the steadiest drive for an odometer tick of {tick} {unit}.\n"
+}
+
+fn runs_on_line(receipt: Receipt, local_time: zone.Zone) -> Text {
+  if receipt.record_end == receipt.trace.end().at { return "" }
+  "The record runs on until {date_and_time(receipt.record_end, local_time)}.\n"
 }
 
 fn legs_table(receipt: Receipt, local_time: zone.Zone) -> Text {

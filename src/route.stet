@@ -58,6 +58,11 @@ internal fn Route.new(
   Route { start_zone, crossings: copy crossings }
 }
 
+// The route as far as this moment, with any crossing that's just then.
+internal fn Route.until(self, at: Moment) -> Route {
+  Route { start_zone: @start_zone, crossings: copy @crossings[..@crossed_by(at)] }
+}
+
 pub fn Route.zone_at(self, at: Moment) -> Str {
   claim result == @zone_during(at)
 

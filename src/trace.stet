@@ -3,6 +3,7 @@
 part proofs/trace
 
 import json { Json }
+import time
 import ./units { Distance, DistanceUnit, Length }
 
 pub data Reading is Json { at: Moment, odometer: Distance }
@@ -26,6 +27,7 @@ pub type Problem =
   | odometer_jumps(Int)
   | too_fast(Int)
   | too_long
+  | outside_record(Moment)
 
 Problem is Shown {
   fn text(self) -> Text {
@@ -40,6 +42,7 @@ Problem is Shown {
       :too_long => {
         "the trip is too long: its last reading is over {longest_trip_hours} hours after its first"
       }
+      :outside_record(at) => "{time.format(at)} isn't between the first reading and the last"
     }
   }
 }
@@ -96,6 +99,15 @@ internal fn Trace.reading_at(self, at: Moment) -> Reading {
   index = @corners.partition_point(corner => corner.at < at)
   if index == 0 { return @start() }
   Stretch { from: @corners[index - 1], to: @corners[index] }.reading_at(at)
+}
+
+// The drive as far as this moment. It's cut from the corners, and not from the readings, so that
+// an extra reading can't change how its last stretch is rounded.
+internal fn Trace.until(self, at: Moment) -> Trace {
+  if not (@start().at <= at <= @end().at) { fail Problem.outside_record(at) }
+
+  passed = @corners.partition_point(corner => corner.at < at)
+  Trace { corners: @corners[..passed] + [@reading_at(at)] }
 }
 
 // The first moment at which the odometer showed this much, to the microsecond.

@@ -81,6 +81,18 @@ test "a caller can get the margin, and whether a charge is within it" {
     == "Charged 8.00, which is 0.20 over, and within the margin of 0.38."
 }
 
+test "a caller can price a trip up to a time, and see where the record ends" {
+  receipt = taxi_fare.replay_until(tariff(), trip(), after(40))
+  expect receipt.total == 5.40 and receipt.route.end_zone() == "town"
+  expect receipt.trace.end() == Reading { at: after(40), odometer: 10.4 }
+  expect receipt.record_end == after(100)
+  expect taxi_fare.replay_until(
+    tariff(),
+    trip(),
+    after(101),
+  ) fails taxi_fare.ReadingProblem.outside_record(_)
+}
+
 test "a caller can tell each kind of refusal from the others" {
   nowhere = Tariff { ..tariff(), time_zone: "Moon" }
   expect taxi_fare.replay(nowhere, trip()) fails taxi_fare.TariffProblem.unknown_time_zone("Moon")

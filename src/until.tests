@@ -1,0 +1,155 @@
+// Trips that are priced up to when the passenger got out, under the sample tariff.
+import ./fare { Receipt, Trip }
+import ./printing
+import ./samples { after, city_tariff, crossing, evening_trip, moment, reading }
+import ./tariff { Tariff }
+import ./trace { Problem, Reading }
+import ./route
+import ./schedule
+
+fn priced(trip: Trip, until: Moment) -> Receipt { fare.replay_until(city_tariff(), trip, until) }
+
+fn evening_until(time: Str) -> Receipt { priced(evening_trip(), moment("2027-01-07T{time}Z")) }
+
+fn in_suburbs(readings: [Reading]) -> Trip {
+  Trip { distance_unit: :km, readings: copy readings, start_zone: "suburbs" }
+}
+
+fn Receipt.bill(self) -> List<Text> { @lines.map(line => "{line.charge.name} {line.amount}") }
+
+fn Receipt.text_with_steps(self) -> Text {
+  var text = printing.receipt_text(self)
+  printing.write_steps(self, line => text.add(line))
+  text
+}
+
+test "the receipt is that of the shorter trip, and says that the record runs on" {
+  expect printing.receipt_text(evening_until("21:59:30")) == """
+    Pickup    center  2027-01-07 21:55:00 GMT  48210.000 km
+    Drop-off  center  2027-01-07 21:59:30 GMT  48211.200 km
+    The record runs on until 2027-01-07 22:02:00 GMT.
+
+    Rate  By            From      Until        km  Steps  Each  Meter
+    day   opening fare                                           3.00
+    day   distance      21:55:00  21:57:00  1.100      2  0.40   3.80
+    day   time          21:57:00  21:59:30  0.100      2  0.40   4.60
+
+    Meter              4.60
+    Congestion charge  1.50
+    Bag, 2 at 0.50     1.00
+    Total GBP          7.10
+
+    """
+}
+
+test "until the last reading, the receipt is that of the whole record" {
+  expect evening_until("22:02:00").text_with_steps()
+    == fare.replay(city_tariff(), evening_trip()).text_with_steps()
+}
+
+test "until the first reading, there's only the opening fare and the charges" {
+  receipt = evening_until("21:55:00")
+  expect receipt.meter.legs.is_empty() and receipt.meter.fare == 3
+  expect receipt.bill() == ["Congestion charge 1.50", "Bag 1.00"] and receipt.total == 5.50
+}
+
+test "a time outside the record is refused" {
+  expect evening_until(each("21:54:59.999999", "22:02:00.000001")) fails Problem.outside_record(_)
+}
+
+test "a fixed fare is that of the shorter trip" {
+  trip = Trip {
+    distance_unit: :km,
+    readings: [reading(0, 0), reading(360, 5), reading(540, 9), reading(720, 10)],
+    start_zone: "center",
+    crossings: [crossing(540, "airport")],
+  }
+
+  arrived = priced(trip, after(540))
+  expect arrived.fixed_fare?.name == "Airport fare" and arrived.total == 33.50
+
+  sooner = priced(trip, after(360))
+  expect sooner.fixed_fare is none and sooner.meter.fare == 10.20
+  expect sooner.bill() == ["Congestion charge 1.50"] and sooner.total == 11.70
+}
+
+test "a crossing counts from its own moment, even between two readings" {
+  crossed = evening_until("22:01:00")
+  expect crossed.route.end_zone() == "suburbs" and crossed.bill()[0] == "Tunnel 2.50"
+
+  before = evening_until("22:00:59.999999")
+  expect before.route.end_zone() == "center"
+  expect before.bill() == ["Congestion charge 1.50", "Bag 1.00"]
+}
+
+test "between two readings, the car keeps its speed, and a step counts once it's completed" {
+  receipt = evening_until("22:01:00")
+  expect receipt.trace.end().odometer == 48212.1 and receipt.meter.fare == 6.60
+
+  // The last of those steps falls at 48212.080 km.
+  expect evening_until("22:00:58").meter.fare == 6.60
+  expect evening_until("22:00:57.999999").meter.fare == 6.20
+}
+
+test "an extra reading changes nothing, even where the drop-off is rounded" {
+  // This is exactly the changeover speed, at which any rounding would make a crawl.
+  plain = in_suburbs([reading(0, 0), reading(240, 1)])
+  with_extra = in_suburbs([reading(0, 0), reading(180, 0.75), reading(240, 1)])
+  until = after(each(179, 180, 181))
+  expect priced(with_extra, until).text_with_steps() == priced(plain, until).text_with_steps()
+  expect priced(plain, after(181)).trace.end().odometer == 0.754166
+}
+
+test "with a tick, the drive is the steadiest that ends at the recorded drop-off" {
+  readings = [reading(0, 0), reading(60, 1), reading(360, 1), reading(420, 2)]
+  trip = Trip { ..in_suburbs(readings), odometer_tick: 0.1 }
+  expect printing.receipt_text(priced(trip, after(360))) == """
+    Pickup    suburbs  2027-01-07 12:00:00 GMT  0.000 km
+    Drop-off  suburbs  2027-01-07 12:06:00 GMT  1.000 km
+    Priced as the steadiest drive for an odometer tick of 0.1 km.
+    The record runs on until 2027-01-07 12:07:00 GMT.
+
+    Rate  By            From      Until        km  Steps  Each  Meter
+    day   opening fare                                           3.00
+    day   distance      12:00:00  12:01:00  1.000      2  0.40   3.80
+    day   time          12:01:00  12:06:00  0.000      5  0.40   5.80
+
+    Meter      5.80
+    Total GBP  5.80
+
+    """
+
+  expect priced(trip, after(200)).trace.end() == reading(200, 1)
+  expect priced(trip, after(390)).trace.corners[2..] == [reading(360, 1.1), reading(390, 1.5)]
+}
+
+test "the record's end is given by the local clock as it is then" {
+  start = Reading { at: moment("2027-03-27T23:59:00Z"), odometer: 0 }
+  receipt = priced(in_suburbs([start, Reading { ..start, at: start.at + 2h }]), start.at)
+  expect printing.receipt_text(receipt).lines()[2]
+    == "The record runs on until 2027-03-28 02:59:00 BST."
+}
+
+test "a record that can't be true is refused, even if its fault comes later" {
+  ride = [reading(0, 0), reading(60, 1)]
+  expect priced(in_suburbs(ride + [reading(90, 0.9)]), after(60)) fails Problem.odometer_goes_back(
+    2
+  )
+  expect priced(in_suburbs(ride + [reading(90, 500)]), after(60)) fails Problem.too_fast(2)
+  expect priced(in_suburbs(ride + [reading(169 * 3600, 1)]), after(60)) fails Problem.too_long
+
+  strays = Trip { ..in_suburbs(ride), crossings: [crossing(61, "center")] }
+  expect priced(strays, after(30)) fails route.Problem.outside_trip(0)
+}
+
+test "only the shorter trip needs a rate" {
+  country_only = Tariff { ..city_tariff(), rates: [city_tariff().rates[0]] }
+  trip = Trip {
+    ..in_suburbs([reading(0, 0), reading(120, 2)]),
+    start_zone: "country",
+    crossings: [crossing(60, "suburbs")],
+  }
+
+  expect fare.replay_until(country_only, trip, after(60)).total == 6.50
+  expect fare.replay_until(country_only, trip, after(61)) fails schedule.NoRate { .. }
+}
