@@ -44,9 +44,13 @@ tail -n 1 out | grep -q '^19908 .* 5119\.60 '
 # A slow search for the steadiest drive would need more processor time than this.
 run_quickly() { (ulimit -t 5; "$PROGRAM" tariff.json trip.json "$@" > out); }
 
+# The last hour is at the night rate, with 45 steps for standing and 90 for its 18 km.
+run_quickly --until 2027-01-07T23:00:00Z --charged 5079.10
+
 # With its tick, that trip is a steady 18 km/h, so the fare is 4 + 7,560 * 0.30 + 6,048 * 0.20.
 write_trip '"odometer_tick": 0.01, ' 'int(t / 2) / 100'
 run_quickly --charged 3481.60
+run_quickly --until 2027-01-07T23:00:00Z --charged 3454.60
 
 # This car gains speed all week, so the drive has many corners, and none is certain until thousands
 # of readings later. It follows the tops of the ranges, and stops crawling after 41,666 seconds.

@@ -70,6 +70,11 @@ expect_text out '0.70 too little'
 expect_exit 0 "$PROGRAM" "$examples/tariff.json" "$examples/coarse-trip.json" --charged 7.30 --margin 5
 expect_text out 'Charged 7.30, which is 0.30 over, and within the margin of 0.35.'
 
+# README.md's example of a passenger who got out sooner.
+expect_exit 1 "$PROGRAM" "$examples/tariff.json" "$examples/trip.json" --until 2027-01-07T21:59:30Z --charged 12.80
+expect_text out 'The record runs on until 2027-01-07 22:02:00 GMT.'
+expect_text out 'Charged 12.80, which is 5.70 too much.'
+
 sed '/12:06:00/s/1\.0/0.95/' "$examples/coarse-trip.json" > backward.json
 expect_refusal 'readings[2] is lower' "$PROGRAM" "$examples/tariff.json" backward.json
 

@@ -1,4 +1,4 @@
-// taxi-fare TARIFF TRIP [--steps] [--charged AMOUNT [--margin PERCENT]]
+// taxi-fare TARIFF TRIP [--until TIME] [--steps] [--charged AMOUNT [--margin PERCENT]]
 //
 // Drives the library: reads two JSON files, replays the trip, and prints its receipt.
 import cli
@@ -11,13 +11,18 @@ import taxi_fare { Percent, Price, Receipt, Tariff, TariffProblem, Trip }
 data Options {
   tariff: cli.File,  // the tariff, as JSON
   trip: cli.File,    // what the car recorded, as JSON
+  until: Moment?,    // price the trip as if the record stopped at this time, in RFC 3339
   steps: Bool,       // list every step of the meter
   charged: Price?,   // compare this amount with the total, and exit with 1 if they differ
   margin: Percent?,  // let that amount be off by this percentage of the metered fare
 }
 
 Options is cli.Cli {
-  tariff as "TARIFF", trip as "TRIP", charged as "--charged AMOUNT", margin as "--margin PERCENT"
+  tariff as "TARIFF",
+  trip as "TRIP",
+  until as "--until TIME",
+  charged as "--charged AMOUNT",
+  margin as "--margin PERCENT"
 }
 
 data BadInput { message: Text }
@@ -31,7 +36,7 @@ fn read_json<T: Json + Owned>(file: cli.File) -> T {
 fn replay_files(options: Options) -> Receipt {
   prices = read_json<Tariff>(options.tariff)
   trip = read_json<Trip>(options.trip)
-  taxi_fare.replay(prices, trip) catch e {
+  taxi_fare.replay_until(prices, trip, options.until) catch e {
     file = if e is TariffProblem(_) { options.tariff } else { options.trip }
     fail BadInput { message: "{file.text()}: {e}" }
   }

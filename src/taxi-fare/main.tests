@@ -82,6 +82,46 @@ test "a margin needs a charge, and is from 0 to 100 with up to two places" with 
   })
 }
 
+test "the steps, the verdict and the margin go by the trip up to --until" with scenarios {
+  with_samples(() => {
+    shorter = "tariff trip --until 2027-01-07T21:59:30Z"
+    plain = run_command(shorter)
+    expect plain.exit_code == 0 and plain.stdout.ends_with("Total GBP          7.10\n")
+    expect plain.stdout.lines()[2] == "The record runs on until 2027-01-07 22:02:00 GMT."
+    expect run_command("tariff trip --until 2027-01-07T22:59:30+01:00") == plain
+
+    with_steps = run_command("{shorter} --steps")
+    expect with_steps.stdout.starts_with(plain.stdout + "\nStep")
+    expect with_steps.stdout.lines().size == plain.stdout.lines().size + 2 + 4
+
+    verdict = "Charged 12.80, which is 5.70 too much, and outside the margin of 0.23."
+    expect run_command("{shorter} --charged 12.80 --margin 5")
+      == CommandResult { exit_code: 1, stdout: "{plain.stdout}\n{verdict}\n" }
+    expect run_command("{shorter} --charged 7.10").exit_code == 0
+  })
+}
+
+test "--until the last reading changes nothing" with scenarios {
+  with_samples(() => {
+    whole = "tariff trip --steps --charged 14"
+    expect run_command("{whole} --until 2027-01-07T22:02:00Z") == run_command(whole)
+  })
+}
+
+test "--until has to be a time within the record" with scenarios {
+  with_samples(() => {
+    for time in ["2027-01-07T21:54:59", "2027-01-07T22:02:01"] {
+      expect run_command("tariff trip --until {time}Z")
+        == refusal("trip: {time}.000Z isn't between the first reading and the last")
+    }
+
+    for time in ["21:59", "2027-01-07", "2027-01-07T21:59:30", "1799359170", ""] {
+      refused = run_command("tariff trip --until {time}".trim())
+      expect refused.exit_code == 2 and refused.stdout == "" and refused.stderr.contains("--until")
+    }
+  })
+}
+
 test "a refusal names the file that's at fault" with scenarios {
   with_samples(() => {
     expect run_command("tariff absent") == refusal("absent: no such file or folder")
