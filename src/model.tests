@@ -234,3 +234,63 @@ test "at one rate, no other drive that fits costs less" (
   expect fare.replay(case.flat_tariff(), case.trip_with_tick(tick)).total
     <= fare.replay(case.flat_tariff(), rival).total
 }
+
+type Eighths = Int where 0 <= it <= 8
+
+// The record as a clerk would trim it, some eighths of the way through one of its drives.
+fn Case.trimmed(self, index: Int, eighths: Eighths) -> Trip {
+  whole = @trip()
+  from = whole.readings[index]
+  end = Reading {
+    at: from.at + @drives[index].seconds * eighths * 125ms,
+    odometer: from.odometer + Length.units(@drives[index].meters * eighths * 125),
+  }
+
+  Trip {
+    ..whole,
+    readings: whole.readings[..index + 1] + [end],
+    crossings: whole.crossings.filter(crossing => crossing.at <= end.at),
+  }
+}
+
+test "a trip up to a time is priced as its record would be, if it were trimmed by hand" (
+  drawn: Case,
+  place: Size,
+  eighths: Eighths,
+  tick: OdometerTick,
+) {
+  case = drawn.possible_part()
+  if case.drives.is_empty() { return }
+  odometer_tick = each(Length(0), tick)
+  trimmed = Trip { ..case.trimmed(place % case.drives.size, eighths), odometer_tick }
+  expected = fare.replay(case.tariff(), trimmed)
+  until = trimmed.readings[trimmed.readings.size - 1].at
+  receipt = fare.replay_until(case.tariff(), Trip { ..case.trip(), odometer_tick }, until)
+  expect (receipt.trace, receipt.route, receipt.meter.legs, receipt.total)
+    == (expected.trace, expected.route, expected.meter.legs, expected.total)
+}
+
+// Some microsecond of the trip, at which the odometer will usually have to be rounded.
+fn Case.moment_for(self, number: Size) -> Moment {
+  @start() + number % (@drives.sum(drive => drive.seconds) * 1_000_000 + 1) * 1us
+}
+
+fn Case.flat_fare_until(self, until: Moment, tick: TickMeters) -> Money {
+  fare.replay_until(@flat_tariff(), @trip_with_tick(tick), until).total
+}
+
+test "at one rate, neither an earlier drop-off nor a larger tick raises the fare" (
+  drawn: Case,
+  a: Size,
+  b: Size,
+  tick: TickMeters,
+) {
+  case = drawn.possible_part()
+  sooner = min(case.moment_for(a), case.moment_for(b))
+  later = max(case.moment_for(a), case.moment_for(b))
+  expect case.flat_fare_until(sooner, tick) <= case.flat_fare_until(sooner, 0)
+
+  meters: TickMeters = each(0, tick)
+  whole = fare.replay(case.flat_tariff(), case.trip_with_tick(meters)).total
+  expect case.flat_fare_until(sooner, meters) <= case.flat_fare_until(later, meters) <= whole
+}
