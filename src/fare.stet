@@ -76,16 +76,23 @@ pub fn replay_until(prices: Tariff, trip: Trip, until: Moment?) -> Receipt {
   // Nor is a trip that the tariff can't make sense of.
   claim if succeeds { prices.is_consistent() and trip.suits(prices) }
 
+  // Nor is a time outside the record.
+  claim if succeeds and until is some(at) {
+    trip.readings[0].at <= at <= trip.readings[trip.readings.size - 1].at
+  }
+
   // Any other trip is priced, if the time zone exists, there's always a rate, and the sums fit.
   claim if prices.is_consistent() and trip.is_possible(prices.zones) and trip.suits(prices) {
     start = trip.readings[0]
     end = trip.readings[trip.readings.size - 1]
     passed = Route.new(prices.zones, trip.start_zone, trip.crossings, start.at, end.at)
-    if Schedule.new(prices, passed) returns rates
-        and rates.covers(start.at, end.at)
-        and most_total(prices, start, end, charges.owed(prices, passed, trip.extras))
-          <= Int.max_value() {
-      succeeds
+    if until is some(at) {
+      if start.at <= at <= end.at {
+        dropoff = Trace.new(trip.readings).until(at).end()
+        if can_price(prices, start, dropoff, passed.until(at), trip.extras) { succeeds }
+      }
+    } else {
+      if can_price(prices, start, end, passed, trip.extras) { succeeds }
     }
   }
 
@@ -94,18 +101,39 @@ pub fn replay_until(prices: Tariff, trip: Trip, until: Moment?) -> Receipt {
     result.tariff == prices
       and result.odometer_tick == trip.odometer_tick
       and result.trace.start() == trip.readings[0]
-      and result.trace.end() == trip.readings[trip.readings.size - 1]
+      and result.record_end == trip.readings[trip.readings.size - 1].at
       and result.route.start_zone == trip.start_zone
-      and result.route.crossings == trip.crossings
+  }
+
+  // It ends at the last reading, or else at `until`, and has just the crossings up to then.
+  claim if succeeds {
+    if until is some(at) {
+      result.trace.end().at == at
+        and result.route.crossings == trip.crossings.filter(crossing => crossing.at <= at)
+    } else {
+      result.trace.end() == trip.readings[trip.readings.size - 1]
+        and result.route.crossings == trip.crossings
+    }
   }
 
   // What's priced is the recorded drive, or with a tick the steadiest that fits.
-  claim if succeeds {
+  claim if succeeds and until is none {
     if trip.odometer_tick == 0 {
       result.trace.corners == trace.corners_of(trip.readings)
     } else {
       steadiest.is_steadiest(result.trace.corners, trip.readings, trip.odometer_tick)
     }
+  }
+
+  // With `until`, the recorded drive is cut first.
+  claim if succeeds and until is some(at) {
+    cut = Trace.new(trip.readings).until(at)
+    result.trace.end() == cut.end()
+      and if trip.odometer_tick == 0 {
+        result.trace == cut
+      } else {
+        steadiest.is_steadiest(result.trace.corners, cut.corners, trip.odometer_tick)
+      }
   }
 
   // The meter opens at the first moment's rate, and each leg has the right rate and basis.
@@ -155,11 +183,8 @@ fn price(
 ) -> Receipt {
   proved require prices.is_consistent()
 
-  claim if Schedule.new(prices, zones) returns rates
-      and rates.covers(recorded.start().at, recorded.end().at)
-      and charges.are_offered(prices, extras)
-      and most_total(prices, recorded.start(), recorded.end(), charges.owed(prices, zones, extras))
-        <= Int.max_value() {
+  claim if charges.are_offered(prices, extras)
+      and can_price(prices, recorded.start(), recorded.end(), zones, extras) {
     succeeds
   }
 
@@ -260,6 +285,19 @@ pub spec fn is_metered(metered: Meter, path: Trace, rates: Schedule, charging: C
     and legs.are_right(metered.legs.map(each => each.leg), path, rates)
 }
 
+// Whether the time zone exists, every moment has a rate, and the sums are sure to fit.
+pub spec fn can_price(
+  prices: Tariff,
+  start: Reading,
+  end: Reading,
+  zones: Route,
+  extras: Map<Text, Count>,
+) -> Bool {
+  Schedule.new(prices, zones) returns rates
+    and rates.covers(start.at, end.at)
+    and most_total(prices, start, end, charges.owed(prices, zones, extras)) <= Int.max_value()
+}
+
 // More than the trip could cost: every fixed fare and every charge, as well as the meter.
 pub spec fn most_total(prices: Tariff, start: Reading, end: Reading, owed: [Charge]) -> Int {
   most_metered(prices.rates, start, end)
@@ -283,12 +321,13 @@ pub proof fn extra_reading_changes_nothing(
   trip: Trip,
   more: List<Reading>,
   index: Int,
+  until: Moment?,
 ) {
   require more.size <= Size.max_items()
   require trace.has_extra_reading(trip.readings, more, index)
 
-  claim if replay(prices, trip) returns receipt {
-    identical(replay(prices, Trip { ..trip, readings: more }), receipt)
+  claim if replay_until(prices, trip, until) returns receipt {
+    identical(replay_until(prices, Trip { ..trip, readings: more }, until), receipt)
   }
 
   if trace.is_possible(trip.readings) { trace.extra_reading_is_dropped(trip.readings, more, index) }

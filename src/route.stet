@@ -60,6 +60,9 @@ internal fn Route.new(
 
 // The route as far as this moment, with any crossing that's just then.
 internal fn Route.until(self, at: Moment) -> Route {
+  claim result.start_zone == @start_zone
+  claim result.crossings == @crossings.filter(crossing => crossing.at <= at)
+
   Route { start_zone: @start_zone, crossings: copy @crossings[..@crossed_by(at)] }
 }
 

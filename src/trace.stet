@@ -104,6 +104,10 @@ internal fn Trace.reading_at(self, at: Moment) -> Reading {
 // The drive as far as this moment. It's cut from the corners, and not from the readings, so that
 // an extra reading can't change how its last stretch is rounded.
 internal fn Trace.until(self, at: Moment) -> Trace {
+  claim succeeds == (@start().at <= at <= @end().at)
+  claim if succeeds { is_cut(result.corners, @corners, at) }
+  claim if succeeds { result.start() == @start() and result.end().at == at }
+
   if not (@start().at <= at <= @end().at) { fail Problem.outside_record(at) }
 
   passed = @corners.partition_point(corner => corner.at < at)
@@ -240,6 +244,19 @@ pub spec fn is_between(from: Reading, place: Reading, to: Reading) -> Bool {
   from.at < place.at <= to.at
     and place.odometer.units - from.odometer.units
       == length * elapsed / (to.at.micros() - from.at.micros())
+}
+
+// Whether `short` has the corners before this moment, and then ends where the car was.
+pub spec fn is_cut(short: [Reading], corners: [Reading], at: Moment) -> Bool {
+  last = short.size - 1
+  0 <= last < corners.size
+    and short[..last] == corners[..last]
+    and short[last].at == at
+    and if last == 0 {
+      short[0] == corners[0]
+    } else {
+      is_between(corners[last - 1], short[last], corners[last])
+    }
 }
 
 pub spec fn corners_of(readings: [Reading]) -> [Reading] {
