@@ -157,13 +157,12 @@ pub fn replay_until(prices: Tariff, trip: Trip, until: Moment?) -> Receipt {
   // The readings aren't used again, which is why one that the trace drops can't change the fare.
   zones =
     Route.new(prices.zones, trip.start_zone, trip.crossings, recorded.start().at, recorded.end().at)
-  record_end = recorded.end().at
   if until is some(at) {
-    shorter = recorded.until(at)
-    return price(prices, shorter, trip.odometer_tick, zones.until(at), trip.extras, record_end)
+    shorter = price(prices, recorded.until(at), trip.odometer_tick, zones.until(at), trip.extras)
+    return Receipt { ..shorter, record_end: recorded.end().at }
   }
 
-  receipt = price(prices, recorded, trip.odometer_tick, zones, trip.extras, record_end)
+  receipt = price(prices, recorded, trip.odometer_tick, zones, trip.extras)
   proof steadiest.dropped_readings_fit(receipt.trace, recorded, trip.readings, trip.odometer_tick)
   receipt
 }
@@ -179,7 +178,6 @@ fn price(
   odometer_tick: OdometerTick,
   zones: Route,
   extras: Map<Text, Count>,
-  record_end: Moment,
 ) -> Receipt {
   proved require prices.is_consistent()
 
@@ -212,7 +210,7 @@ fn price(
     odometer_tick,
     trace: path,
     route: zones,
-    record_end,
+    record_end: recorded.end().at,
     meter: metered,
     fixed_fare,
     lines,
@@ -333,5 +331,50 @@ pub proof fn extra_reading_changes_nothing(
   if trace.is_possible(trip.readings) { trace.extra_reading_is_dropped(trip.readings, more, index) }
   if trace.is_within_limits(trip.readings, trip.distance_unit) {
     trace.extra_reading_is_within_limits(trip.readings, more, index, trip.distance_unit)
+  }
+}
+
+// Nothing that the car did after `until` is charged for. Two records get the same receipt,
+// but for when they end, if they have the same crossings up to then, and the same readings up to
+// one that's no earlier.
+pub proof fn nothing_later_is_charged(
+  prices: Tariff,
+  trip: Trip,
+  other: Trip,
+  until: Moment,
+  index: Int,
+) {
+  require 0 <= index < trip.readings.size, index < other.readings.size
+  require trip.readings[..index + 1] == other.readings[..index + 1]
+  require until <= trip.readings[index].at
+  require trip.crossings.filter(each => each.at <= until)
+    == other.crossings.filter(each => each.at <= until)
+  require identical(other, Trip { ..trip, readings: other.readings, crossings: other.crossings })
+
+  claim if replay_until(prices, trip, until) returns a
+      and replay_until(prices, other, until) returns b {
+    identical(b, Receipt { ..a, record_end: b.record_end })
+  }
+
+  trace.later_readings_are_ignored(trip.readings, other.readings, index, until)
+  if replay_until(prices, trip, until) returns a and replay_until(prices, other, until) returns b {
+    prove Trace.new(trip.readings).until(until) == Trace.new(other.readings).until(until)
+    prove identical(a.route, b.route)
+  }
+}
+
+// Pricing a trip until its last reading is the same as pricing all of it.
+pub proof fn until_the_end_changes_nothing(prices: Tariff, trip: Trip) {
+  require trip.readings.size > 0
+
+  spec end = trip.readings[trip.readings.size - 1].at
+
+  claim if replay(prices, trip) returns receipt {
+    identical(replay_until(prices, trip, end), receipt)
+  }
+
+  if replay(prices, trip) returns receipt {
+    prove Trace.new(trip.readings).until(end) == Trace.new(trip.readings)
+    prove identical(receipt.route.until(end), receipt.route)
   }
 }

@@ -1,6 +1,6 @@
 // The car's movement, rebuilt from its odometer readings. Between two readings, the car is taken to
 // move at a constant speed.
-part proofs/trace
+part proofs/cut, proofs/trace
 
 import json { Json }
 import time
@@ -107,6 +107,7 @@ internal fn Trace.until(self, at: Moment) -> Trace {
   claim succeeds == (@start().at <= at <= @end().at)
   claim if succeeds { is_cut(result.corners, @corners, at) }
   claim if succeeds { result.start() == @start() and result.end().at == at }
+  claim if at == @end().at { succeeds and result == self }
 
   if not (@start().at <= at <= @end().at) { fail Problem.outside_record(at) }
 

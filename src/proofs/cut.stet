@@ -1,0 +1,87 @@
+// Proves that a trace that's cut at some moment owes nothing to the readings after the next one.
+part of trace
+
+pub proof fn later_readings_are_ignored(a: [Reading], b: [Reading], index: Int, at: Moment) {
+  require 0 <= index < a.size, index < b.size
+  require a[..index + 1] == b[..index + 1], at <= a[index].at
+
+  claim if Trace.new(a) returns path
+      and path.until(at) returns cut
+      and Trace.new(b) returns other_path
+      and other_path.until(at) returns other_cut {
+    cut == other_cut
+  }
+
+  if Trace.new(a) returns path
+      and path.until(at) returns cut
+      and Trace.new(b) returns other_path
+      and other_path.until(at) returns other_cut {
+    is_cut_from_the_first(cut.corners, a, index, at)
+    is_cut_from_the_first(other_cut.corners, b, index, at)
+    corners_are_in_order(Trace.new(a[..index + 1]))
+    has_one_cut(cut.corners, other_cut.corners, corners_of(a[..index + 1]), at)
+  }
+}
+
+proof fn is_cut_from_the_first(short: [Reading], readings: [Reading], index: Int, at: Moment) {
+  require is_possible(readings), 0 <= index < readings.size, at <= readings[index].at
+  require is_cut(short, corners_of(readings), at)
+  decreases readings.size
+
+  claim is_cut(short, corners_of(readings[..index + 1]), at)
+
+  if index + 1 < readings.size {
+    spec earlier = readings[..readings.size - 1]
+    ends_with_last(earlier)
+    corners_agree_with_readings(earlier)
+    prove readings[index].at <= earlier[earlier.size - 1].at
+    was_cut_before(short, corners_of(earlier), readings[readings.size - 1], at)
+    is_cut_from_the_first(short, earlier, index, at)
+  }
+}
+
+proof fn was_cut_before(short: [Reading], corners: [Reading], next: Reading, at: Moment) {
+  require can_extend(corners, next), at <= corners[corners.size - 1].at
+  require is_cut(short, extended(corners, next), at)
+
+  claim is_cut(short, corners, at)
+
+  spec last = corners.size - 1
+  if last > 0 and short.size == corners.size and extended(corners, next)[last] != corners[last] {
+    rounds_alike(corners[last - 1], short[last], corners[last], next)
+  }
+}
+
+// The car's place is rounded alike, however far its steady stretch goes on.
+proof fn rounds_alike(a: Reading, place: Reading, b: Reading, c: Reading) {
+  require leads_to(a, b), leads_to(b, c), is_straight(a, b, c)
+  require is_between(a, place, c), place.at <= b.at
+
+  claim is_between(a, place, b)
+
+  spec elapsed = place.at.micros() - a.at.micros()
+  equal_fractions_round_alike(
+    (b.odometer.units - a.odometer.units) * elapsed,
+    b.at.micros() - a.at.micros(),
+    (c.odometer.units - a.odometer.units) * elapsed,
+    c.at.micros() - a.at.micros(),
+  )
+}
+
+proof fn equal_fractions_round_alike(a: Int, b: Int, c: Int, d: Int) {
+  require a >= 0, b > 0, c >= 0, d > 0, a * d == c * b
+
+  claim a / b == c / d
+
+  prove a / b * d <= c
+  prove c < (a / b + 1) * d
+}
+
+proof fn has_one_cut(a: [Reading], b: [Reading], corners: [Reading], at: Moment) {
+  require is_cut(a, corners, at), is_cut(b, corners, at)
+  require every later in 0..corners.size {
+    every earlier in 0..later { leads_to(corners[earlier], corners[later]) }
+  }
+
+  claim a == b
+}
