@@ -372,9 +372,4 @@ pub proof fn until_the_end_changes_nothing(prices: Tariff, trip: Trip) {
   claim if replay(prices, trip) returns receipt {
     identical(replay_until(prices, trip, end), receipt)
   }
-
-  if replay(prices, trip) returns receipt {
-    prove Trace.new(trip.readings).until(end) == Trace.new(trip.readings)
-    prove identical(receipt.route.until(end), receipt.route)
-  }
 }
