@@ -57,6 +57,32 @@ Both have their limits:
 - **Where the rate changes, a tick can also raise the fare,** since it can move distance to the dearer rate.
 - **A margin can hide a small wrong charge.**
 
+## A meter that was left running
+
+`--until TIME` prices the trip as if the record stopped at that time, which is written as a reading's is. Here the passenger of the first example got out at 21:59:30:
+
+    $ tmp/taxi-fare examples/tariff.json examples/trip.json --until 2027-01-07T21:59:30Z --charged 12.80
+    Pickup    center  2027-01-07 21:55:00 GMT  48210.000 km
+    Drop-off  center  2027-01-07 21:59:30 GMT  48211.200 km
+    The record runs on until 2027-01-07 22:02:00 GMT.
+
+    Rate  By            From      Until        km  Steps  Each  Meter
+    day   opening fare                                           3.00
+    day   distance      21:55:00  21:57:00  1.100      2  0.40   3.80
+    day   time          21:57:00  21:59:30  0.100      2  0.40   4.60
+
+    Meter              4.60
+    Congestion charge  1.50
+    Bag, 2 at 0.50     1.00
+    Total GBP          7.10
+
+    Charged 12.80, which is 5.70 too much.
+
+Tolls, zone charges and any fixed fare are those of the shorter trip, with a crossing at just that time counted. Extras are charged in full. `--steps`, `--charged` and `--margin` all go by the shorter trip. The time of the last reading changes nothing, and one before the first reading or after the last is refused.
+
+- **Between two readings, the drop-off's odometer is an estimate.** The car is taken to keep a constant speed from one to the next, so if it stood and then sped off, a share of that is charged. The estimate is rounded down to a millionth, which can give a step that falls just at a change of rate the other rate's price.
+- **The whole record is still checked.** One that contradicts itself, is too fast or too long, or names an unknown zone is refused, even if the fault comes later.
+
 ## The library
 
 `taxi_fare.replay` takes a `Tariff` and a `Trip`, and returns a `Receipt` or fails with the reason. It does no input or output. [taxi_fare.stet](taxi_fare.stet) lists the whole interface. In your own project, run `stet add DIR cabs/taxi_fare`, with this folder as DIR and any scope in place of `cabs`. Then:
@@ -74,6 +100,8 @@ pub fn show(tariff_json: Str, trip_json: Str) {
 ```
 
 A `Trip` has an `odometer_tick`, as its file does. `taxi_fare.margin_amount(receipt, 5)` is a margin of 5% as money, and `taxi_fare.is_within_margin(receipt, charged, 5)` says whether a charge is within it. `taxi_fare.verdict(receipt, charged, 5)` puts that in words.
+
+`taxi_fare.replay_until(prices, trip, got_out)` prices a trip up to a `Moment`, as `--until` does. The receipt's `record_end` is the time of the record's last reading.
 
 ## The files
 
@@ -112,8 +140,10 @@ A wrong reading within these limits isn't noticed, and is priced as if it were t
 
 ## What's proved
 
-These hold for every receipt that `replay` returns.
+These hold for every receipt that `replay` or `replay_until` returns.
 
+- **Up to a time, what's priced is the record cut at that time.** It has just the crossings up to then, and ends where the recorded drive puts the car, to the millionth below. The rules below are about that shorter record, whose readings are the first, those at which the speed changes, and the drop-off. Until the last reading, the receipt is that of the whole record.
+- **Nothing that the car did later is charged for, beyond its speed to the next reading.** Take two records that differ only in the crossings after that time, and the readings after the first that's at or after it. If both are priced, their receipts differ only in when the record ends.
 - **With a tick, the drive that's priced is the steadiest.** It runs from the first reading to the last, never goes backward, and is within every reading's range. It speeds up only at the top of a range, and slows only at the bottom of one. With no tick, it's the drive as recorded. The rules below are about that drive.
 - **No moment is charged for both time and distance.** Each moment of the trip is in exactly one leg. The leg is charged by time if the car was crawling at that moment, and otherwise by distance. It ends where the drive puts the car, to the millionth below.
 - **Each moment has the right rate:** the first that's for the car's zone and the local time, by its hours, days and dates. The opening fare and the allowance are those of the first moment's rate.
@@ -124,11 +154,11 @@ These hold for every receipt that `replay` returns.
 - **The total is the fixed fare or else the meter, plus the receipt's lines.** Each line is its count times its price, or nothing if there's a fixed fare that lists it as included.
 - **The margin is its percentage of the metered fare, rounded down, or nothing with a fixed fare.** A charge is within it just when it differs from the total by no more than that. So the right charge always is, and with a fixed fare no other is.
 
-These hold for every tariff and trip that it's given, whatever the tick.
+These hold for every tariff and trip that it's given, whatever the tick, and whatever time it's priced up to.
 
 - **A record that contradicts itself is refused.** There has to be a reading, neither time nor the odometer may run backward, and no moment may have two different readings. Crossings have to be in order, within the trip, and each into a different zone.
-- **So is a trip that's too fast or too long** by the limits above.
-- **So is a trip that the tariff can't price:** one in another unit, with an unknown zone or extra, or with a moment that no rate covers. So is a tariff with an unknown time zone, a name that's unknown or repeated, a rate with an empty list of `zones`, `hours`, `days` or `dates`, or fixed fares that overlap.
+- **So is a trip that's too fast or too long** by the limits above, and a time that's outside the record.
+- **So is a trip that the tariff can't price:** one in another unit, with an unknown zone or extra, or with a moment of the priced part that no rate covers. So is a tariff with an unknown time zone, a name that's unknown or repeated, a rate with an empty list of `zones`, `hours`, `days` or `dates`, or fixed fares that overlap.
 - **Any other trip gets a receipt, unless its amounts are huge.** The proof needs a generous estimate of the fare to fit in 64 bits. That covers, for example, any such trip of up to a day and 1,000 km or miles, if the rates' step prices add up to at most a million, and the opening fares, fixed fares and charges owed to at most a trillion.
 - **Deleting an item from a rate's `zones`, `hours`, `days` or `dates` never makes that list match more,** even if it's the last.
 - **It never panics.** That leaves out running out of memory, or out of stack in the arithmetic of very large integers. That it finishes isn't proved.
@@ -138,9 +168,10 @@ The proofs begin at a `Tariff` and a `Trip`, and end at the `Receipt`, its meter
 ## What's only tested
 
 - That on a trip at one rate, no other drive that fits costs less than the steadiest, and a larger tick never raises the fare. These are tried on generated tariffs, trips and rival drives.
+- That at one rate, an earlier drop-off never raises the metered fare. This is tried on generated trips.
 - The moment and the odometer reading of each listed step, and that `Receipt.each_step` passes on the meter's whole list. These are compared with a simple meter that runs a second at a time, on generated tariffs and trips.
 - That listing the steps and printing don't panic, on generated numbers of any size. Their indexes and sums are checked at run time.
-- Reading the files, the printed receipt and verdict, the reason that's given for a refusal, and the exit codes. These have example tests.
+- Reading the files and the options, the printed receipt and verdict, the reason that's given for a refusal, and the exit codes. These have example tests.
 - Size. A week of readings, one a second, takes about a second and under 400 MB, with a tick or without. A tariff with a fixed fare between every two of 260 zones takes a tenth of a second.
 - That another program can add the library, and use all of its interface.
 
