@@ -140,30 +140,40 @@ A wrong reading within these limits isn't noticed, and is priced as if it were t
 
 ## What's proved
 
-These hold for every receipt that `replay` or `replay_until` returns.
+These hold for every receipt that `replay` or `replay_until` returns. The *drive* is the car's movement as it's rebuilt from the readings.
 
-- **Up to a time, what's priced is the record cut at that time.** It has just the crossings up to then, and ends where the recorded drive puts the car, to the millionth below. The rules below are about that shorter record, whose readings are the first, those at which the speed changes, and the drop-off. Until the last reading, the receipt is that of the whole record.
-- **Nothing that the car did later is charged for, beyond its speed to the next reading.** Take two records that differ only in the crossings after that time, and the readings after the first that's at or after it. If both are priced, their receipts differ only in when the record ends.
-- **With a tick, the drive that's priced is the steadiest.** It runs from the first reading to the last, never goes backward, and is within every reading's range. It speeds up only at the top of a range, and slows only at the bottom of one. With no tick, it's the drive as recorded. The rules below are about that drive.
-- **No moment is charged for both time and distance.** Each moment of the trip is in exactly one leg. The leg is charged by time if the car was crawling at that moment, and otherwise by distance. It ends where the drive puts the car, to the millionth below.
+- **With no tick, the drive is as recorded. With one, it's the steadiest.** That runs from the first reading to the last, never goes backward, and is within every reading's range. It speeds up only at the top of a range, and slows only at the bottom of one.
+- **No moment is charged for both time and distance.** Each moment is in exactly one leg, which ends where the drive puts the car. The leg is charged by time if the drive is slower than one step's distance in one step's time, and otherwise by distance.
 - **Each moment has the right rate:** the first that's for the car's zone and the local time, by its hours, days and dates. The opening fare and the allowance are those of the first moment's rate.
 - **The meter has exactly the steps that its legs add up to, so a part of a step is carried over when the rate changes.** Count each leg's time or distance as an exact fraction of its own rate's step, add them up, and take off the allowance, counted in the first rate's steps. After every leg, the steps so far are that sum rounded down, or up for `when_begun`, and none while it's negative.
-- **The meter rises only in whole steps, and never falls.** The fare after a leg is the fare before it plus its steps at its price, from the opening fare to the meter's. The meter's list of single steps has each one in order, one step's price above the one before, and ends at the meter's fare.
-- **An extra reading along a stretch of constant speed changes nothing** on the receipt, if it's exactly on the way between the readings on either side, with a tick or without. One that's been rounded can change the fare.
+- **The meter rises only in whole steps, and never falls.** From the opening fare, each leg adds its steps at its price. The meter's list of single steps has each one in order, one step's price above the one before, and ends at the meter's fare.
+- **An extra reading along a stretch of constant speed changes nothing** on the receipt, with a tick or without. It has to be exactly on the way between the readings on either side. One that's been rounded can change the fare.
 - **The bill has every toll, zone charge and extra that's owed, and no others,** each with its count and the tariff's price. It has a fixed fare just when the tariff has one from the pickup's zone to the drop-off's, and no journey has two.
 - **The total is the fixed fare or else the meter, plus the receipt's lines.** Each line is its count times its price, or nothing if there's a fixed fare that lists it as included.
 - **The margin is its percentage of the metered fare, rounded down, or nothing with a fixed fare.** A charge is within it just when it differs from the total by no more than that. So the right charge always is, and with a fixed fare no other is.
 
-These hold for every tariff and trip that it's given, whatever the tick, and whatever time it's priced up to.
+These hold when a trip is priced up to the time at which the passenger got out.
+
+- **The record is cut at that time, and the rules above hold for the shorter trip.** It keeps the first reading, those before that time at which the speed changes, and the crossings up to and at that time. It ends where the readings put the car then. Giving the last reading's time changes nothing.
+- **If there's a reading at just that time, nothing that the car did later is charged for.** Later readings and crossings can get the record refused, but change nothing on its receipt except when the record ends.
+- **If that time is between two readings, the later of the two counts as well.** So the passenger can be charged for a share of the distance that the car covered after they got out.
+
+These hold for every tariff and trip, with or without a tick or a time to stop at.
 
 - **A record that contradicts itself is refused.** There has to be a reading, neither time nor the odometer may run backward, and no moment may have two different readings. Crossings have to be in order, within the trip, and each into a different zone.
 - **So is a trip that's too fast or too long** by the limits above, and a time that's outside the record.
-- **So is a trip that the tariff can't price:** one in another unit, with an unknown zone or extra, or with a moment of the priced part that no rate covers. So is a tariff with an unknown time zone, a name that's unknown or repeated, a rate with an empty list of `zones`, `hours`, `days` or `dates`, or fixed fares that overlap.
-- **Any other trip gets a receipt, unless its amounts are huge.** The proof needs a generous estimate of the fare to fit in 64 bits. That covers, for example, any such trip of up to a day and 1,000 km or miles, if the rates' step prices add up to at most a million, and the opening fares, fixed fares and charges owed to at most a trillion.
+- **So is a trip that the tariff can't price:** one in another unit, with an unknown zone or extra, or with a moment of the priced part that no rate covers.
+- **So is a faulty tariff:** one that names an unknown time zone, zone or charge, gives two zones, rates or charges the same name, or has fixed fares that overlap, or a rate with an empty list of `zones`, `hours`, `days` or `dates`.
+- **Any other trip gets a receipt, unless its amounts are huge.** For example, that's proved for a trip of up to a day and 1,000 km or miles, if the rates' step prices add up to at most a million, and the opening fares, fixed fares and charges owed to at most a trillion.
 - **Deleting an item from a rate's `zones`, `hours`, `days` or `dates` never makes that list match more,** even if it's the last.
-- **It never panics.** That leaves out running out of memory, or out of stack in the arithmetic of very large integers. That it finishes isn't proved.
+- **`replay` and `replay_until` never panic.** That leaves out running out of memory, or out of stack in the arithmetic of very large integers. That they finish isn't proved.
 
-The proofs begin at a `Tariff` and a `Trip`, and end at the `Receipt`, its meter's list of steps and its margin. They take the local time from a copy of the tz database that's built into the program.
+All of these have the same limits.
+
+- **They're about the drive, which may not be what the car really did.** A stop between two readings isn't seen, so with a tick or without, a sparse log can give a lower fare than an honest meter showed.
+- **Between two readings, the car's place is rounded down to a millionth of the unit,** at a change of rate and at the drop-off. So a step that falls exactly at one of those can be gained or lost, or get the other rate's price.
+- **Local time comes from a copy of the tz database that's built into the program.** If a country then changes its clocks, the wrong rate can be used until the program is built with a newer copy.
+- **Reading the files and printing are only tested.** The proofs begin at a `Tariff` and a `Trip`, and end at the `Receipt`, its meter's list of steps and its margin.
 
 ## What's only tested
 
