@@ -166,3 +166,34 @@ test "only the shorter trip needs a rate" {
   expect fare.replay_until(country_only, trip, after(60)).total == 6.50
   expect fare.replay_until(country_only, trip, after(61)) fails schedule.NoRate { .. }
 }
+
+fn heading(receipt: Receipt) -> List<Text> {
+  printing.receipt_text(receipt).cut_text("\n\n").0.lines().map(line => "{line}")
+}
+
+test "a drop-off between two different readings is called an estimate" {
+  readings = [reading(0, 0), reading(300, 2), reading(900, 12)]
+  receipt = priced(in_suburbs(readings), after(600))
+  expect receipt.total == 13.40
+  expect heading(receipt)[1..] == [
+    "Drop-off  suburbs  2027-01-07 12:10:00 GMT  7.000 km",
+    "The record runs on until 2027-01-07 12:15:00 GMT.",
+    "The drop-off's odometer is an estimate. "
+      + "The last reading before it is 2.000 km, at 2027-01-07 12:05:00 GMT.",
+  ]
+
+  with_tick = priced(Trip { ..in_suburbs(readings), odometer_tick: 1 }, after(600))
+  expect heading(with_tick)[3..] == heading(receipt)[2..]
+}
+
+test "a drop-off at a reading, or between two that are the same, isn't called an estimate" {
+  ride = [reading(0, 0), reading(300, 2)]
+  receipts = [
+    priced(in_suburbs(ride + [reading(900, 12)]), after(300)),
+    priced(in_suburbs(ride + [reading(600, 7), reading(900, 12)]), after(600)),
+    priced(in_suburbs(ride + [reading(900, 2)]), after(600)),
+  ]
+
+  expect receipts.map(receipt => receipt.total) == [5.40, 13.40, 7.40]
+  expect receipts.map(receipt => heading(receipt).size) == [3, 3, 3]
+}
