@@ -1,8 +1,7 @@
 # Notes
 
 ## Open questions
-- **Where was the car, if I got out between two readings?** The ticket for `--until` leaves out later readings, and gives the drop-off a time but no odometer. Holding the car at the earlier reading would break rule 3, since an extra reading on the way would then raise the fare. So it's taken to keep a constant speed between the two, as it is everywhere else. The next reading does count there, and if the car stood until I got out and then sped off, I pay for a share of that. To avoid it, give the earlier reading's time.
-- **Should a fault that comes after I got out still refuse the record?** It does, by rules 6 and 7. So a record that runs on for over 168 hours, or into a zone that the tariff doesn't have, still has to be trimmed by hand.
+None.
 
 ## Rules that must always hold
 1. No moment of my trip is charged for both time and distance, and none is left out.
@@ -19,6 +18,7 @@
 12. A margin never changes my receipt, and only the metered fare adds to it.
 13. I'm never charged for anything that the car did after I got out. Between two readings, rule 3 outranks this: the later one gives the car's speed until I got out, and nothing else.
 14. A receipt for a part of a record says how long the record runs on.
+15. My receipt never shows an estimated drop-off as if it were recorded.
 
 ## Other rules
 - A step is charged when it's completed, unless the tariff says otherwise.
@@ -30,6 +30,7 @@
 - A leap second, 23:59:60, is read as the first second of the next day, so a trip with readings in both seconds can be refused.
 - Unless the trip gives an odometer tick, readings are taken as exact, so one that the logger has rounded counts as a change of speed, and can raise the fare.
 - With a tick, the first and last readings are still taken as exact, and so is a repeat of either.
+- An extra reading along a stretch of constant speed may change or remove the line that calls the drop-off's odometer an estimate, and nothing else.
 - With `--until`, the odometer at the drop-off comes from the readings as recorded, and is taken as exact even with a tick. The steadiest drive is that of the shorter trip.
 - Between two readings, that odometer is rounded down to a millionth, and the last steady stretch runs straight to it. So that stretch may be up to a millionth behind its readings, which can move a step that falls just at a change of rate. At exactly the changeover speed, it's then charged by time.
 - With `--until`, only the shorter trip needs a rate at every moment, and a fare that's small enough to count.

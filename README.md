@@ -80,7 +80,7 @@ Both have their limits:
 
 Tolls, zone charges and any fixed fare are those of the shorter trip, with a crossing at just that time counted. Extras are charged in full. `--steps`, `--charged` and `--margin` all go by the shorter trip. The time of the last reading changes nothing, and one before the first reading or after the last is refused.
 
-- **Between two readings, the drop-off's odometer is an estimate.** The car is taken to keep a constant speed from one to the next, so if it stood and then sped off, a share of that is charged. The estimate is rounded down to a millionth, which can give a step that falls just at a change of rate the other rate's price.
+- **Between two readings, the drop-off's odometer is an estimate.** The car is taken to keep a constant speed from one to the next, so if it stood and then sped off, a share of that is charged. Unless the two have the same odometer, the receipt says so, and gives the earlier one: `The drop-off's odometer is an estimate. The last reading before it is 2.000 km, at 2027-01-07 12:05:00 GMT.` To avoid an estimate, give that reading's time. The estimate is rounded down to a millionth, which can give a step that falls just at a change of rate the other rate's price.
 - **The whole record is still checked.** One that contradicts itself, is too fast or too long, or names an unknown zone is refused, even if the fault comes later.
 
 ## The library
@@ -101,7 +101,7 @@ pub fn show(tariff_json: Str, trip_json: Str) {
 
 A `Trip` has an `odometer_tick`, as its file does. `taxi_fare.margin_amount(receipt, 5)` is a margin of 5% as money, and `taxi_fare.is_within_margin(receipt, charged, 5)` says whether a charge is within it. `taxi_fare.verdict(receipt, charged, 5)` puts that in words.
 
-`taxi_fare.replay_until(prices, trip, got_out)` prices a trip up to a `Moment`, as `--until` does. The receipt's `record_end` is the time of the record's last reading.
+`taxi_fare.replay_until(prices, trip, got_out)` prices a trip up to a `Moment`, as `--until` does. The receipt's `record_end` is the time of the record's last reading. Its `estimated_from` is the last reading before the drop-off if the drop-off's odometer is an estimate, and otherwise none.
 
 ## The files
 
@@ -147,7 +147,7 @@ These hold for every receipt that `replay` or `replay_until` returns. The *drive
 - **Each moment has the right rate:** the first that's for the car's zone and the local time, by its hours, days and dates. The opening fare and the allowance are those of the first moment's rate.
 - **The meter has exactly the steps that its legs add up to, so a part of a step is carried over when the rate changes.** Count each leg's time or distance as an exact fraction of its own rate's step, add them up, and take off the allowance, counted in the first rate's steps. After every leg, the steps so far are that sum rounded down, or up for `when_begun`, and none while it's negative.
 - **The meter rises only in whole steps, and never falls.** From the opening fare, each leg adds its steps at its price. The meter's list of single steps has each one in order, one step's price above the one before, and ends at the meter's fare.
-- **An extra reading along a stretch of constant speed changes nothing** on the receipt, with a tick or without. It has to be exactly on the way between the readings on either side. One that's been rounded can change the fare.
+- **An extra reading along a stretch of constant speed changes nothing** on the receipt, with a tick or without, except whether the drop-off is an estimate, and from which reading. It has to be exactly on the way between the readings on either side. One that's been rounded can change the fare.
 - **The bill has every toll, zone charge and extra that's owed, and no others,** each with its count and the tariff's price. It has a fixed fare just when the tariff has one from the pickup's zone to the drop-off's, and no journey has two.
 - **The total is the fixed fare or else the meter, plus the receipt's lines.** Each line is its count times its price, or nothing if there's a fixed fare that lists it as included.
 - **The margin is its percentage of the metered fare, rounded down, or nothing with a fixed fare.** A charge is within it just when it differs from the total by no more than that. So the right charge always is, and with a fixed fare no other is.
@@ -157,6 +157,7 @@ These hold when a trip is priced up to the time at which the passenger got out.
 - **The record is cut at that time, and the rules above hold for the shorter trip.** It keeps the first reading, those before that time at which the speed changes, and the crossings up to and at that time. It ends where the readings put the car then. Giving the last reading's time changes nothing.
 - **If there's a reading at just that time, nothing that the car did later is charged for.** Later readings and crossings can get the record refused, but change nothing on its receipt except when the record ends.
 - **If that time is between two readings, the later of the two counts as well.** So the passenger can be charged for a share of the distance that the car covered after they got out.
+- **The receipt marks the drop-off as an estimate just when it's between two readings with different odometers,** and has the earlier of them as it was recorded.
 
 These hold for every tariff and trip, with or without a tick or a time to stop at.
 

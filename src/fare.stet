@@ -37,6 +37,7 @@ pub type Receipt {
   pub readonly trace: Trace,  // the drive that's priced, which is the steadiest if there's a tick
   pub readonly route: Route,
   pub readonly record_end: Moment,  // the last reading's time, which may be after the drop-off
+  pub readonly estimated_from: Reading?,  // the last reading before an estimated drop-off
   pub readonly meter: Meter,
   pub readonly fixed_fare: FixedFare?,  // If there is one, it's charged in place of the meter.
   pub readonly lines: List<Line>,
@@ -116,6 +117,11 @@ pub fn replay_until(prices: Tariff, trip: Trip, until: Moment?) -> Receipt {
     }
   }
 
+  // It says so just when the drop-off is between two readings with different odometers.
+  claim if succeeds {
+    trace.is_estimated_from(result.estimated_from, trip.readings, result.trace.end().at)
+  }
+
   // What's priced is the recorded drive, or with a tick the steadiest that fits.
   claim if succeeds and until is none {
     if trip.odometer_tick == 0 {
@@ -154,12 +160,13 @@ pub fn replay_until(prices: Tariff, trip: Trip, until: Moment?) -> Receipt {
   recorded = Trace.new(trip.readings)
   trace.check_limits(trip.readings, trip.distance_unit)
 
-  // The readings aren't used again, which is why one that the trace drops can't change the fare.
+  // Only the trace is priced, which is why a reading that it drops can't change the fare.
   zones =
     Route.new(prices.zones, trip.start_zone, trip.crossings, recorded.start().at, recorded.end().at)
   if until is some(at) {
     shorter = price(prices, recorded.until(at), trip.odometer_tick, zones.until(at), trip.extras)
-    return Receipt { ..shorter, record_end: recorded.end().at }
+    estimated_from = trace.estimated_from(trip.readings, at)
+    return Receipt { ..shorter, record_end: recorded.end().at, estimated_from }
   }
 
   receipt = price(prices, recorded, trip.odometer_tick, zones, trip.extras)
@@ -211,6 +218,7 @@ fn price(
     trace: path,
     route: zones,
     record_end: recorded.end().at,
+    estimated_from: none,
     meter: metered,
     fixed_fare,
     lines,
@@ -313,7 +321,8 @@ spec fn span(start: Reading, end: Reading) -> Int {
   end.at.micros() - start.at.micros() + end.odometer.units - start.odometer.units
 }
 
-// An extra reading along a stretch of constant speed changes nothing on the receipt.
+// An extra reading along a stretch of constant speed changes nothing on the receipt, except the
+// reading that the drop-off is estimated from, if any.
 pub proof fn extra_reading_changes_nothing(
   prices: Tariff,
   trip: Trip,
@@ -325,7 +334,9 @@ pub proof fn extra_reading_changes_nothing(
   require trace.has_extra_reading(trip.readings, more, index)
 
   claim if replay_until(prices, trip, until) returns receipt {
-    identical(replay_until(prices, Trip { ..trip, readings: more }, until), receipt)
+    with_extra = replay_until(prices, Trip { ..trip, readings: more }, until)
+    identical(with_extra, Receipt { ..receipt, estimated_from: with_extra.estimated_from })
+      and (until is not none or identical(with_extra, receipt))
   }
 
   if trace.is_possible(trip.readings) { trace.extra_reading_is_dropped(trip.readings, more, index) }
@@ -360,6 +371,9 @@ pub proof fn nothing_later_is_charged(
   if replay_until(prices, trip, until) returns a and replay_until(prices, other, until) returns b {
     prove Trace.new(trip.readings).until(until) == Trace.new(other.readings).until(until)
     prove identical(a.route, b.route)
+    trace.has_one_estimate(
+      a.estimated_from, b.estimated_from, trip.readings, other.readings, index, until,
+    )
   }
 }
 

@@ -11,7 +11,10 @@ import ./units { Length, Price }
 // Where the trip went, what the meter did on each leg, and the bill.
 pub fn receipt_text(receipt: Receipt) -> Text {
   local_time = local_time_of(receipt)
-  heading = ends_table(receipt, local_time) + tick_line(receipt) + runs_on_line(receipt, local_time)
+  heading = ends_table(receipt, local_time)
+    + tick_line(receipt)
+    + runs_on_line(receipt, local_time)
+    + estimate_line(receipt, local_time)
   [heading, legs_table(receipt, local_time), bill_table(receipt)].join("\n")
 }
 
@@ -80,6 +83,13 @@ fn tick_line(receipt: Receipt) -> Text {
 fn runs_on_line(receipt: Receipt, local_time: zone.Zone) -> Text {
   if receipt.record_end == receipt.trace.end().at { return "" }
   "The record runs on until {date_and_time(receipt.record_end, local_time)}.\n"
+}
+
+fn estimate_line(receipt: Receipt, local_time: zone.Zone) -> Text {
+  last = receipt.estimated_from else return ""
+  odometer = "{distance_text(last.odometer)} {receipt.tariff.distance_unit.name}"
+  "The drop-off's odometer is an estimate. "
+    + "The last reading before it is {odometer}, at {date_and_time(last.at, local_time)}.\n"
 }
 
 fn legs_table(receipt: Receipt, local_time: zone.Zone) -> Text {

@@ -149,6 +149,20 @@ internal fn Stretch.reading_at(self, at: Moment) -> Reading {
   Reading { at, odometer: @from.odometer + Length.units(covered) }
 }
 
+// The last reading before this moment, if the odometer then can only be estimated. It takes all the
+// readings, and not a trace, since one that isn't a corner still records where the car was.
+pub fn estimated_from(readings: [Reading], at: Moment) -> Reading? {
+  claim is_estimated_from(result, readings, at)
+
+  for index in 1..readings.size {
+    before = readings[index - 1]
+    after = readings[index]
+    if before.at < at < after.at and before.odometer != after.odometer { return before }
+  }
+
+  none
+}
+
 // Refuses a trip that's too long or too fast to be true. It takes all the readings, and not a
 // trace, since the first that's too fast needn't be a corner.
 pub fn check_limits(readings: [Reading], unit: DistanceUnit) {
@@ -226,6 +240,22 @@ spec fn can_reach(from: Reading, to: Reading, unit: DistanceUnit) -> Bool {
     :km => beyond_spare * 1m.micros() <= 5_000_000 * elapsed
     :mi => beyond_spare * 1m.micros() <= 3_000_000 * elapsed
   }
+}
+
+// Whether `found` is the reading from which the car moved on, unrecorded, through this moment, or
+// none if there isn't one.
+pub spec fn is_estimated_from(found: Reading?, readings: [Reading], at: Moment) -> Bool {
+  if found is some(last) {
+    any i in 1..readings.size {
+      readings[i - 1] == last and moves_through(last, at, readings[i])
+    }
+  } else {
+    every i in 1..readings.size { not moves_through(readings[i - 1], at, readings[i]) }
+  }
+}
+
+spec fn moves_through(from: Reading, at: Moment, to: Reading) -> Bool {
+  from.at < at < to.at and from.odometer != to.odometer
 }
 
 // Whether the speed from a to b is the speed from b to c.

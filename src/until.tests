@@ -91,12 +91,16 @@ test "between two readings, the car keeps its speed, and a step counts once it's
   expect evening_until("22:00:57.999999").meter.fare == 6.20
 }
 
-test "an extra reading changes nothing, even where the drop-off is rounded" {
+test "an extra reading changes only the estimate's line, even where the drop-off is rounded" {
   // This is exactly the changeover speed, at which any rounding would make a crawl.
   plain = in_suburbs([reading(0, 0), reading(240, 1)])
   with_extra = in_suburbs([reading(0, 0), reading(180, 0.75), reading(240, 1)])
-  until = after(each(179, 180, 181))
-  expect priced(with_extra, until).text_with_steps() == priced(plain, until).text_with_steps()
+  opening = "The drop-off's odometer is an estimate. The last reading before it is"
+  from_start = "{opening} 0.000 km, at 2027-01-07 12:00:00 GMT.\n"
+  from_extra = "{opening} 0.750 km, at 2027-01-07 12:03:00 GMT.\n"
+  (seconds, line) = each((179, from_start), (180, ""), (181, from_extra))
+  expect priced(with_extra, after(seconds)).text_with_steps()
+    == priced(plain, after(seconds)).text_with_steps().replace(from_start, line)
   expect priced(plain, after(181)).trace.end().odometer == 0.754166
 }
 

@@ -85,7 +85,7 @@ test "a caller can price a trip up to a time, and see where the record ends" {
   receipt = taxi_fare.replay_until(tariff(), trip(), after(40))
   expect receipt.total == 5.40 and receipt.route.end_zone() == "town"
   expect receipt.trace.end() == Reading { at: after(40), odometer: 10.4 }
-  expect receipt.record_end == after(100)
+  expect receipt.record_end == after(100) and receipt.estimated_from == trip().readings[0]
   expect taxi_fare.replay_until(
     tariff(),
     trip(),

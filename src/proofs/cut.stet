@@ -23,6 +23,33 @@ pub proof fn later_readings_are_ignored(a: [Reading], b: [Reading], index: Int, 
   }
 }
 
+pub proof fn has_one_estimate(
+  found: Reading?,
+  other_found: Reading?,
+  a: [Reading],
+  b: [Reading],
+  index: Int,
+  at: Moment,
+) {
+  require is_possible(a), is_possible(b), 0 <= index < a.size, index < b.size
+  require a[..index + 1] == b[..index + 1], at <= a[index].at
+  require is_estimated_from(found, a, at), is_estimated_from(other_found, b, at)
+
+  claim found == other_found
+
+  times_never_fall(a)
+  times_never_fall(b)
+  prove every i in 0..=index { a[i] == b[i] }
+}
+
+proof fn times_never_fall(readings: [Reading]) {
+  require is_possible(readings)
+
+  claim every later in 0..readings.size {
+    every earlier in 0..later { readings[earlier].at <= readings[later].at }
+  }
+}
+
 proof fn is_cut_from_the_first(short: [Reading], readings: [Reading], index: Int, at: Moment) {
   require is_possible(readings), 0 <= index < readings.size, at <= readings[index].at
   require is_cut(short, corners_of(readings), at)
