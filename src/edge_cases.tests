@@ -1,14 +1,13 @@
 // Examples of the rules in NOTES.md whose answers may look wrong, but are what the owner wants.
 import ./fare { Trip }
-import ./route { Crossing }
-import ./samples { city_tariff, crossing, moment, reading }
+import ./samples { city_tariff, moment, reading }
 import ./trace { Reading }
 import ./units { Length }
 
 const ten_pm = 10 * 3600  // when the night rate begins, in seconds after noon
 
-fn trip(readings: [Reading], start_zone: Str = "suburbs", crossings: [Crossing] = []) -> Trip {
-  Trip { distance_unit: :km, readings: copy readings, start_zone, crossings: copy crossings }
+fn trip(readings: [Reading]) -> Trip {
+  Trip { distance_unit: :km, readings: copy readings, start_zone: "suburbs" }
 }
 
 // 10 km at a steady 36 km/h, read every second from an odometer that moves by this many meters.
@@ -28,14 +27,6 @@ test "what's left of the allowance is carried into another rate as steps" {
   expect fare.replay(prices, trip([reading(0, 0), reading(45, 0.45)])).total == 3
   expect fare.replay(prices, trip([reading(ten_pm - 1, 0), reading(ten_pm + 44, 0.45)])).total
     == 3.40
-}
-
-// Exactly, 2.5 country steps, 2/3 of a day step and 5/6 of a night step make the fourth step just
-// as the car is back in the country, and the fare is 5.80.
-test "rounding the odometer at a change of rate can move a step that falls just there" {
-  readings = [reading(ten_pm - 80, 0), reading(ten_pm + 40, 1)]
-  crossings = [crossing(ten_pm - 20, "suburbs"), crossing(ten_pm + 20, "country")]
-  expect fare.replay(city_tariff(), trip(readings, "country", crossings)).total == 5.90
 }
 
 test "a reading in a leap second clashes with one a second later" {

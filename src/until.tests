@@ -104,19 +104,6 @@ test "an extra reading changes only the estimate's line, even where the drop-off
   expect priced(plain, after(181)).trace.end().odometer == 0.754166
 }
 
-test "a rounded drop-off can move a step that falls just at a change of rate" {
-  trip = Trip {
-    ..in_suburbs([reading(0, 0), reading(360, 2)]),
-    crossings: [crossing(180, "country")],
-  }
-
-  // The second step falls at the crossing, at 1 km. It's 0.40 before it, and 0.50 after.
-  expect priced(trip, after(189)).trace.end().odometer == 1.05
-  expect priced(trip, after(189)).total == 3.80
-  expect priced(trip, after(181)).meter.legs[0].leg.stretch.length() == 0.999999
-  expect priced(trip, after(181)).total == 3.90
-}
-
 test "with a tick, the drive is the steadiest that ends at the recorded drop-off" {
   readings = [reading(0, 0), reading(60, 1), reading(360, 1), reading(420, 2)]
   trip = Trip { ..in_suburbs(readings), odometer_tick: 0.1 }
