@@ -1,4 +1,5 @@
 // Trips on which the car is between two millionths at a change of rate or at the drop-off.
+import ./countdown { Charging }
 import ./fare { Receipt, Trip }
 import ./legs { Basis }
 import ./route { Crossing }
@@ -52,4 +53,49 @@ test "a later drop-off doesn't move a step that falls just at a change of rate" 
 test "the changeover speed is charged by distance, wherever the drop-off is" {
   receipt = fare.replay_until(city_tariff(), trip([reading(0, 0), reading(240, 1)]), after(181))
   expect receipt.leg_list() == [("day", :distance, 1)] and receipt.total == 3.40
+}
+
+// These distances are a few millionths, so that any rounding would be a large part of a step.
+type Few = Int where 0 <= it <= 6
+type Some = Int where 1 <= it <= 4
+
+data Pace { length: Some, seconds: Some }
+data Move { seconds: Some, length: Few, crosses_after: Some? }
+type Moves = List<Move> where it.size <= 6
+
+data Case { town: Pace, country: Pace, allowance: Few, charging: Charging, tick: Few, moves: Moves }
+
+// The receipt, if every distance in the tariff and the trip is `scale` times as long.
+fn Case.priced(self, scale: Int, until: Moment) -> Receipt {
+  var prices = Tariff { ..city_tariff(), charge_steps: @charging }
+  for edit rate in prices.rates {
+    pace = if rate.name == "country" { @country } else { @town }
+    rate.step.distance = Length.units(pace.length * scale)
+    rate.step.seconds = tariff.Seconds(pace.seconds)
+    rate.allowance = Length.units(@allowance * scale)
+  }
+
+  var last = reading(0, 0)
+  var ride = Trip { ..trip([last]), odometer_tick: Length.units(@tick * scale) }
+  for move in @moves {
+    if move.crosses_after is some(seconds) and seconds <= move.seconds {
+      into = if ride.crossings.size % 2 == 0 { "country" } else { "suburbs" }
+      ride.crossings.push(Crossing { at: last.at + seconds * 1s, into })
+    }
+
+    last.at += move.seconds * 1s
+    last.odometer += Length.units(move.length * scale)
+    ride.readings.push(last)
+  }
+
+  fare.replay_until(prices, ride, until)
+}
+
+// A longer ruler rounds elsewhere, and this one divides so evenly that it seldom rounds at all.
+test "no fare depends on how finely distance is measured" (case: Case) {
+  for halves in 0..=case.moves.sum(move => move.seconds) * 2 {
+    coarse = case.priced(1, after(0) + halves * 500ms)
+    fine = case.priced(10_080, after(0) + halves * 500ms)
+    expect (coarse.leg_list(), coarse.total) == (fine.leg_list(), fine.total)
+  }
 }

@@ -1,5 +1,6 @@
 // Compares the library with a meter that runs a second at a time, on generated tariffs and trips.
 // The model is written from SPEC.md and NOTES.md, and calls none of the library's code.
+import big { Integer }
 import time
 import ./countdown { Charging }
 import ./fare { Trip }
@@ -43,43 +44,66 @@ data Case {
 // The second in which a step was charged, counting from 1, and what the meter then showed.
 data Rise { second: Int, is_by_time: Bool, cents: Int }
 
+fn Case.prices_at(self, second: Int, is_in_town: Bool) -> (Text, Prices) {
+  if not is_in_town {
+    ("country", @country)
+  } else if (second - @until_night).floor_mod(24 * 3600) < 2 * 3600 {
+    ("night", @night)
+  } else {
+    ("day", @day)
+  }
+}
+
+fn share(whole: Integer, numerator: Int, denominator: Int) -> Integer {
+  division = whole.mul_int(numerator).div_rem_floor(Integer.from_int(denominator)) else never
+  expect division.remainder.is_zero()
+  division.quotient
+}
+
 fn model(case: Case) -> (List<Rise>, Int) {
-  // Progress is counted in parts so small that every rate's millimeter and second is a whole
-  // number.
-  var whole: i128 = 1000
-  for prices in [case.day, case.night, case.country] { whole *= prices.meters * prices.seconds }
+  // Progress is counted in parts so small that none of the shares below is rounded.
+  var whole = Integer.from_int(1000)
+  for prices in [case.day, case.night, case.country] {
+    whole = whole.mul_int(prices.meters * prices.seconds)
+  }
+
+  for seconds in Set.of(case.drives.map(drive => drive.seconds)) { whole = whole.mul_int(seconds) }
 
   opening = if case.until_night == 0 { case.night } else { case.day }
-  var progress = -(whole / opening.meters * opening.allowance)
+  var progress = share(whole, -opening.allowance, opening.meters)
   var rises = List<Rise>(), cents: Int = opening.opening, second = 0, is_in_town = true
   for drive in case.drives {
     for tick in 1..=drive.seconds {
-      prices = if not is_in_town {
-        case.country
-      } else if (second - case.until_night).floor_mod(24 * 3600) < 2 * 3600 {
-        case.night
-      } else {
-        case.day
-      }
-
+      (rate, prices) = case.prices_at(second, is_in_town)
       is_by_time = drive.meters * prices.seconds < prices.meters * drive.seconds
-      millimeters = drive.meters * 1000 * tick / drive.seconds
-        - drive.meters * 1000 * (tick - 1) / drive.seconds
-      progress += if is_by_time {
-        whole / prices.seconds
-      } else {
-        whole / (prices.meters * 1000) * millimeters
-      }
+      progress = progress.add(
+        if is_by_time {
+          share(whole, 1, prices.seconds)
+        } else {
+          share(whole, drive.meters, prices.meters * drive.seconds)
+        }
+      )
 
       second += 1
+      if drive.crosses_after == tick { is_in_town = not is_in_town }
 
-      while (if case.charging is :when_begun { progress > 0 } else { progress >= whole }) {
-        progress -= whole
+      // A step by distance is listed at the next whole millimeter, unless the rate changes first.
+      var listed = progress
+      if not is_by_time and case.prices_at(second, is_in_town).0 == rate {
+        beyond = drive.meters * 1000 * tick % drive.seconds
+        listed = listed.sub(share(whole, beyond, prices.meters * 1000 * drive.seconds))
+      }
+
+      while (if case.charging is :when_begun {
+        listed.sign() > 0
+      } else {
+        listed.compare(whole) >= 0
+      }) {
+        progress = progress.sub(whole)
+        listed = listed.sub(whole)
         cents += prices.cents
         rises.push(Rise { second, is_by_time, cents })
       }
-
-      if drive.crosses_after == tick { is_in_town = not is_in_town }
     }
   }
 
