@@ -5,6 +5,7 @@ pub module
 import ./src/charges
 import ./src/countdown
 import ./src/fare
+import ./src/fraction
 import ./src/hours
 import ./src/legs
 import ./src/margin
@@ -77,6 +78,7 @@ pub type Distance = units.Distance
 pub type DistanceUnit = units.DistanceUnit
 pub type Seconds = tariff.Seconds
 pub type Count = charges.Count
+pub type Fraction = fraction.Fraction
 
 // A tariff and its parts.
 pub type Tariff = tariff.Tariff

@@ -4,6 +4,7 @@ part proofs/countdown
 
 import big { Integer }
 import json { Json }
+import ./fraction { Fraction, Mixed }
 
 // A tariff that says "or part thereof" charges for a step as soon as it's begun.
 pub type Charging = when_completed | when_begun
@@ -12,11 +13,11 @@ pub Charging is Json
 
 // The next step is charged after `left / per_step` of a step. These are big integers because
 // `per_step` becomes a multiple of every step size that the trip meets.
-pub type Countdown { pub readonly charging: Charging, left: Integer, per_step: Integer }
+pub type Countdown { pub readonly charging: Charging, left: Mixed, per_step: Integer }
   claim @per_step.value() > 0
 
   // A step that's due has always been charged.
-  claim not is_due(@charging, @left.value())
+  claim not is_due(@charging, @left.numerator())
 
 // The steps that an amount of time or distance brought. The first came `first_after` into that
 // amount, and each of the others one step's size later.
@@ -31,6 +32,10 @@ pub spec fn Progress.plus(self, amount: Int, step_size: Int) -> Progress {
   Progress { parts: @parts * step_size + amount * @per_step, per_step: @per_step * step_size }
 }
 
+pub spec fn Progress.equals(self, other: Progress) -> Bool {
+  @parts * other.per_step == other.parts * @per_step
+}
+
 // How many steps have been completed, or begun.
 pub spec fn Progress.steps_due(self, charging: Charging) -> Int {
   match charging {
@@ -43,32 +48,48 @@ pub spec fn Progress.steps_due(self, charging: Charging) -> Int {
 pub fn Countdown.new(charging: Charging, allowance: Int, step_size: Int) -> Countdown {
   require allowance >= 0, step_size > 0
 
-  claim result.charging == charging and result.per_step.value() == step_size
-  claim result.left.value() == allowance + if charging is :when_completed { step_size } else { 0 }
+  claim result.charging == charging
+  claim result.stands_at(Progress { parts: -allowance, per_step: step_size }, 0)
 
   left = match charging {
     :when_completed => Integer.from_int(allowance).add_int(step_size)
     :when_begun => Integer.from_int(allowance)
   }
 
-  Countdown { charging, left, per_step: Integer.from_int(step_size) }
+  Countdown { charging, left: Mixed.new(left), per_step: Integer.from_int(step_size) }
+}
+
+// Spends the stretch from `from` to `amount + to`, where the fractions are of one unit. The steps
+// are counted in whole units from 0, so the last may be at `amount + 1`.
+pub fn Countdown.spend_between(
+  edit self,
+  from: Fraction,
+  amount: Int,
+  to: Fraction,
+  step_size: Int,
+) -> Steps? {
+  require amount >= 0, step_size > 0, amount < Int.max_value() or to.is_zero()
+
+  spec count = result?.count else 0
+  spec size = step_size * from.per_whole * to.per_whole
+
+  claim @follows(old self, fraction.span(from, amount, to), size, count)
+  claim count <= amount + 1
+
+  // Most legs begin and end at a reading, and have no fractions.
+  if not from.is_zero() { @give_back(from, step_size) }
+  steps = @spend(amount, step_size)
+  if to.is_zero() or not @spend_part(to, step_size) { return steps }
+
+  Steps { count: (steps?.count else 0) + 1, first_after: steps?.first_after else (amount + 1) }
 }
 
 // Spends an amount of time or distance, of which `step_size` makes one step.
-pub fn Countdown.spend(edit self, amount: Int, step_size: Int) -> Steps? {
+fn Countdown.spend(edit self, amount: Int, step_size: Int) -> Steps? {
   require amount >= 0, step_size > 0
 
-  spec count = result?.count else 0
-
-  // As fractions of a step, what's left is what was left, less what's spent, plus what's charged.
-  claim @left.value() * old @per_step.value() * step_size
-    == @per_step.value()
-      * (old @left.value() * step_size + (count * step_size - amount) * old @per_step.value())
-
-  // No step is charged early: without the last one, a step would be due.
-  claim if count > 0 { is_due(@charging, @left.value() - @per_step.value()) }
+  claim @follows(old self, amount, step_size, result?.count else 0)
   claim if result is some(steps) { steps.first_after + (steps.count - 1) * step_size <= amount }
-  claim @charging == old @charging
 
   per_unit = @subdivide(step_size)
   first_due = @units_until_due(per_unit)
@@ -76,8 +97,31 @@ pub fn Countdown.spend(edit self, amount: Int, step_size: Int) -> Steps? {
   charged = steps?.count else 0
   proof charges_what_is_due(self, per_unit.value(), amount, step_size, first_due, charged)
 
-  @left = @left.sub(per_unit.mul_int(amount)).add(@per_step.mul_int(charged))
+  @left.add(@per_step.mul_int(charged).sub(per_unit.mul_int(amount)))
   steps
+}
+
+// Spends a part of one unit, and returns whether that brought a step.
+fn Countdown.spend_part(edit self, part: Fraction, step_size: Int) -> Bool {
+  require step_size > 0
+
+  claim @follows(old self, part.parts, step_size * part.per_whole, if result { 1 } else { 0 })
+
+  per_unit = @subdivide(step_size)
+  @left.add_share(per_unit.neg(), part)
+  sign = @left.floor.sign()
+  brings_step = sign < 0 or (sign == 0 and @charging is :when_completed and @left.is_whole())
+  if brings_step { @left.add(@per_step) }
+  brings_step
+}
+
+fn Countdown.give_back(edit self, part: Fraction, step_size: Int) {
+  require step_size > 0
+
+  claim @follows(old self, -part.parts, step_size * part.per_whole, 0)
+
+  per_unit = @subdivide(step_size)
+  @left.add_share(per_unit, part)
 }
 
 // Makes `per_step` a multiple of `step_size`, and returns how many times it goes in.
@@ -85,13 +129,13 @@ fn Countdown.subdivide(edit self, step_size: Int) -> Integer {
   require step_size > 0
 
   claim result.value() > 0 and result.value() * step_size == @per_step.value()
-  claim @left.value() * old @per_step.value() == old @left.value() * @per_step.value()
+  claim @remaining().equals((old self).remaining())
   claim @charging == old @charging
 
   division = @per_step.div_rem_floor(Integer.from_int(step_size)) else never
   if division.remainder.is_zero() { return division.quotient }
 
-  @left = @left.mul_int(step_size)
+  @left.multiply(step_size)
   replace(edit @per_step, @per_step.mul_int(step_size))
 }
 
@@ -101,8 +145,8 @@ fn Countdown.units_until_due(self, per_unit: Integer) -> Int? {
 
   claim @is_first_due(per_unit.value(), result)
 
-  division = @left.div_rem_floor(per_unit) else never
-  ends_exactly = @charging is :when_completed and division.remainder.is_zero()
+  division = @left.floor.div_rem_floor(per_unit) else never
+  ends_exactly = @charging is :when_completed and division.remainder.is_zero() and @left.is_whole()
   division.quotient.add_int(if ends_exactly { 0 } else { 1 }).to_int()
 }
 

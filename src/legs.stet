@@ -10,7 +10,7 @@ pub type Basis = time | distance
 // A leg includes the moment at which its stretch begins, and not the one at which it ends.
 pub data Leg { stretch: Stretch, rate_name: Text, step: StepSize, basis: Basis }
 
-// What the leg is charged for, in microseconds or in millionths of the unit of distance.
+// What the leg is charged for, in microseconds or in whole millionths of the unit of distance.
 pub fn Leg.amount(self) -> Int {
   match @basis {
     :time => @stretch.duration().micros()
@@ -65,7 +65,7 @@ pub fn split(path: Trace, rates: Schedule) -> List<Leg> {
       // The basis comes from the whole steady stretch, since `to` may have been rounded.
       to = steady.reading_at(min(period.until, steady.to.at))
       proof trace.never_goes_back(steady, from, to)
-      stretch = Stretch { from, to }
+      stretch = Stretch { from, to, beyond: steady.beyond_at(to.at) }
       basis = basis_for(steady, period.rate.step)
       spec before = legs
       spec piece = Leg { stretch, rate_name: period.rate.name, step: period.rate.step, basis }
@@ -83,7 +83,7 @@ pub fn split(path: Trace, rates: Schedule) -> List<Leg> {
 // Adds the next stretch, as part of the last leg if it's charged in the same way.
 fn add(edit legs: List<Leg>, stretch: Stretch, rate: Rate, basis: Basis) {
   if edit legs.last() is some(last) and last.basis == basis and last.rate_name == rate.name {
-    last.stretch = Stretch { from: last.stretch.from, to: stretch.to }
+    last.stretch = Stretch { ..stretch, from: last.stretch.from }
   } else {
     legs.push(Leg { stretch, rate_name: rate.name, step: rate.step, basis })
   }
@@ -96,6 +96,8 @@ pub spec fn runs_between(legs: [Leg], start: Reading, end: Reading) -> Bool {
     and legs[legs.size - 1].stretch.to == end
     and every i in 1..legs.size { legs[i - 1].stretch.to == legs[i].stretch.from }
 }
+
+pub spec fn Leg.most_steps(self) -> Int { @stretch.duration().micros() + @stretch.length().units }
 
 pub spec fn Leg.charges(self, moment: Moment) -> Bool {
   @stretch.from.at <= moment < @stretch.to.at

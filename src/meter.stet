@@ -3,9 +3,10 @@
 part proofs/meter
 
 import ./countdown { Charging, Countdown, Progress, Steps }
+import ./fraction { Fraction }
 import ./legs { Basis, Leg }
 import ./tariff { Rate }
-import ./trace { Reading, Trace }
+import ./trace { Reading, Stretch, Trace }
 import ./units { Length, Money, Price }
 
 pub type Meter {
@@ -22,14 +23,9 @@ pub type Meter {
 
   // However much is carried into a leg, it brings forward at most one step. The passenger gets all
   // the time or distance of each of the others.
-  claim every metered in @legs {
-    leg = metered.leg
-    others = metered.step_count() - 1
-
-    match leg.basis {
-      :time => others * leg.step.seconds.units < leg.stretch.duration().micros()
-      :distance => others * leg.step.distance.units < leg.stretch.length().units
-    }
+  claim every i, metered in @legs {
+    worth = worth_of(metered.leg, beyond_after(@legs[..i]))
+    (metered.step_count() - 1) * worth.per_step < worth.parts
   }
 
   // After each leg, the steps so far are just those that all the time and distance so far add up
@@ -76,7 +72,7 @@ internal fn Meter.new(opening: Rate, charging: Charging) -> Meter {
 // countdown is ahead of its legs.
 internal fn Meter.advance(take self, leg: Leg) -> Meter {
   // A step takes at least a microsecond or a millionth, which limits what the leg can cost.
-  spec most = old @fare.units + leg.amount() * leg.step.price.units
+  spec most = old @fare.units + leg.most_steps() * leg.step.price.units
 
   claim if most <= Int.max_value() { succeeds }
   claim if succeeds { old @fare.units <= result.fare.units <= most }
@@ -99,12 +95,19 @@ internal fn Meter.advance(take self, leg: Leg) -> Meter {
   spec before = @countdown
   spec progress = progress_after(@allowance, @legs)
   spec charged = steps_in(@legs)
+  spec worth = worth_of(leg, beyond_after(@legs))
 
-  steps = @countdown.spend(leg.amount(), leg.step_size())
+  // A leg begins exactly where the one before it ended.
+  (from, to) = match leg.basis {
+    :time => (fraction.zero, fraction.zero)
+    :distance => (@legs.last()?.leg.stretch.beyond else fraction.zero, leg.stretch.beyond)
+  }
+
+  steps = @countdown.spend_between(from, leg.amount(), to, leg.step_size())
   count = steps?.count else 0
-  proof @countdown.keeps_pace(before, progress, charged, leg.amount(), leg.step_size(), count)
+  proof @countdown.keeps_pace(before, progress, charged, worth.parts, worth.per_step, count)
   proof @countdown.has_charged_what_is_due(
-    progress.plus(leg.amount(), leg.step_size()),
+    progress.plus(worth.parts, worth.per_step),
     charged + count,
   )
 
@@ -164,6 +167,8 @@ fn reading_after(path: Trace, leg: Leg, amount: Int) -> Reading {
   from = leg.stretch.from
   match leg.basis {
     :time => path.reading_at(from.at + amount * 1us)
+    // The step fell in the part of a millionth with which the leg ends.
+    :distance if amount > leg.amount() => leg.stretch.to
     :distance => {
       odometer = from.odometer + Length.units(amount)
       Reading { at: path.first_reaches(odometer), odometer }
@@ -180,16 +185,28 @@ pub spec fn Meter.opens_at(self, rate: Rate, charging: Charging) -> Bool {
 
 spec fn steps_in(legs: [MeteredLeg]) -> Int { legs.sum(metered => metered.steps?.count else 0) }
 
-// Each leg adds either its time or its distance, as a fraction of its own rate's step.
 spec fn progress_after(start: Progress, legs: [MeteredLeg]) -> Progress {
   last = legs.last() else return start
-  before = progress_after(start, legs[..legs.size - 1])
-  from = last.leg.stretch.from
-  to = last.leg.stretch.to
-  match last.leg.basis {
-    :time => before.plus(to.at.micros() - from.at.micros(), last.leg.step.seconds.units)
-    :distance => before.plus(to.odometer.units - from.odometer.units, last.leg.step.distance.units)
+  earlier = legs[..legs.size - 1]
+  worth = worth_of(last.leg, beyond_after(earlier))
+  progress_after(start, earlier).plus(worth.parts, worth.per_step)
+}
+
+// Either the leg's time or its exact distance, as a fraction of its own rate's step. It begins
+// `start` of a millionth beyond its first reading.
+spec fn worth_of(leg: Leg, start: Fraction) -> Progress {
+  Stretch { from, to, beyond } = leg.stretch
+  match leg.basis {
+    :time => Progress { parts: to.at.micros() - from.at.micros(), per_step: leg.step.seconds.units }
+    :distance => Progress {
+      parts: fraction.span(start, to.odometer.units - from.odometer.units, beyond),
+      per_step: leg.step.distance.units * start.per_whole * beyond.per_whole,
+    }
   }
+}
+
+spec fn beyond_after(legs: [MeteredLeg]) -> Fraction {
+  legs.last()?.leg.stretch.beyond else fraction.zero
 }
 
 spec fn fare_shown(opening_fare: Price, legs: [MeteredLeg]) -> Price {

@@ -57,3 +57,10 @@ test "a leg that costs too much can't spoil the caller's meter" {
   expect meter.advance(dear) fails units.TooLarge {}
   expect meter.advance(leg).fare == 3.40
 }
+
+test "a step in the last part of a millionth is listed at the end of its leg" {
+  // A third of a km is 5/3 of a country step, and the next third is 4/3 of a day step.
+  crossings = [crossing(0, "country"), crossing(30, "suburbs"), crossing(60, "country")]
+  expect steps_of([reading(0, 0), reading(90, 1)], crossings)[0]
+    == (reading(60, 0.666666), :distance, 3.40)
+}

@@ -4,6 +4,7 @@ part proofs/cut, proofs/trace
 
 import json { Json }
 import time
+import ./fraction { Fraction }
 import ./units { Distance, DistanceUnit, Length }
 
 pub data Reading is Json { at: Moment, odometer: Distance }
@@ -128,8 +129,9 @@ internal fn Trace.first_reaches(self, odometer: Distance) -> Moment {
   stretch.from.at + micros * 1us
 }
 
-// A part of the trip, which takes some time.
-pub data Stretch { from: Reading, to: Reading }
+// A part of the trip, which takes some time. Its readings are rounded down to a millionth of the
+// unit, and it really ends `beyond` of a millionth further on.
+pub data Stretch { from: Reading, to: Reading, beyond: Fraction = fraction.zero }
   where from.at < to.at and from.odometer <= to.odometer
 
 pub fn Stretch.duration(self) -> Duration { @to.at - @from.at }
@@ -147,6 +149,13 @@ internal fn Stretch.reading_at(self, at: Moment) -> Reading {
   covered = @length().units.mul_div((at - @from.at).micros(), @duration().micros(), :floor)
     else panic("a part of a stretch is no longer than all of it")
   Reading { at, odometer: @from.odometer + Length.units(covered) }
+}
+
+// The part of a millionth that `reading_at` rounds away.
+internal fn Stretch.beyond_at(self, at: Moment) -> Fraction {
+  require @from.at <= at <= @to.at
+
+  fraction.left_over(i128(@length().units) * (at - @from.at).micros(), @duration().micros())
 }
 
 // The last reading before this moment, if the odometer then can only be estimated. It takes all the

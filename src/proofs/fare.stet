@@ -2,7 +2,7 @@
 part of fare
 
 spec fn most_for(all_legs: [Leg]) -> Int {
-  all_legs.sum(leg => leg.amount() * leg.step.price.units)
+  all_legs.sum(leg => leg.most_steps() * leg.step.price.units)
 }
 
 proof fn legs_cost_at_most(all_legs: [Leg], path: Trace, rates: Schedule, opening: Rate) {

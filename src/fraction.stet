@@ -1,0 +1,79 @@
+// Exact numbers that needn't be whole.
+import big { Integer }
+
+// From 0 up to, but not including, 1.
+pub data Fraction { parts: i128, per_whole: i128 } where 0 <= parts < per_whole
+
+pub const zero = Fraction { parts: 0, per_whole: 1 }
+
+// What's left of `numerator / denominator` once it's been rounded down.
+pub fn left_over(numerator: i128, denominator: i128) -> Fraction {
+  require numerator >= 0, denominator > 0
+
+  parts = numerator % denominator
+  if parts == 0 { zero } else { Fraction { parts, per_whole: denominator } }
+}
+
+pub fn Fraction.is_zero(self) -> Bool { @parts == 0 }
+
+// A whole number and a fraction, both of any size. `per_whole` becomes a multiple of that of every
+// fraction that's added. The two are kept apart so that adding a whole number stays quick.
+pub type Mixed { pub readonly floor: Integer, parts: Integer, per_whole: Integer }
+  claim 0 <= @parts.value() < @per_whole.value()
+
+pub fn Mixed.new(take floor: Integer) -> Mixed {
+  Mixed { floor, parts: Integer.from_int(0), per_whole: Integer.from_int(1) }
+}
+
+pub fn Mixed.is_whole(self) -> Bool { @parts.is_zero() }
+
+pub fn Mixed.add(edit self, amount: Integer) { @floor = @floor.add(amount) }
+
+pub fn Mixed.multiply(edit self, factor: Int) {
+  claim @numerator() == old @numerator() * factor and @denominator() == old @denominator()
+
+  @floor = @floor.mul_int(factor)
+  @replace_parts(@parts.mul_int(factor))
+}
+
+pub fn Mixed.add_share(edit self, amount: Integer, share: Fraction) {
+  claim @numerator() * old @denominator() * share.per_whole
+    == @denominator()
+      * (old @numerator() * share.per_whole + amount.value() * share.parts * old @denominator())
+
+  per_part = @subdivide(Integer.from_i128(share.per_whole))
+  @replace_parts(@parts.add(per_part.mul(amount.mul(Integer.from_i128(share.parts)))))
+}
+
+// Makes `per_whole` a multiple of `count`, and returns how many times it goes in.
+fn Mixed.subdivide(edit self, count: Integer) -> Integer {
+  require count.sign() > 0
+
+  claim result.value() * count.value() == @denominator()
+  claim @numerator() * old @denominator() == old @numerator() * @denominator()
+
+  division = @per_whole.div_rem_floor(count) else never
+  if division.remainder.is_zero() { return division.quotient }
+
+  @parts = @parts.mul(count)
+  replace(edit @per_whole, @per_whole.mul(count))
+}
+
+// Any whole ones among the new parts are carried to `floor`.
+fn Mixed.replace_parts(edit self, parts: Integer) {
+  claim @numerator() == old @floor.value() * @denominator() + parts.value()
+  claim @denominator() == old @denominator()
+
+  division = parts.div_rem_floor(@per_whole) else never
+  @floor = @floor.add(division.quotient)
+  @parts = division.remainder
+}
+
+pub spec fn Mixed.numerator(self) -> Int { @floor.value() * @per_whole.value() + @parts.value() }
+
+pub spec fn Mixed.denominator(self) -> Int { @per_whole.value() }
+
+// The distance from `from` to `whole + to`, times the `per_whole` of both.
+pub spec fn span(from: Fraction, whole: Int, to: Fraction) -> Int {
+  (whole * to.per_whole + to.parts) * from.per_whole - from.parts * to.per_whole
+}
