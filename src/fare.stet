@@ -4,6 +4,7 @@ part proofs/fare
 import json { Json }
 import ./charges { Charge, Count }
 import ./countdown { Charging }
+import ./fraction
 import ./legs { Leg }
 import ./meter { Meter, Step }
 import ./route { Crossing, Route }
@@ -113,6 +114,7 @@ pub fn replay_until(prices: Tariff, trip: Trip, until: Moment?) -> Receipt {
         and result.route.crossings == trip.crossings.filter(crossing => crossing.at <= at)
     } else {
       result.trace.end() == trip.readings[trip.readings.size - 1]
+        and result.trace.beyond == fraction.zero
         and result.route.crossings == trip.crossings
     }
   }
@@ -135,6 +137,7 @@ pub fn replay_until(prices: Tariff, trip: Trip, until: Moment?) -> Receipt {
   claim if succeeds and until is some(at) {
     cut = Trace.new(trip.readings).until(at)
     result.trace.end() == cut.end()
+      and result.trace.beyond == cut.beyond
       and if trip.odometer_tick == 0 {
         result.trace == cut
       } else {

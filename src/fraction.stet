@@ -16,6 +16,25 @@ pub fn left_over(numerator: i128, denominator: i128) -> Fraction {
 
 pub fn Fraction.is_zero(self) -> Bool { @parts == 0 }
 
+// Whether its numbers fit in an Int.
+pub fn Fraction.is_small(self) -> Bool { @per_whole <= Int.max_value() }
+
+// This fraction of an amount, rounded down.
+pub fn Fraction.share_of(self, amount: Int) -> i128 {
+  require @is_small(), amount >= 0
+
+  @parts * amount / @per_whole
+}
+
+pub fn Fraction.in_lowest_terms(self) -> Fraction {
+  require @is_small()
+
+  claim result.equals(self) and result.is_small() and result.is_in_lowest_terms()
+
+  common = Int(@parts).gcd(Int(@per_whole))
+  Fraction { parts: @parts / common, per_whole: @per_whole / common }
+}
+
 // A whole number and a fraction, both of any size. `per_whole` becomes a multiple of that of every
 // fraction that's added. The two are kept apart so that adding a whole number stays quick.
 pub type Mixed { pub readonly floor: Integer, parts: Integer, per_whole: Integer }
@@ -67,6 +86,14 @@ fn Mixed.replace_parts(edit self, parts: Integer) {
   division = parts.div_rem_floor(@per_whole) else never
   @floor = @floor.add(division.quotient)
   @parts = division.remainder
+}
+
+pub spec fn Fraction.equals(self, other: Fraction) -> Bool {
+  @parts * other.per_whole == other.parts * @per_whole
+}
+
+pub spec fn Fraction.is_in_lowest_terms(self) -> Bool {
+  @is_small() and Int(@parts).gcd(Int(@per_whole)) == 1
 }
 
 pub spec fn Mixed.numerator(self) -> Int { @floor.value() * @per_whole.value() + @parts.value() }

@@ -28,9 +28,12 @@ pub fn Leg.step_size(self) -> Int {
 
 // The car is crawling if it doesn't cover a step's distance in a step's time.
 pub fn basis_for(steady: Stretch, step: StepSize) -> Basis {
-  claim (result is :time) == is_crawling(steady.from, steady.to, step)
+  require steady.beyond.is_small()
 
-  steps_by_distance = i128(steady.length().units) * step.seconds.units
+  claim (result is :time) == is_crawling(steady, step)
+
+  // Rounding this down can't change whether it's below a whole number.
+  steps_by_distance = steady.length_times(step.seconds.units)
   steps_by_time = i128(steady.duration().micros()) * step.distance.units
   if steps_by_distance < steps_by_time { :time } else { :distance }
 }
@@ -52,19 +55,18 @@ pub fn split(path: Trace, rates: Schedule) -> List<Leg> {
   for index in 1..path.corners.size {
     invariant from == path.corners[index - 1] and runs_between(legs, path.start(), from)
 
-    steady = Stretch { from: path.corners[index - 1], to: path.corners[index] }
+    steady = path.stretch_to(index)
     while from.at < steady.to.at {
       invariant runs_between(legs, path.start(), from) and steady.from.at <= from.at
-      invariant from == steady.from or trace.is_between(steady.from, from, steady.to)
+      invariant from.at <= steady.to.at and from == steady.reading_at(from.at)
 
       // `period` may be left over from an earlier piece, but it's right for as long as it lasts.
       invariant rates.keeps(period.rate, from.at, period.until) and are_right(legs, path, rates)
 
       if from.at >= period.until { period = rates.period(from.at, path.end().at) }
 
-      // The basis comes from the whole steady stretch, since `to` may have been rounded.
       to = steady.reading_at(min(period.until, steady.to.at))
-      proof trace.never_goes_back(steady, from, to)
+      proof trace.never_goes_back(steady, from.at, to.at)
       stretch = Stretch { from, to, beyond: steady.beyond_at(to.at) }
       basis = basis_for(steady, period.rate.step)
       spec before = legs
@@ -116,21 +118,20 @@ internal spec fn Leg.has_rate_in_force(self, rates: Schedule) -> Bool {
   }
 }
 
-// Whether the leg ends where the car was, and is charged by time just if the car was crawling, at
-// each of the speeds that it had during the leg.
+// Whether the leg ends exactly where the car was, and is charged by time just if the car was
+// crawling, at each of the speeds that it had during the leg.
 pub spec fn Leg.follows(self, path: Trace) -> Bool {
-  path.passes(@stretch.to) and every i in 1..path.corners.size {
-    from = path.corners[i - 1]
-    to = path.corners[i]
-    if from.at < @stretch.to.at and @stretch.from.at < to.at {
-      (@basis is :time) == is_crawling(from, to, @step)
+  path.passes(@stretch.to, @stretch.beyond) and every i in 1..path.corners.size {
+    if path.corners[i - 1].at < @stretch.to.at and @stretch.from.at < path.corners[i].at {
+      (@basis is :time) == is_crawling(path.stretch_to(i), @step)
     }
   }
 }
 
-spec fn is_crawling(from: Reading, to: Reading, step: StepSize) -> Bool {
-  (to.odometer.units - from.odometer.units) * step.seconds.units
-    < step.distance.units * (to.at.micros() - from.at.micros())
+spec fn is_crawling(steady: Stretch, step: StepSize) -> Bool {
+  steady.length_in_parts() * step.seconds.units
+    < step.distance.units * (steady.to.at.micros() - steady.from.at.micros())
+      * steady.beyond.per_whole
 }
 
 // A moment of the trip is in exactly one leg, and any other moment is in none.

@@ -22,6 +22,7 @@ table Side.opposite(self) -> Side {
 pub fn drive(recorded: Trace, tick: OdometerTick) -> Trace {
   claim never panics
   claim result.start() == recorded.start() and result.end() == recorded.end()
+  claim result.beyond == recorded.beyond
   claim if tick == 0 {
     result == recorded
   } else {
@@ -41,7 +42,7 @@ pub fn drive(recorded: Trace, tick: OdometerTick) -> Trace {
   corners = pull_tight(recorded.corners, tops)
   proof tight_never_goes_back(corners, recorded.corners, tops, corners.size)
   proof tight_is_steadiest(corners, recorded.corners, tops, tick)
-  Trace.from_corners(corners)
+  Trace.from_corners(corners, recorded.beyond)
 }
 
 // The corners of the tight string from the first bottom to the last. This is the funnel algorithm.

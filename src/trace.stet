@@ -49,14 +49,19 @@ Problem is Shown {
 }
 
 // A trace keeps only its corners: the first reading, the last, and those at which the speed
-// changes. So a reading that adds nothing is gone before any fare is worked out.
-pub type Trace { pub readonly corners: List<Reading> }
-  claim @corners.size > 0
+// changes. So a reading that adds nothing is gone before any fare is worked out. If the drive
+// is cut short, its last corner is rounded down, and it really ends `beyond` of a millionth
+// further.
+pub type Trace { pub readonly corners: List<Reading>, pub readonly beyond: Fraction }
+  claim @corners.size > 0 and can_end(@corners[@corners.size - 1], @beyond)
   claim every i in 1..@corners.size { leads_to(@corners[i - 1], @corners[i]) }
 
 internal fn Trace.new(readings: [Reading]) -> Trace {
   claim succeeds == is_possible(readings)
-  claim if succeeds { result.corners == corners_of(readings) }
+  claim if succeeds {
+    result.corners == corners_of(readings) and result.beyond == fraction.zero
+  }
+
   claim if succeeds {
     result.start() == readings[0] and result.end() == readings[readings.size - 1]
   }
@@ -78,20 +83,28 @@ internal fn Trace.new(readings: [Reading]) -> Trace {
     }
   }
 
-  Trace { corners }
+  Trace { corners, beyond: fraction.zero }
 }
 
 // A drive that was worked out, and not recorded.
-internal fn Trace.from_corners(take corners: List<Reading>) -> Trace {
-  proved require corners.size > 0
+internal fn Trace.from_corners(take corners: List<Reading>, beyond: Fraction) -> Trace {
+  proved require corners.size > 0 and can_end(corners[corners.size - 1], beyond)
   proved require every i in 1..corners.size { leads_to(corners[i - 1], corners[i]) }
 
-  Trace { corners }
+  Trace { corners, beyond }
 }
 
 pub fn Trace.start(self) -> Reading { @corners[0] }
 
 pub fn Trace.end(self) -> Reading { @corners[@corners.size - 1] }
+
+// The steady stretch that leads to the corner at `index`.
+internal fn Trace.stretch_to(self, index: Int) -> Stretch {
+  require 0 < index < @corners.size
+
+  beyond = if index == @corners.size - 1 { @beyond } else { fraction.zero }
+  Stretch { from: @corners[index - 1], to: @corners[index], beyond }
+}
 
 // Where the car was at a moment of the trip, rounded down to a millionth of the unit.
 internal fn Trace.reading_at(self, at: Moment) -> Reading {
@@ -99,21 +112,29 @@ internal fn Trace.reading_at(self, at: Moment) -> Reading {
 
   index = @corners.partition_point(corner => corner.at < at)
   if index == 0 { return @start() }
-  Stretch { from: @corners[index - 1], to: @corners[index] }.reading_at(at)
+  @stretch_to(index).reading_at(at)
 }
 
-// The drive as far as this moment. It's cut from the corners, and not from the readings, so that
-// an extra reading can't change how its last stretch is rounded.
+// The recorded drive as far as this moment.
 internal fn Trace.until(self, at: Moment) -> Trace {
+  proved require @beyond == fraction.zero
+
   claim succeeds == (@start().at <= at <= @end().at)
-  claim if succeeds { is_cut(result.corners, @corners, at) }
+  claim if succeeds { is_cut(result, @corners, at) }
   claim if succeeds { result.start() == @start() and result.end().at == at }
   claim if at == @end().at { succeeds and result == self }
 
   if not (@start().at <= at <= @end().at) { fail Problem.outside_record(at) }
 
   passed = @corners.partition_point(corner => corner.at < at)
-  Trace { corners: @corners[..passed] + [@reading_at(at)] }
+  if passed == 0 { return Trace { corners: [@start()], beyond: fraction.zero } }
+
+  // In lowest terms, the fraction doesn't depend on how much further the stretch goes.
+  last = @stretch_to(passed)
+  Trace {
+    corners: @corners[..passed] + [last.reading_at(at)],
+    beyond: last.beyond_at(at).in_lowest_terms(),
+  }
 }
 
 // The first moment at which the odometer showed this much, to the microsecond.
@@ -122,11 +143,13 @@ internal fn Trace.first_reaches(self, odometer: Distance) -> Moment {
 
   index = @corners.partition_point(corner => corner.odometer < odometer)
   if index == 0 { return @start().at }
-  stretch = Stretch { from: @corners[index - 1], to: @corners[index] }
-  covered = odometer - stretch.from.odometer
-  micros = stretch.duration().micros().mul_div(covered.units, stretch.length().units, :ceiling)
+  stretch = @stretch_to(index)
+  Fraction { parts, per_whole } = stretch.beyond
+  covered = per_whole * (odometer - stretch.from.odometer).units
+  length = per_whole * stretch.length().units + parts
+  micros = i128(stretch.duration().micros()).mul_div(covered, length, :ceiling)
     else panic("a part of a stretch is no longer than all of it")
-  stretch.from.at + micros * 1us
+  stretch.from.at + Int(micros) * 1us
 }
 
 // A part of the trip, which takes some time. Its readings are rounded down to a millionth of the
@@ -138,24 +161,41 @@ pub fn Stretch.duration(self) -> Duration { @to.at - @from.at }
 
 pub fn Stretch.length(self) -> Distance { @to.odometer - @from.odometer }
 
-// Where the car was at this moment, if its speed was constant.
+// A steady stretch's exact length in millionths, times `factor`, and then rounded down.
+internal fn Stretch.length_times(self, factor: Int) -> i128 {
+  require @beyond.is_small(), factor >= 0
+
+  claim result == @length_in_parts() * factor / @beyond.per_whole
+
+  i128(@length().units) * factor + @beyond.share_of(factor)
+}
+
+// Where the car was at this moment of a steady stretch, rounded down to a millionth of the unit.
 internal fn Stretch.reading_at(self, at: Moment) -> Reading {
-  require @from.at <= at <= @to.at
+  require @beyond.is_small(), @from.at <= at <= @to.at
 
-  claim result.at == at
-  claim result.odometer.units
-    == @from.odometer.units + @length().units * (at - @from.at).micros() / @duration().micros()
+  claim result.at == at and result.odometer <= @to.odometer
+  claim result.odometer.units - @from.odometer.units
+    == @length_in_parts() * (at - @from.at).micros() / (@beyond.per_whole * @duration().micros())
 
-  covered = @length().units.mul_div((at - @from.at).micros(), @duration().micros(), :floor)
-    else panic("a part of a stretch is no longer than all of it")
-  Reading { at, odometer: @from.odometer + Length.units(covered) }
+  covered = @length_times((at - @from.at).micros()) / @duration().micros()
+  Reading { at, odometer: @from.odometer + Length.units(Int(covered)) }
 }
 
 // The part of a millionth that `reading_at` rounds away.
 internal fn Stretch.beyond_at(self, at: Moment) -> Fraction {
-  require @from.at <= at <= @to.at
+  require @beyond.is_small(), @from.at <= at <= @to.at
 
-  fraction.left_over(i128(@length().units) * (at - @from.at).micros(), @duration().micros())
+  claim @passes(@reading_at(at), result)
+  claim result.per_whole <= @beyond.per_whole * @duration().micros()
+
+  // The whole millionths are taken out first, so that nothing overflows.
+  elapsed = (at - @from.at).micros()
+  rest = i128(@length().units) * elapsed % @duration().micros()
+  fraction.left_over(
+    rest * @beyond.per_whole + @beyond.parts * elapsed,
+    @beyond.per_whole * @duration().micros(),
+  )
 }
 
 // The last reading before this moment, if the odometer then can only be estimated. It takes all the
@@ -273,29 +313,43 @@ pub spec fn is_straight(a: Reading, b: Reading, c: Reading) -> Bool {
     == (c.odometer.units - b.odometer.units) * (b.at.micros() - a.at.micros())
 }
 
-// Whether the car was at this place at this moment, to the millionth below.
-pub spec fn Trace.passes(self, place: Reading) -> Bool {
-  any i in 1..@corners.size { is_between(@corners[i - 1], place, @corners[i]) }
+// Whether a drive can end this far beyond this reading, which can't be past the largest odometer.
+pub spec fn can_end(last: Reading, beyond: Fraction) -> Bool {
+  beyond.is_small() and (beyond.is_zero() or last.odometer.units < Int.max_value())
 }
 
-pub spec fn is_between(from: Reading, place: Reading, to: Reading) -> Bool {
-  length = to.odometer.units - from.odometer.units
-  elapsed = place.at.micros() - from.at.micros()
-  from.at < place.at <= to.at
-    and place.odometer.units - from.odometer.units
-      == length * elapsed / (to.at.micros() - from.at.micros())
+// Whether the car was exactly `beyond` of a millionth past this reading, at its moment.
+pub spec fn Trace.passes(self, place: Reading, beyond: Fraction) -> Bool {
+  any i in 1..@corners.size {
+    @corners[i - 1].at < place.at and @stretch_to(i).passes(place, beyond)
+  }
 }
 
-// Whether `short` has the corners before this moment, and then ends where the car was.
-pub spec fn is_cut(short: [Reading], corners: [Reading], at: Moment) -> Bool {
-  last = short.size - 1
-  0 <= last < corners.size
-    and short[..last] == corners[..last]
-    and short[last].at == at
+// The same, if it drove this stretch at a constant speed.
+pub spec fn Stretch.passes(self, place: Reading, beyond: Fraction) -> Bool {
+  covered = (place.odometer.units - @from.odometer.units) * beyond.per_whole + beyond.parts
+  @from.at <= place.at <= @to.at
+    and covered * @beyond.per_whole * (@to.at.micros() - @from.at.micros())
+      == @length_in_parts() * (place.at.micros() - @from.at.micros()) * beyond.per_whole
+}
+
+// A steady stretch's exact length, in the parts of a millionth that `beyond` is counted in.
+pub spec fn Stretch.length_in_parts(self) -> Int {
+  (@to.odometer.units - @from.odometer.units) * @beyond.per_whole + @beyond.parts
+}
+
+// Whether `short` has the corners before this moment, and then ends exactly where the car was.
+pub spec fn is_cut(short: Trace, corners: [Reading], at: Moment) -> Bool {
+  last = short.corners.size - 1
+  last < corners.size
+    and short.corners[..last] == corners[..last]
+    and short.end().at == at
+    and short.beyond.is_in_lowest_terms()
     and if last == 0 {
-      short[0] == corners[0]
+      short.end() == corners[0] and short.beyond == fraction.zero
     } else {
-      is_between(corners[last - 1], short[last], corners[last])
+      leads_to(corners[last - 1], corners[last])
+        and Stretch { from: corners[last - 1], to: corners[last] }.passes(short.end(), short.beyond)
     }
 }
 

@@ -16,10 +16,10 @@ pub proof fn later_readings_are_ignored(a: [Reading], b: [Reading], index: Int, 
       and path.until(at) returns cut
       and Trace.new(b) returns other_path
       and other_path.until(at) returns other_cut {
-    is_cut_from_the_first(cut.corners, a, index, at)
-    is_cut_from_the_first(other_cut.corners, b, index, at)
+    is_cut_from_the_first(cut, a, index, at)
+    is_cut_from_the_first(other_cut, b, index, at)
     corners_are_in_order(Trace.new(a[..index + 1]))
-    has_one_cut(cut.corners, other_cut.corners, corners_of(a[..index + 1]), at)
+    has_one_cut(cut, other_cut, corners_of(a[..index + 1]), at)
   }
 }
 
@@ -50,7 +50,7 @@ proof fn times_never_fall(readings: [Reading]) {
   }
 }
 
-proof fn is_cut_from_the_first(short: [Reading], readings: [Reading], index: Int, at: Moment) {
+proof fn is_cut_from_the_first(short: Trace, readings: [Reading], index: Int, at: Moment) {
   require is_possible(readings), 0 <= index < readings.size, at <= readings[index].at
   require is_cut(short, corners_of(readings), at)
   decreases readings.size
@@ -67,44 +67,29 @@ proof fn is_cut_from_the_first(short: [Reading], readings: [Reading], index: Int
   }
 }
 
-proof fn was_cut_before(short: [Reading], corners: [Reading], next: Reading, at: Moment) {
+proof fn was_cut_before(short: Trace, corners: [Reading], next: Reading, at: Moment) {
   require can_extend(corners, next), at <= corners[corners.size - 1].at
   require is_cut(short, extended(corners, next), at)
 
   claim is_cut(short, corners, at)
 
   spec last = corners.size - 1
-  if last > 0 and short.size == corners.size and extended(corners, next)[last] != corners[last] {
-    rounds_alike(corners[last - 1], short[last], corners[last], next)
+  if last > 0
+      and short.corners.size == corners.size
+      and extended(corners, next)[last] != corners[last] {
+    passes_alike(corners[last - 1], short.end(), short.beyond, corners[last], next)
   }
 }
 
-// The car's place is rounded alike, however far its steady stretch goes on.
-proof fn rounds_alike(a: Reading, place: Reading, b: Reading, c: Reading) {
+// The car's place is the same, however far its steady stretch goes on.
+proof fn passes_alike(a: Reading, place: Reading, beyond: Fraction, b: Reading, c: Reading) {
   require leads_to(a, b), leads_to(b, c), is_straight(a, b, c)
-  require is_between(a, place, c), place.at <= b.at
+  require Stretch { from: a, to: c }.passes(place, beyond), place.at <= b.at
 
-  claim is_between(a, place, b)
-
-  spec elapsed = place.at.micros() - a.at.micros()
-  equal_fractions_round_alike(
-    (b.odometer.units - a.odometer.units) * elapsed,
-    b.at.micros() - a.at.micros(),
-    (c.odometer.units - a.odometer.units) * elapsed,
-    c.at.micros() - a.at.micros(),
-  )
+  claim Stretch { from: a, to: b }.passes(place, beyond)
 }
 
-proof fn equal_fractions_round_alike(a: Int, b: Int, c: Int, d: Int) {
-  require a >= 0, b > 0, c >= 0, d > 0, a * d == c * b
-
-  claim a / b == c / d
-
-  prove a / b * d <= c
-  prove c < (a / b + 1) * d
-}
-
-proof fn has_one_cut(a: [Reading], b: [Reading], corners: [Reading], at: Moment) {
+proof fn has_one_cut(a: Trace, b: Trace, corners: [Reading], at: Moment) {
   require is_cut(a, corners, at), is_cut(b, corners, at)
   require every later in 0..corners.size {
     every earlier in 0..later { leads_to(corners[earlier], corners[later]) }

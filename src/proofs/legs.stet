@@ -5,13 +5,13 @@ part of legs
 proof fn piece_is_right(piece: Leg, path: Trace, index: Int, rates: Schedule, rate: Rate) {
   require 0 < index < path.corners.size
 
-  spec from = path.corners[index - 1]
-  spec to = path.corners[index]
+  spec steady = path.stretch_to(index)
 
-  require from.at <= piece.stretch.from.at, trace.is_between(from, piece.stretch.to, to)
+  require steady.from.at <= piece.stretch.from.at,
+    steady.passes(piece.stretch.to, piece.stretch.beyond)
   require rates.keeps(rate, piece.stretch.from.at, piece.stretch.to.at)
   require piece.rate_name == rate.name, piece.step == rate.step
-  require (piece.basis is :time) == is_crawling(from, to, piece.step)
+  require (piece.basis is :time) == is_crawling(steady, piece.step)
 
   claim piece.has_rate_in_force(rates) and piece.follows(path)
 
@@ -25,6 +25,7 @@ spec fn is_joined(first: Leg, second: Leg, whole: Leg) -> Bool {
     and whole.stretch.from == first.stretch.from
     and first.stretch.to == second.stretch.from
     and second.stretch.to == whole.stretch.to
+    and second.stretch.beyond == whole.stretch.beyond
 }
 
 proof fn joining_keeps_them_right(

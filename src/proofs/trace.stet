@@ -91,11 +91,10 @@ pub proof fn corners_are_in_order(path: Trace) {
   }
 }
 
-pub proof fn never_goes_back(steady: Stretch, earlier: Reading, later: Reading) {
-  require earlier == steady.from or is_between(steady.from, earlier, steady.to)
-  require is_between(steady.from, later, steady.to), earlier.at < later.at
+pub proof fn never_goes_back(steady: Stretch, earlier: Moment, later: Moment) {
+  require steady.beyond.is_small(), steady.from.at <= earlier < later <= steady.to.at
 
-  claim earlier.odometer <= later.odometer
+  claim steady.reading_at(earlier).odometer <= steady.reading_at(later).odometer
 }
 
 // Dropping readings never moves the car: each corner is a reading, and each reading is exactly on
