@@ -129,7 +129,7 @@ pub fn replay_until(prices: Tariff, trip: Trip, until: Moment?) -> Receipt {
     if trip.odometer_tick == 0 {
       result.trace.corners == trace.corners_of(trip.readings)
     } else {
-      steadiest.is_steadiest(result.trace.corners, trip.readings, trip.odometer_tick)
+      steadiest.is_steadiest(result.trace, trip.readings, trip.odometer_tick)
     }
   }
 
@@ -141,7 +141,7 @@ pub fn replay_until(prices: Tariff, trip: Trip, until: Moment?) -> Receipt {
       and if trip.odometer_tick == 0 {
         result.trace == cut
       } else {
-        steadiest.is_steadiest(result.trace.corners, cut.corners, trip.odometer_tick)
+        steadiest.is_steadiest(result.trace, cut.corners, trip.odometer_tick)
       }
   }
 

@@ -21,9 +21,12 @@ pub fn Fraction.is_small(self) -> Bool { @per_whole <= Int.max_value() }
 
 // This fraction of an amount, rounded down.
 pub fn Fraction.share_of(self, amount: Int) -> i128 {
-  require @is_small(), amount >= 0
+  require @is_small()
 
-  @parts * amount / @per_whole
+  claim result * @per_whole <= @parts * amount < (result + 1) * @per_whole
+
+  // This is called for each reading, nearly always on zero, and dividing an i128 is slow.
+  if @is_zero() { 0 } else { (@parts * amount).floor_div(@per_whole) }
 }
 
 pub fn Fraction.in_lowest_terms(self) -> Fraction {

@@ -1,4 +1,4 @@
-import ./samples { reading }
+import ./samples { after, reading }
 import ./units { Length }
 
 fn corners_for(readings: [Reading], tick: OdometerTick) -> List<Reading> {
@@ -27,6 +27,15 @@ test "it never passes the last reading, even at the largest odometer" {
 
 test "a trip of one reading stays where it is" {
   expect corners_for([reading(0, 7), reading(0, 7)], 1) == [reading(0, 7)]
+}
+
+test "it's pulled to just where a drive that's cut short ends" {
+  // The cut is at 6 1/3 millionths. A line to 6 would just touch the top of the middle range.
+  readings = [reading(0, 0), reading(1, 0.000002), reading(4, 0.000015)]
+  cut = Trace.new(readings).until(after(2))
+  steadiest = drive(cut, 0.000001)
+  expect steadiest.corners == [reading(0, 0), reading(1, 0.000003), reading(2, 0.000006)]
+  expect steadiest.beyond == cut.beyond
 }
 
 // A slow model, written from README.md, which calls none of the library's code. If a straight

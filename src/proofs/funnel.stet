@@ -2,28 +2,30 @@
 // piece after the fork, if it's carried on, passes through all the later ranges so far.
 part of steadiest
 
-spec fn are_ranges(bottoms: [Reading], tops: [Reading]) -> Bool {
+spec fn leads_to(a: Point, b: Point) -> Bool { a.at < b.at and a.place <= b.place }
+
+spec fn are_ranges(bottoms: [Point], tops: [Point]) -> Bool {
   bottoms.size > 0
     and tops.size == bottoms.size
     and every i in 0..bottoms.size {
-      tops[i].at == bottoms[i].at and bottoms[i].odometer <= tops[i].odometer
+      tops[i].at == bottoms[i].at and bottoms[i].place <= tops[i].place
     }
     and every later in 0..bottoms.size {
-      every earlier in 0..later { trace.leads_to(bottoms[earlier], bottoms[later]) }
+      every earlier in 0..later { leads_to(bottoms[earlier], bottoms[later]) }
     }
 }
 
-spec fn is_tight(string: [Reading], bottoms: [Reading], tops: [Reading]) -> Bool {
+spec fn is_tight(string: [Point], bottoms: [Point], tops: [Point]) -> Bool {
   string.size > 0
     and string[0] == bottoms[0]
-    and string[string.size - 1] == bottoms[bottoms.size - 1]
+    and string[string.size - 1] == tops[bottoms.size - 1]
     and every i in 1..string.size { string[i - 1].at < string[i].at }
     and is_held(string, :bottom, bottoms, tops)
     and every bottom in bottoms { clears(string, string.size, bottom, :bottom) }
     and every top in tops { clears(string, string.size, top, :top) }
 }
 
-spec fn is_bent(side: Side, a: Reading, b: Reading, c: Reading) -> Bool {
+spec fn is_bent(side: Side, a: Point, b: Point, c: Point) -> Bool {
   match side {
     :top => turn(a, b, c) > 0
     :bottom => turn(a, b, c) < 0
@@ -31,13 +33,13 @@ spec fn is_bent(side: Side, a: Reading, b: Reading, c: Reading) -> Bool {
 }
 
 // Whether the line through a and b is at or below this top of a range, or at or above this bottom.
-spec fn line_clears(a: Reading, b: Reading, end: Reading, side: Side) -> Bool {
+spec fn line_clears(a: Point, b: Point, end: Point, side: Side) -> Bool {
   not is_bent(side.opposite(), a, b, end)
 }
 
 // Whether the string clears this end of a range, as do its pieces after `fork` if they're carried
 // on.
-spec fn clears(string: [Reading], fork: Int, end: Reading, side: Side) -> Bool {
+spec fn clears(string: [Point], fork: Int, end: Point, side: Side) -> Bool {
   every i in 1..string.size {
     if string[i - 1].at < end.at and (end.at <= string[i].at or i > fork) {
       line_clears(string[i - 1], string[i], end, side)
@@ -46,7 +48,7 @@ spec fn clears(string: [Reading], fork: Int, end: Reading, side: Side) -> Bool {
 }
 
 // Whether each corner is an end of a range, and of the side that the string bends around there.
-spec fn is_held(string: [Reading], side: Side, ends: [Reading], other_ends: [Reading]) -> Bool {
+spec fn is_held(string: [Point], side: Side, ends: [Point], other_ends: [Point]) -> Bool {
   every i in 0..string.size { ends.has(string[i]) or other_ends.has(string[i]) }
     and every i in 1..string.size - 1 {
       (not is_bent(side, string[i - 1], string[i], string[i + 1]) or ends.has(string[i]))
@@ -56,26 +58,38 @@ spec fn is_held(string: [Reading], side: Side, ends: [Reading], other_ends: [Rea
 }
 
 // Whether `end`, on this side of its range, is at or beyond `other`.
-spec fn is_across(side: Side, end: Reading, other: Reading) -> Bool {
+spec fn is_across(side: Side, end: Point, other: Point) -> Bool {
   end.at == other.at and match side {
-    :top => end.odometer >= other.odometer
-    :bottom => end.odometer <= other.odometer
+    :top => end.place >= other.place
+    :bottom => end.place <= other.place
   }
 }
 
 // The two strings, as seen from one side.
-spec data Funnel { side: Side, string: List<Reading>, other: List<Reading>, fork: Int }
+spec data Funnel { side: Side, string: List<Point>, other: List<Point>, fork: Int }
   where 0 <= fork < string.size and fork < other.size
+
+spec fn funnel_of(
+  side: Side,
+  string: [Reading],
+  other: [Reading],
+  fork: Int,
+  scale: Int,
+) -> Funnel {
+  require 0 <= fork < string.size, fork < other.size
+
+  Funnel { side, string: points(string, scale), other: points(other, scale), fork }
+}
 
 spec fn Funnel.flipped(self) -> Funnel {
   Funnel { side: @side.opposite(), string: @other, other: @string, fork: @fork }
 }
 
-spec fn Funnel.last(self) -> Reading { @string[@string.size - 1] }
+spec fn Funnel.last(self) -> Point { @string[@string.size - 1] }
 
-spec fn Funnel.other_last(self) -> Reading { @other[@other.size - 1] }
+spec fn Funnel.other_last(self) -> Point { @other[@other.size - 1] }
 
-spec fn curves(string: [Reading], fork: Int, side: Side) -> Bool {
+spec fn curves(string: [Point], fork: Int, side: Side) -> Bool {
   fork >= 0
     and every i in 1..string.size { string[i - 1].at < string[i].at }
     and every i in fork + 1..string.size - 1 {
@@ -94,21 +108,21 @@ spec fn Funnel.is_open(self) -> Bool {
         and line_clears(@string[@fork], @string[@fork + 1], @other[@fork + 1], @side.opposite())))
 }
 
-spec fn Funnel.is_held(self, ends: [Reading], other_ends: [Reading]) -> Bool {
+spec fn Funnel.is_held(self, ends: [Point], other_ends: [Point]) -> Bool {
   is_held(@string, @side, ends, other_ends)
     and every i in @fork + 1..@string.size { ends.has(@string[i]) }
     and (@string.size == 1 or ends.has(@last()))
 }
 
-spec fn Funnel.clears(self, end: Reading, side: Side) -> Bool {
+spec fn Funnel.clears(self, end: Point, side: Side) -> Bool {
   clears(@string, @fork, end, side) and clears(@other, @fork, end, side)
 }
 
 // Whether all is well once this many ends of each side have been taken in.
 spec fn Funnel.is_right(
   self,
-  ends: [Reading],
-  other_ends: [Reading],
+  ends: [Point],
+  other_ends: [Point],
   done: Int,
   other_done: Int,
 ) -> Bool {
@@ -122,7 +136,7 @@ spec fn Funnel.is_right(
 }
 
 // What `pull_to` does. The string runs straight to `point` from its corner at `last`.
-spec fn Funnel.is_pulled(self, point: Reading, after: Funnel) -> Bool {
+spec fn Funnel.is_pulled(self, point: Point, after: Funnel) -> Bool {
   last = after.string.size - 2
   after.side == @side
     and after.other == @other
@@ -147,7 +161,7 @@ spec fn Funnel.is_pulled(self, point: Reading, after: Funnel) -> Bool {
 }
 
 // Whether an open funnel is pulled to an end of the next range.
-spec fn Funnel.moves_on(self, point: Reading, after: Funnel) -> Bool {
+spec fn Funnel.moves_on(self, point: Point, after: Funnel) -> Bool {
   @is_open()
     and @is_pulled(point, after)
     and @last().at < point.at
@@ -157,8 +171,8 @@ spec fn Funnel.moves_on(self, point: Reading, after: Funnel) -> Bool {
 proof fn pulling_keeps_it_right(
   before: Funnel,
   after: Funnel,
-  ends: [Reading],
-  other_ends: [Reading],
+  ends: [Point],
+  other_ends: [Point],
   done: Int,
   other_done: Int,
 ) {
@@ -190,7 +204,25 @@ proof fn pulling_keeps_it_right(
   }
 }
 
-proof fn stays_open(before: Funnel, point: Reading, after: Funnel) {
+// A string that ends at the last top is above the last bottom.
+proof fn last_pull_is_tight(before: Funnel, after: Funnel, bottoms: [Point], tops: [Point]) {
+  spec last = bottoms.size - 1
+
+  require are_ranges(bottoms, tops), last > 0, before.side is :top, before.string[0] == bottoms[0]
+  require before.last().at == bottoms[last - 1].at, before.other_last().at == bottoms[last - 1].at
+  require before.is_right(tops, bottoms, last, last), before.is_pulled(tops[last], after)
+
+  claim is_tight(after.string, bottoms, tops)
+
+  pulling_keeps_it_right(before, after, tops, bottoms, last, last)
+  times_rise(after.string)
+  compares_at_once(after.string[after.string.size - 2], tops[last], bottoms[last])
+  prove clears(after.string, after.string.size, bottoms[last], :bottom)
+  prove every i in 0..last { clears(after.string, after.string.size, bottoms[i], :bottom) }
+  prove every i in 0..=last { clears(after.string, after.string.size, tops[i], :top) }
+}
+
+proof fn stays_open(before: Funnel, point: Point, after: Funnel) {
   require before.moves_on(point, after)
 
   claim after.is_open()
@@ -206,10 +238,10 @@ proof fn stays_open(before: Funnel, point: Reading, after: Funnel) {
 
 proof fn stays_held(
   before: Funnel,
-  point: Reading,
+  point: Point,
   after: Funnel,
-  ends: [Reading],
-  other_ends: [Reading],
+  ends: [Point],
+  other_ends: [Point],
 ) {
   require before.moves_on(point, after), after.is_open(), ends.has(point)
   require before.is_held(ends, other_ends), before.flipped().is_held(other_ends, ends)
@@ -230,7 +262,7 @@ proof fn stays_held(
 }
 
 // The new piece lies between two lines that each cleared this end.
-proof fn still_clears(before: Funnel, point: Reading, after: Funnel, end: Reading, side: Side) {
+proof fn still_clears(before: Funnel, point: Point, after: Funnel, end: Point, side: Side) {
   require before.moves_on(point, after), after.is_open(), before.clears(end, side)
   require (end.at <= before.last().at and end.at <= before.other_last().at)
     or is_across(side, end, point)
@@ -252,7 +284,7 @@ proof fn still_clears(before: Funnel, point: Reading, after: Funnel, end: Readin
   }
 }
 
-proof fn clears_new_end(before: Funnel, point: Reading, after: Funnel) {
+proof fn clears_new_end(before: Funnel, point: Point, after: Funnel) {
   require before.moves_on(point, after), after.is_open()
 
   claim after.clears(point, after.side)
@@ -265,7 +297,7 @@ proof fn clears_new_end(before: Funnel, point: Reading, after: Funnel) {
   }
 }
 
-proof fn earlier_pieces_clear(string: [Reading], fork: Int, side: Side, end: Reading, from: Int) {
+proof fn earlier_pieces_clear(string: [Point], fork: Int, side: Side, end: Point, from: Int) {
   require curves(string, fork, side), fork < from < string.size
   require every corner in string { corner.at <= end.at }
   require line_clears(string[string.size - 2], string[string.size - 1], end, side)
@@ -279,7 +311,7 @@ proof fn earlier_pieces_clear(string: [Reading], fork: Int, side: Side, end: Rea
   }
 }
 
-proof fn later_pieces_clear(other: [Reading], fork: Int, side: Side, end: Reading, to: Int) {
+proof fn later_pieces_clear(other: [Point], fork: Int, side: Side, end: Point, to: Int) {
   require curves(other, fork, side.opposite()), fork < to < other.size
   require every corner in other { corner.at <= end.at }
   require line_clears(other[fork], other[fork + 1], end, side)
@@ -293,7 +325,7 @@ proof fn later_pieces_clear(other: [Reading], fork: Int, side: Side, end: Readin
   }
 }
 
-proof fn times_rise(string: [Reading]) {
+proof fn times_rise(string: [Point]) {
   require every i in 1..string.size { string[i - 1].at < string[i].at }
 
   claim every later in 0..string.size {
@@ -302,15 +334,14 @@ proof fn times_rise(string: [Reading]) {
 }
 
 // The rest is the geometry of three or four points.
-proof fn compares_at_once(a: Reading, b: Reading, c: Reading) {
+proof fn compares_at_once(a: Point, b: Point, c: Point) {
   claim if a.at < b.at and b.at == c.at {
-    (turn(a, b, c) > 0) == (c.odometer > b.odometer)
-      and (turn(a, b, c) < 0) == (c.odometer < b.odometer)
+    (turn(a, b, c) > 0) == (c.place > b.place) and (turn(a, b, c) < 0) == (c.place < b.place)
   }
 }
 
 // Compares the speeds from a to b, from b to c and from b to d.
-proof fn carries_on(a: Reading, b: Reading, c: Reading, d: Reading) {
+proof fn carries_on(a: Point, b: Point, c: Point, d: Point) {
   require a.at < b.at < c.at, b.at <= d.at
 
   claim if turn(a, b, c) >= 0 and turn(b, c, d) >= 0 { turn(a, b, d) >= 0 }
@@ -318,19 +349,17 @@ proof fn carries_on(a: Reading, b: Reading, c: Reading, d: Reading) {
   claim if turn(a, b, c) >= 0 and turn(a, b, d) <= 0 { turn(b, c, d) <= 0 }
   claim if turn(a, b, c) <= 0 and turn(a, b, d) >= 0 { turn(b, c, d) >= 0 }
 
-  prove turn(a, b, d) * (c.at.micros() - b.at.micros())
-    == turn(a, b, c) * (d.at.micros() - b.at.micros())
-      + turn(b, c, d) * (b.at.micros() - a.at.micros())
+  prove turn(a, b, d) * (c.at - b.at)
+    == turn(a, b, c) * (d.at - b.at) + turn(b, c, d) * (b.at - a.at)
 }
 
 // Compares the speeds from a to each of the others.
-proof fn fans_out(a: Reading, b: Reading, c: Reading, d: Reading) {
+proof fn fans_out(a: Point, b: Point, c: Point, d: Point) {
   require a.at < b.at, a.at < c.at, a.at < d.at
 
   claim if turn(a, b, c) <= 0 and turn(a, b, d) >= 0 { turn(a, c, d) >= 0 }
   claim if turn(a, b, c) >= 0 and turn(a, b, d) <= 0 { turn(a, c, d) <= 0 }
 
-  prove turn(a, c, d) * (b.at.micros() - a.at.micros())
-    == turn(a, b, d) * (c.at.micros() - a.at.micros())
-      - turn(a, b, c) * (d.at.micros() - a.at.micros())
+  prove turn(a, c, d) * (b.at - a.at)
+    == turn(a, b, d) * (c.at - a.at) - turn(a, b, c) * (d.at - a.at)
 }
