@@ -77,9 +77,25 @@ pub fn Countdown.spend_between(
   claim count <= amount + 1
 
   // Most legs begin and end at a reading, and have no fractions.
+  spec start = self
   if not from.is_zero() { @give_back(from, step_size) }
+  spec rewound = self
   steps = @spend(amount, step_size)
-  if to.is_zero() or not @spend_part(to, step_size) { return steps }
+  spec nearly = self
+  brings_step = not to.is_zero() and @spend_part(to, step_size)
+  proof spends_the_span(
+    start,
+    rewound,
+    nearly,
+    self,
+    from,
+    amount,
+    to,
+    step_size,
+    steps?.count else 0,
+    if brings_step { 1 } else { 0 },
+  )
+  if not brings_step { return steps }
 
   Steps { count: (steps?.count else 0) + 1, first_after: steps?.first_after else (amount + 1) }
 }
@@ -91,13 +107,24 @@ fn Countdown.spend(edit self, amount: Int, step_size: Int) -> Steps? {
   claim @follows(old self, amount, step_size, result?.count else 0)
   claim if result is some(steps) { steps.first_after + (steps.count - 1) * step_size <= amount }
 
+  spec start = @remaining()
   per_unit = @subdivide(step_size)
+  spec before = @left
   first_due = @units_until_due(per_unit)
   steps = steps_within(amount, step_size, first_due)
   charged = steps?.count else 0
   proof charges_what_is_due(self, per_unit.value(), amount, step_size, first_due, charged)
 
   @left.add(@per_step.mul_int(charged).sub(per_unit.mul_int(amount)))
+  proof adds_steps(
+    start,
+    before,
+    @left,
+    per_unit.value(),
+    step_size,
+    charged * step_size - amount,
+    1,
+  )
   steps
 }
 
@@ -107,10 +134,16 @@ fn Countdown.spend_part(edit self, part: Fraction, step_size: Int) -> Bool {
 
   claim @follows(old self, part.parts, step_size * part.per_whole, if result { 1 } else { 0 })
 
+  spec start = @remaining()
   per_unit = @subdivide(step_size)
+  spec before = @left
   @left.add_share(per_unit.neg(), part)
+  proof adds_steps(start, before, @left, per_unit.value(), step_size, -part.parts, part.per_whole)
+  spec spent = in_steps(@left, @per_step.value())
+  proof is_one_step_at_most(@charging, start, spent, part.parts, step_size * part.per_whole)
   sign = @left.floor.sign()
   brings_step = sign < 0 or (sign == 0 and @charging is :when_completed and @left.is_whole())
+  prove brings_step == is_due(@charging, @left.numerator())
   if brings_step { @left.add(@per_step) }
   brings_step
 }
@@ -120,8 +153,15 @@ fn Countdown.give_back(edit self, part: Fraction, step_size: Int) {
 
   claim @follows(old self, -part.parts, step_size * part.per_whole, 0)
 
+  spec start = @remaining()
   per_unit = @subdivide(step_size)
+  spec before = @left
   @left.add_share(per_unit, part)
+  proof adds_steps(start, before, @left, per_unit.value(), step_size, part.parts, part.per_whole)
+  proof compares_alike(
+    in_steps(@left, @per_step.value()),
+    start.plus(part.parts, step_size * part.per_whole),
+  )
 }
 
 // Makes `per_step` a multiple of `step_size`, and returns how many times it goes in.

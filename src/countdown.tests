@@ -29,13 +29,13 @@ test "the largest numbers don't overflow" {
 }
 
 test "a part of a unit can bring a step, and isn't spent twice" {
-  third = fraction.left_over(1, 3)
-  half = fraction.left_over(1, 2)
+  third = fraction.new(1, 3)
+  half = fraction.new(1, 2)
 
   // Of steps of 2 units, this is 5/3. That leaves 1/3 of a step, which is 4/3 of 4 units.
   var countdown = Countdown.new(:when_completed, 0, 2)
   expect countdown.spend_between(fraction.zero, 3, third, 2) == Steps { count: 1, first_after: 2 }
   expect countdown.spend_between(third, 1, half, 4) is none
-  expect countdown.spend_between(half, 0, fraction.left_over(2, 3), 4)
+  expect countdown.spend_between(half, 0, fraction.new(2, 3), 4)
     == Steps { count: 1, first_after: 1 }
 }

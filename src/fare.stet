@@ -71,6 +71,7 @@ pub fn replay(prices: Tariff, trip: Trip) -> Receipt { replay_until(prices, trip
 pub fn replay_until(prices: Tariff, trip: Trip, until: Moment?) -> Receipt {
   // The only recursion is in the arithmetic of very large integers.
   claim never panics except ["deep recursion"]
+  claim terminates
 
   // A record that can't be true is never priced.
   claim if succeeds { trip.is_possible(prices.zones) }
@@ -259,6 +260,7 @@ fn run_meter(prices: Tariff, path: Trace, zones: Route) -> Meter {
     invariant running.opens_at(opening, prices.charge_steps)
     invariant running.fare.units <= opening.opening_fare.units + most_for(all_legs[..index])
 
+    proof legs.each_can_follow_the_last(all_legs, index, path, rates)
     running = running.advance(leg)
   }
 

@@ -1,4 +1,6 @@
 // Exact numbers that needn't be whole.
+part proofs/fraction
+
 import big { Integer }
 
 // From 0 up to, but not including, 1.
@@ -6,12 +8,11 @@ pub data Fraction { parts: i128, per_whole: i128 } where 0 <= parts < per_whole
 
 pub const zero = Fraction { parts: 0, per_whole: 1 }
 
-// What's left of `numerator / denominator` once it's been rounded down.
-pub fn left_over(numerator: i128, denominator: i128) -> Fraction {
-  require numerator >= 0, denominator > 0
+// Every zero is the same, so that two legs that end at the same reading are equal.
+pub fn new(parts: i128, per_whole: i128) -> Fraction {
+  require 0 <= parts < per_whole
 
-  parts = numerator % denominator
-  if parts == 0 { zero } else { Fraction { parts, per_whole: denominator } }
+  if parts == 0 { zero } else { Fraction { parts, per_whole } }
 }
 
 pub fn Fraction.is_zero(self) -> Bool { @parts == 0 }
@@ -34,8 +35,13 @@ pub fn Fraction.in_lowest_terms(self) -> Fraction {
 
   claim result.equals(self) and result.is_small() and result.is_in_lowest_terms()
 
+  claim if @is_zero() { result == zero }
+
   common = Int(@parts).gcd(Int(@per_whole))
-  Fraction { parts: @parts / common, per_whole: @per_whole / common }
+  reduced = Fraction { parts: @parts / common, per_whole: @per_whole / common }
+  proof euclid_divides(@per_whole, @parts)
+  proof reducing_is_enough(self, common, reduced)
+  reduced
 }
 
 // A whole number and a fraction, both of any size. `per_whole` becomes a multiple of that of every
@@ -49,7 +55,12 @@ pub fn Mixed.new(take floor: Integer) -> Mixed {
 
 pub fn Mixed.is_whole(self) -> Bool { @parts.is_zero() }
 
-pub fn Mixed.add(edit self, amount: Integer) { @floor = @floor.add(amount) }
+pub fn Mixed.add(edit self, amount: Integer) {
+  claim @numerator() == old @numerator() + amount.value() * @denominator()
+  claim @denominator() == old @denominator()
+
+  @floor = @floor.add(amount)
+}
 
 pub fn Mixed.multiply(edit self, factor: Int) {
   claim @numerator() == old @numerator() * factor and @denominator() == old @denominator()
@@ -96,7 +107,10 @@ pub spec fn Fraction.equals(self, other: Fraction) -> Bool {
 }
 
 pub spec fn Fraction.is_in_lowest_terms(self) -> Bool {
-  @is_small() and Int(@parts).gcd(Int(@per_whole)) == 1
+  opaque
+  every other: Fraction {
+    if other.equals(self) { @per_whole <= other.per_whole }
+  }
 }
 
 pub spec fn Mixed.numerator(self) -> Int { @floor.value() * @per_whole.value() + @parts.value() }

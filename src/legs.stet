@@ -1,6 +1,7 @@
 // Cuts a trip into legs, each of which has one rate and is charged either by time or by distance.
 part proofs/legs
 
+import ./fraction { Fraction }
 import ./schedule { NoRate, Schedule }
 import ./tariff { Rate, StepSize }
 import ./trace { Reading, Stretch, Trace }
@@ -56,18 +57,21 @@ pub fn split(path: Trace, rates: Schedule) -> List<Leg> {
     invariant from == path.corners[index - 1] and runs_between(legs, path.start(), from)
 
     steady = path.stretch_to(index)
+    spec var beyond = fraction.zero
+    proof steady.passes_its_start()
     while from.at < steady.to.at {
-      invariant runs_between(legs, path.start(), from) and steady.from.at <= from.at
-      invariant from.at <= steady.to.at and from == steady.reading_at(from.at)
+      invariant runs_between(legs, path.start(), from) and steady.passes(from, beyond)
+      invariant from.at < steady.to.at or from == steady.to
 
       // `period` may be left over from an earlier piece, but it's right for as long as it lasts.
       invariant rates.keeps(period.rate, from.at, period.until) and are_right(legs, path, rates)
 
       if from.at >= period.until { period = rates.period(from.at, path.end().at) }
 
-      to = steady.reading_at(min(period.until, steady.to.at))
-      proof trace.never_goes_back(steady, from.at, to.at)
-      stretch = Stretch { from, to, beyond: steady.beyond_at(to.at) }
+      so_far = steady.until(min(period.until, steady.to.at))
+      proof trace.never_goes_back(steady, from, beyond, so_far.to, so_far.beyond)
+      proof trace.passes_within(steady, so_far.to, so_far.beyond)
+      stretch = Stretch { ..so_far, from }
       basis = basis_for(steady, period.rate.step)
       spec before = legs
       spec piece = Leg { stretch, rate_name: period.rate.name, step: period.rate.step, basis }
@@ -75,7 +79,8 @@ pub fn split(path: Trace, rates: Schedule) -> List<Leg> {
 
       add(edit legs, stretch, period.rate, basis)
       proof adding_keeps_them_right(before, piece, legs, path, rates)
-      from = to
+      from = stretch.to
+      spec beyond = stretch.beyond
     }
   }
 
@@ -97,6 +102,13 @@ pub spec fn runs_between(legs: [Leg], start: Reading, end: Reading) -> Bool {
   legs[0].stretch.from == start
     and legs[legs.size - 1].stretch.to == end
     and every i in 1..legs.size { legs[i - 1].stretch.to == legs[i].stretch.from }
+}
+
+// Whether the leg can begin this far beyond its first reading: it doesn't then go backward, nor
+// does it end past the largest odometer.
+pub spec fn Leg.can_follow(self, start: Fraction) -> Bool {
+  fraction.span(start, @stretch.length().units, @stretch.beyond) >= 0
+    and (@stretch.beyond.is_zero() or @stretch.to.odometer.units < Int.max_value())
 }
 
 pub spec fn Leg.most_steps(self) -> Int { @stretch.duration().micros() + @stretch.length().units }

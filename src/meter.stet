@@ -71,6 +71,8 @@ internal fn Meter.new(opening: Rate, charging: Charging) -> Meter {
 // Runs the meter through the next leg. It takes the meter, so that a failure can't leave one whose
 // countdown is ahead of its legs.
 internal fn Meter.advance(take self, leg: Leg) -> Meter {
+  proved require leg.can_follow(beyond_after(@legs))
+
   // A step takes at least a microsecond or a millionth, which limits what the leg can cost.
   spec most = old @fare.units + leg.most_steps() * leg.step.price.units
 
@@ -111,6 +113,9 @@ internal fn Meter.advance(take self, leg: Leg) -> Meter {
     charged + count,
   )
 
+  prove count <= leg.most_steps()
+  prove count * leg.step.price.units <= leg.most_steps() * leg.step.price.units
+  proof @countdown.gives_each_step_in_full(before, worth.parts, worth.per_step, count)
   @fare = units.add(@fare, units.times(leg.step.price, count))
   @legs.push(MeteredLeg { leg, steps, fare_after: @fare })
   self
@@ -205,7 +210,7 @@ spec fn worth_of(leg: Leg, start: Fraction) -> Progress {
   }
 }
 
-spec fn beyond_after(legs: [MeteredLeg]) -> Fraction {
+pub spec fn beyond_after(legs: [MeteredLeg]) -> Fraction {
   legs.last()?.leg.stretch.beyond else fraction.zero
 }
 

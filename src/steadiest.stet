@@ -160,6 +160,12 @@ fn bends(side: Side, a: Reading, b: Reading, c: Reading, beyond: Fraction) -> Bo
   before = i128(b.odometer.units - a.odometer.units) * (c.at - b.at).micros()
   after = i128(c.odometer.units - b.odometer.units) * duration
 
+  spec extra = beyond.parts * duration
+  prove turn(point_at(a, scale), point_at(b, scale), point_past(c, beyond))
+    == (after - before) * scale + extra
+  proof rounding_keeps_the_sign(after - before, extra, scale, beyond.share_of(duration))
+  proof rounding_keeps_the_sign(before - after, -extra, scale, beyond.share_of(-duration))
+
   // A number is above a whole one just if its ceiling is, and below it just if its floor is.
   match side {
     :top => after - beyond.share_of(-duration) > before

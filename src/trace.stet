@@ -1,6 +1,6 @@
 // The car's movement, rebuilt from its odometer readings. Between two readings, the car is taken to
 // move at a constant speed.
-part proofs/cut, proofs/trace
+part proofs/cut, proofs/places, proofs/trace
 
 import json { Json }
 import time
@@ -53,7 +53,7 @@ Problem is Shown {
 // is cut short, its last corner is rounded down, and it really ends `beyond` of a millionth
 // further.
 pub type Trace { pub readonly corners: List<Reading>, pub readonly beyond: Fraction }
-  claim @corners.size > 0 and can_end(@corners[@corners.size - 1], @beyond)
+  claim @corners.size > 0 and can_end(@corners, @beyond)
   claim every i in 1..@corners.size { leads_to(@corners[i - 1], @corners[i]) }
 
 internal fn Trace.new(readings: [Reading]) -> Trace {
@@ -88,7 +88,7 @@ internal fn Trace.new(readings: [Reading]) -> Trace {
 
 // A drive that was worked out, and not recorded.
 internal fn Trace.from_corners(take corners: List<Reading>, beyond: Fraction) -> Trace {
-  proved require corners.size > 0 and can_end(corners[corners.size - 1], beyond)
+  proved require corners.size > 0 and can_end(corners, beyond)
   proved require every i in 1..corners.size { leads_to(corners[i - 1], corners[i]) }
 
   Trace { corners, beyond }
@@ -130,11 +130,13 @@ internal fn Trace.until(self, at: Moment) -> Trace {
   if passed == 0 { return Trace { corners: [@start()], beyond: fraction.zero } }
 
   // In lowest terms, the fraction doesn't depend on how much further the stretch goes.
-  last = @stretch_to(passed)
-  Trace {
-    corners: @corners[..passed] + [last.reading_at(at)],
-    beyond: last.beyond_at(at).in_lowest_terms(),
-  }
+  steady = @stretch_to(passed)
+  last = steady.until(at)
+  beyond = last.beyond.in_lowest_terms()
+  proof passes_either_way(steady, last.to, last.beyond, beyond)
+  proof passes_within(steady, last.to, beyond)
+  prove beyond.is_zero() == (beyond == fraction.zero)
+  Trace { corners: @corners[..passed] + [last.to], beyond }
 }
 
 // The first moment at which the odometer showed this much, to the microsecond.
@@ -182,20 +184,24 @@ internal fn Stretch.reading_at(self, at: Moment) -> Reading {
   Reading { at, odometer: @from.odometer + Length.units(Int(covered)) }
 }
 
-// The part of a millionth that `reading_at` rounds away.
-internal fn Stretch.beyond_at(self, at: Moment) -> Fraction {
-  require @beyond.is_small(), @from.at <= at <= @to.at
+// A steady stretch as far as this moment.
+internal fn Stretch.until(self, at: Moment) -> Stretch {
+  require @beyond.is_small(), @from.at < at <= @to.at
 
-  claim @passes(@reading_at(at), result)
-  claim result.per_whole <= @beyond.per_whole * @duration().micros()
+  claim result.from == @from and result.to.at == at and @passes(result.to, result.beyond)
+  claim result.beyond.per_whole <= @beyond.per_whole * @duration().micros()
 
   // The whole millionths are taken out first, so that nothing overflows.
+  to = @reading_at(at)
   elapsed = (at - @from.at).micros()
-  rest = i128(@length().units) * elapsed % @duration().micros()
-  fraction.left_over(
-    rest * @beyond.per_whole + @beyond.parts * elapsed,
-    @beyond.per_whole * @duration().micros(),
-  )
+  duration = @duration().micros()
+  covered = (to.odometer - @from.odometer).units
+  rest = i128(@length().units) * elapsed - i128(covered) * duration
+  proof rest_is_small(self, elapsed, covered, rest)
+  beyond =
+    fraction.new(rest * @beyond.per_whole + @beyond.parts * elapsed, @beyond.per_whole * duration)
+  proof rest_is_beyond(self, to, beyond)
+  Stretch { from: @from, to, beyond }
 }
 
 // The last reading before this moment, if the odometer then can only be estimated. It takes all the
@@ -313,9 +319,12 @@ pub spec fn is_straight(a: Reading, b: Reading, c: Reading) -> Bool {
     == (c.odometer.units - b.odometer.units) * (b.at.micros() - a.at.micros())
 }
 
-// Whether a drive can end this far beyond this reading, which can't be past the largest odometer.
-pub spec fn can_end(last: Reading, beyond: Fraction) -> Bool {
-  beyond.is_small() and (beyond.is_zero() or last.odometer.units < Int.max_value())
+// Whether a drive can end this far beyond its last corner, which can't be past the largest
+// odometer.
+pub spec fn can_end(corners: [Reading], beyond: Fraction) -> Bool {
+  beyond.is_small()
+    and (beyond.is_zero()
+      or (corners.size > 1 and corners[corners.size - 1].odometer.units < Int.max_value()))
 }
 
 // Whether the car was exactly `beyond` of a millionth past this reading, at its moment.
@@ -327,6 +336,10 @@ pub spec fn Trace.passes(self, place: Reading, beyond: Fraction) -> Bool {
 
 // The same, if it drove this stretch at a constant speed.
 pub spec fn Stretch.passes(self, place: Reading, beyond: Fraction) -> Bool {
+  opaque
+
+  claim if result { @from.at <= place.at <= @to.at }
+
   covered = (place.odometer.units - @from.odometer.units) * beyond.per_whole + beyond.parts
   @from.at <= place.at <= @to.at
     and covered * @beyond.per_whole * (@to.at.micros() - @from.at.micros())
@@ -344,11 +357,11 @@ pub spec fn is_cut(short: Trace, corners: [Reading], at: Moment) -> Bool {
   last < corners.size
     and short.corners[..last] == corners[..last]
     and short.end().at == at
-    and short.beyond.is_in_lowest_terms()
     and if last == 0 {
       short.end() == corners[0] and short.beyond == fraction.zero
     } else {
       leads_to(corners[last - 1], corners[last])
+        and short.beyond.is_in_lowest_terms()
         and Stretch { from: corners[last - 1], to: corners[last] }.passes(short.end(), short.beyond)
     }
 }

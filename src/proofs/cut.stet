@@ -87,6 +87,13 @@ proof fn passes_alike(a: Reading, place: Reading, beyond: Fraction, b: Reading, 
   require Stretch { from: a, to: c }.passes(place, beyond), place.at <= b.at
 
   claim Stretch { from: a, to: b }.passes(place, beyond)
+
+  spec covered = (place.odometer.units - a.odometer.units) * beyond.per_whole + beyond.parts
+  spec elapsed = (place.at.micros() - a.at.micros()) * beyond.per_whole
+  spec (near, far) = (b.at.micros() - a.at.micros(), c.at.micros() - a.at.micros())
+  prove covered * far == (c.odometer.units - a.odometer.units) * elapsed
+  prove (b.odometer.units - a.odometer.units) * far == (c.odometer.units - a.odometer.units) * near
+  fraction.cancels(covered * near, (b.odometer.units - a.odometer.units) * elapsed, far)
 }
 
 proof fn has_one_cut(a: Trace, b: Trace, corners: [Reading], at: Moment) {
@@ -96,4 +103,14 @@ proof fn has_one_cut(a: Trace, b: Trace, corners: [Reading], at: Moment) {
   }
 
   claim a == b
+
+  spec last = a.corners.size - 1
+  prove b.corners.size == a.corners.size
+  if last > 0 {
+    spec steady = Stretch { from: corners[last - 1], to: corners[last] }
+    never_goes_back(steady, a.end(), a.beyond, b.end(), b.beyond)
+    never_goes_back(steady, b.end(), b.beyond, a.end(), a.beyond)
+    prove a.end() == b.end()
+    fraction.has_one_lowest_form(a.beyond, b.beyond)
+  }
 }

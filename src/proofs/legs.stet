@@ -70,3 +70,18 @@ proof fn adding_keeps_them_right(
     joining_keeps_them_right(before[last], piece, after[last], path, rates)
   }
 }
+
+pub proof fn each_can_follow_the_last(legs: [Leg], index: Int, path: Trace, rates: Schedule) {
+  require 0 <= index < legs.size,
+    runs_between(legs, path.start(), path.end()),
+    are_right(legs, path, rates)
+
+  spec start = if index == 0 { fraction.zero } else { legs[index - 1].stretch.beyond }
+  spec stretch = legs[index].stretch
+
+  claim legs[index].can_follow(start)
+
+  prove legs[index].follows(path) and (index == 0 or legs[index - 1].follows(path))
+  path.never_goes_back(stretch.from, start, stretch.to, stretch.beyond)
+  fraction.span_is_positive(start, stretch.length().units, stretch.beyond)
+}

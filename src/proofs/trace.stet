@@ -91,12 +91,6 @@ pub proof fn corners_are_in_order(path: Trace) {
   }
 }
 
-pub proof fn never_goes_back(steady: Stretch, earlier: Moment, later: Moment) {
-  require steady.beyond.is_small(), steady.from.at <= earlier < later <= steady.to.at
-
-  claim steady.reading_at(earlier).odometer <= steady.reading_at(later).odometer
-}
-
 // Dropping readings never moves the car: each corner is a reading, and each reading is exactly on
 // the way from one corner to the next.
 pub proof fn corners_agree_with_readings(readings: [Reading]) {
