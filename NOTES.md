@@ -19,6 +19,7 @@ None.
 13. I'm never charged for anything that the car did after I got out. Between two readings, rule 3 outranks this: the later one gives the car's speed until I got out, and nothing else.
 14. A receipt for a part of a record says how long the record runs on.
 15. My receipt never shows an estimated drop-off as if it were recorded.
+16. No rounding of a distance ever changes my fare.
 
 ## Other rules
 - A step is charged when it's completed, unless the tariff says otherwise.
@@ -26,13 +27,13 @@ None.
 - The allowance is a distance, and crawling spends it too: one step's time uses up one step's distance.
 - What's left of the allowance at a change of rate is carried as steps, at the new rate's size.
 - A fixed fare replaces the metered fare, even if that's lower. Tolls, zone charges and extras are added, unless it includes them.
-- The odometer at a change of rate is rounded down to a millionth of the unit, and the remainder goes to the next leg. A step that falls just there, or at the trip's end, may get the other rate's price, or be gained or lost.
+- A printed odometer is rounded down to a millionth of the unit, and then to the nearest thousandth, with a tie going to the even one. A leg's printed length is the difference of its ends' millionths, rounded to a thousandth in the same way.
+- A step by distance is listed at the first whole millionth at which it's due, or at the end of its leg if that's sooner.
 - A leap second, 23:59:60, is read as the first second of the next day, so a trip with readings in both seconds can be refused.
 - Unless the trip gives an odometer tick, readings are taken as exact, so one that the logger has rounded counts as a change of speed, and can raise the fare.
 - With a tick, the first and last readings are still taken as exact, and so is a repeat of either.
 - An extra reading along a stretch of constant speed may change or remove the line that calls the drop-off's odometer an estimate, and nothing else.
 - With `--until`, the odometer at the drop-off comes from the readings as recorded, and is taken as exact even with a tick. The steadiest drive is that of the shorter trip.
-- Between two readings, that odometer is rounded down to a millionth, and the last steady stretch runs straight to it. So that stretch may be up to a millionth behind its readings, which can move a step that falls just at a change of rate. At exactly the changeover speed, it's then charged by time.
 - With `--until`, only the shorter trip needs a rate at every moment, and a fare that's small enough to count.
 - A tick that's null, or has more than six decimal places, is refused.
 - A receipt names a tick above 0 even if it made no difference, as with a fixed fare.

@@ -80,7 +80,7 @@ Both have their limits:
 
 Tolls, zone charges and any fixed fare are those of the shorter trip, with a crossing at just that time counted. Extras are charged in full. `--steps`, `--charged` and `--margin` all go by the shorter trip. The time of the last reading changes nothing, and one before the first reading or after the last is refused.
 
-- **Between two readings, the drop-off's odometer is an estimate.** The car is taken to keep a constant speed from one to the next, so if it stood and then sped off, a share of that is charged. Unless the two have the same odometer, the receipt says so, and gives the earlier one: `The drop-off's odometer is an estimate. The last reading before it is 2.000 km, at 2027-01-07 12:05:00 GMT.` To avoid an estimate, give that reading's time. The estimate is rounded down to a millionth, which can give a step that falls just at a change of rate the other rate's price.
+- **Between two readings, the drop-off's odometer is an estimate.** The car is taken to keep a constant speed from one to the next, so if it stood and then sped off, a share of that is charged. Unless the two have the same odometer, the receipt says so, and gives the earlier one: `The drop-off's odometer is an estimate. The last reading before it is 2.000 km, at 2027-01-07 12:05:00 GMT.` To avoid an estimate, give that reading's time.
 - **The whole record is still checked.** One that contradicts itself, is too fast or too long, or names an unknown zone is refused, even if the fault comes later.
 
 ## The library
@@ -102,6 +102,8 @@ pub fn show(tariff_json: Str, trip_json: Str) {
 A `Trip` has an `odometer_tick`, as its file does. `taxi_fare.margin_amount(receipt, 5)` is a margin of 5% as money, and `taxi_fare.is_within_margin(receipt, charged, 5)` says whether a charge is within it. `taxi_fare.verdict(receipt, charged, 5)` puts that in words.
 
 `taxi_fare.replay_until(prices, trip, got_out)` prices a trip up to a `Moment`, as `--until` does. The receipt's `record_end` is the time of the record's last reading. Its `estimated_from` is the last reading before the drop-off if the drop-off's odometer is an estimate, and otherwise none.
+
+Between two readings, the car can be between two millionths of the unit. The fare goes by its exact place. A `Reading` on a receipt is rounded down, and the `beyond` of the receipt's `trace`, or of a leg's `stretch`, is the fraction of a millionth by which it really ends further on.
 
 ## The files
 
@@ -143,9 +145,9 @@ A wrong reading within these limits isn't noticed, and is priced as if it were t
 These hold for every receipt that `replay` or `replay_until` returns. The *drive* is the car's movement as it's rebuilt from the readings.
 
 - **With no tick, the drive is as recorded. With one, it's the steadiest.** That runs from the first reading to the last, never goes backward, and is within every reading's range. It speeds up only at the top of a range, and slows only at the bottom of one.
-- **No moment is charged for both time and distance.** Each moment is in exactly one leg, which ends where the drive puts the car. The leg is charged by time if the drive is slower than one step's distance in one step's time, and otherwise by distance.
+- **No moment is charged for both time and distance.** Each moment is in exactly one leg, which ends exactly where the drive puts the car. The leg is charged by time if the drive is slower than one step's distance in one step's time, and otherwise by distance.
 - **Each moment has the right rate:** the first that's for the car's zone and the local time, by its hours, days and dates. The opening fare and the allowance are those of the first moment's rate.
-- **The meter has exactly the steps that its legs add up to, so a part of a step is carried over when the rate changes.** Count each leg's time or distance as an exact fraction of its own rate's step, add them up, and take off the allowance, counted in the first rate's steps. After every leg, the steps so far are that sum rounded down, or up for `when_begun`, and none while it's negative.
+- **The meter has exactly the steps that its legs add up to, so a part of a step is carried over when the rate changes.** Count each leg's time or unrounded distance as an exact fraction of its own rate's step, add them up, and take off the allowance, counted in the first rate's steps. After every leg, the steps so far are that sum rounded down, or up for `when_begun`, and none while it's negative.
 - **The meter rises only in whole steps, and never falls.** From the opening fare, each leg adds its steps at its price. The meter's list of single steps has each one in order, one step's price above the one before, and ends at the meter's fare.
 - **An extra reading along a stretch of constant speed changes nothing** on the receipt, with a tick or without, except whether the drop-off is an estimate, and from which reading. It has to be exactly on the way between the readings on either side. One that's been rounded can change the fare.
 - **The bill has every toll, zone charge and extra that's owed, and no others,** each with its count and the tariff's price. It has a fixed fare just when the tariff has one from the pickup's zone to the drop-off's, and no journey has two.
@@ -154,7 +156,7 @@ These hold for every receipt that `replay` or `replay_until` returns. The *drive
 
 These hold when a trip is priced up to the time at which the passenger got out.
 
-- **The record is cut at that time, and the rules above hold for the shorter trip.** It keeps the first reading, those before that time at which the speed changes, and the crossings up to and at that time. It ends where the readings put the car then. Giving the last reading's time changes nothing.
+- **The record is cut at that time, and the rules above hold for the shorter trip.** It keeps the first reading, those before that time at which the speed changes, and the crossings up to and at that time. It ends exactly where the readings put the car then. Giving the last reading's time changes nothing.
 - **If there's a reading at just that time, nothing that the car did later is charged for.** Later readings and crossings can get the record refused, but change nothing on its receipt except when the record ends.
 - **If that time is between two readings, the later of the two counts as well.** So the passenger can be charged for a share of the distance that the car covered after they got out.
 - **The receipt marks the drop-off as an estimate just when it's between two readings with different odometers,** and has the earlier of them as it was recorded.
@@ -167,23 +169,24 @@ These hold for every tariff and trip, with or without a tick or a time to stop a
 - **So is a faulty tariff:** one that names an unknown time zone, zone or charge, gives two zones, rates or charges the same name, or has fixed fares that overlap, or a rate with an empty list of `zones`, `hours`, `days` or `dates`.
 - **Any other trip gets a receipt, unless its amounts are huge.** For example, that's proved for a trip of up to a day and 1,000 km or miles, if the rates' step prices add up to at most a million, and the opening fares, fixed fares and charges owed to at most a trillion.
 - **Deleting an item from a rate's `zones`, `hours`, `days` or `dates` never makes that list match more,** even if it's the last.
-- **`replay` and `replay_until` never panic.** That leaves out running out of memory, or out of stack in the arithmetic of very large integers. That they finish isn't proved.
+- **`replay` and `replay_until` always finish, and never panic.** That leaves out running out of memory, or out of stack in the arithmetic of very large integers.
 
 All of these have the same limits.
 
 - **They're about the drive, which may not be what the car really did.** A stop between two readings isn't seen, so with a tick or without, a sparse log can give a lower fare than an honest meter showed.
-- **Between two readings, the car's place is rounded down to a millionth of the unit,** at a change of rate and at the drop-off. So a step that falls exactly at one of those can be gained or lost, or get the other rate's price.
 - **Local time comes from a copy of the tz database that's built into the program.** If a country then changes its clocks, the wrong rate can be used until the program is built with a newer copy.
 - **Reading the files and printing are only tested.** The proofs begin at a `Tariff` and a `Trip`, and end at the `Receipt`, its meter's list of steps and its margin.
 
 ## What's only tested
 
 - That on a trip at one rate, no other drive that fits costs less than the steadiest, and a larger tick never raises the fare. These are tried on generated tariffs, trips and rival drives.
+- That multiplying every distance in a tariff and a trip by one factor never changes the fare. This is tried on generated trips of a few millionths, where any rounding would show.
 - That at one rate, an earlier drop-off never raises the metered fare. This is tried on generated trips.
 - The moment and the odometer reading of each listed step, and that `Receipt.each_step` passes on the meter's whole list. These are compared with a simple meter that runs a second at a time, on generated tariffs and trips.
 - That listing the steps and printing don't panic, on generated numbers of any size. Their indexes and sums are checked at run time.
 - Reading the files and the options, the printed receipt and verdict, the reason that's given for a refusal, and the exit codes. These have example tests.
 - Size. A week of readings, one a second, takes about a second and under 400 MB, with a tick or without. A tariff with a fixed fare between every two of 260 zones takes a tenth of a second.
+- Thousands of changes of rate. Exact places cost time that can grow as the square of the number of changes that fall between readings. With readings at odd microseconds, which are the slow kind, 1,000 changes added nothing that could be measured, 10,000 added 0.15 s, 100,000 added 10 s, and one each second for a week took three minutes instead of one second. With readings on whole seconds, that week takes about a fifth longer than it would with rounded places. These were timed by hand, and a test runs 10,000.
 - That another program can add the library, and use all of its interface.
 
 In case a claim misstates its rule, the fare, the steadiest drive, the rates, the bill and the limits are also compared with simple models that share no code with the library.

@@ -294,7 +294,7 @@ test "a trip up to a time is priced as its record would be, if it were trimmed b
     == (expected.trace, expected.route, expected.meter.legs, expected.total)
 }
 
-// Some microsecond of the trip, at which the odometer will usually have to be rounded.
+// Some microsecond of the trip, at which the odometer is usually between two millionths.
 fn Case.moment_for(self, number: Size) -> Moment {
   @start() + number % (@drives.sum(drive => drive.seconds) * 1_000_000 + 1) * 1us
 }

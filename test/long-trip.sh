@@ -8,6 +8,7 @@ folder=$(mktemp -d)
 trap 'rm -rf "$folder"' EXIT
 export PROGRAM="$folder/taxi-fare"
 stet build src/taxi-fare/main.stet -o "$PROGRAM"
+examples=$PWD/examples
 cd "$folder"
 
 cat > tariff.json <<'END'
@@ -62,3 +63,23 @@ grep -q '^day  *distance  *11:34:26  *18:00:00  *123\.149 ' out
 write_trip '"odometer_tick": 1, ' 'int(t * (14 * 86400 - t) / 20) / 1000000'
 run_quickly
 grep -q '^day  *distance  *06:00:00  *12:25:34  *123\.149 ' out
+
+# Here the readings come at odd microseconds, and the car enters or leaves the country between two
+# of them every minute. Its 10,080 exact places mustn't slow the other legs. The fare is from a
+# separate model, worked to 60 decimal places.
+cp "$examples/tariff.json" tariff.json
+awk 'function at(t, micros) {
+  return sprintf("\"at\": \"2027-01-%02dT%02d:%02d:%02d.%06dZ\"",
+    1 + int(t / 86400), int(t / 3600) % 24, int(t / 60) % 60, t % 60, micros)
+}
+BEGIN {
+  print "{\"distance_unit\": \"km\", \"start_zone\": \"suburbs\", \"readings\": ["
+  for (t = 0; t < 7 * 86400; t++)
+    printf "%s{%s, \"odometer\": %.2f}\n", (t ? "," : ""), at(t, t * t % 399989), int(t / 2) / 100
+  print "], \"crossings\": ["
+  for (t = 1; t < 7 * 86400; t += 60)
+    printf "%s{%s, \"into\": \"%s\"}\n", (t > 1 ? "," : ""), at(t, 500000),
+      (t % 120 == 1 ? "country" : "suburbs")
+  print "]}"
+}' > trip.json
+run_quickly --charged 9366.10
