@@ -1,6 +1,7 @@
 // These tests run the real main on a simulated machine.
+import json
 import server/scenarios { CommandResult, read_file, run_command, write_file }
-import ../samples { tariff_json, trip_json }
+import ../samples { city_tariff, tariff_json, trip_json }
 
 fn with_samples(scene: fn()) {
   scenarios.run(
@@ -222,5 +223,27 @@ test "a tariff with an emptied list gets a reason, and no price" with scenarios 
   with_samples(() => {
     expect run_edited("tariff", `["2027-12-25"]`, "[]")
       == refusal(`tariff: the rate "night" has an empty list of dates`)
+  })
+}
+
+// What the command does if the day rate is listed before the night rate, and has these zones.
+fn run_with_day_first(zones: List<Text>?) -> CommandResult {
+  var prices = city_tariff()
+  prices.rates[2].zones = zones
+  prices.rates.swap(1, 2)
+  write_file("tariff", json.encode(prices))
+  run_command("tariff trip")
+}
+
+test "a tariff with a hidden rate gets a reason, and no price" with scenarios {
+  with_samples(() => {
+    hidden = refusal(
+      `tariff: the rate "night" can never apply: each of its zones has an earlier rate with no hours`
+    )
+    expect run_with_day_first(none) == hidden
+    expect run_with_day_first(["center", "suburbs", "airport"]) == hidden
+
+    priced = run_with_day_first(["center", "suburbs"])
+    expect priced.exit_code == 0 and priced.stdout.ends_with(" 12.00\n")
   })
 }
