@@ -48,6 +48,31 @@ fn Case.all_rules(self) -> List<Rule> {
   rules
 }
 
+// Whether the rule isn't the first for any place, even while all earlier windows are closed.
+fn Case.is_hidden(self, position: Int) -> Bool {
+  rules = @all_rules()
+  not Place.all.any(place => {
+    rules[position].is_for(place)
+      and not rules[..position].any(earlier => earlier.windows.is_empty() and earlier.is_for(place))
+  })
+}
+
+fn Rule.is_for(self, place: Place) -> Bool { @places.is_empty() or @places.has(place) }
+
+// The case without its hidden rules. The tariff has to be refused for each, until it's taken out.
+fn Case.unhidden(self) -> Case {
+  for position in 0..@all_rules().size {
+    if not @is_hidden(position) { continue }
+    expect "{refusal(@tariff(), @trip()) else panic("a hidden rate was accepted")}".starts_with(
+      `the rate "rate ` + "{position}" + `" can never apply`
+    )
+    if position == @rules.size { return Case { ..self, has_fallback: false } }
+    return Case { ..self, rules: @rules[..position] + @rules[position + 1..] }.unhidden()
+  }
+
+  self
+}
+
 fn Case.is_open(self, window: Window, now: LocalTime) -> Bool {
   half_hour = now.time.hour * 2 + now.time.minute / 30
   runs_overnight = window.until <= window.from
@@ -68,7 +93,7 @@ fn model(case: Case) -> List<Text> {
     now = local_time.to_local(case.at(half_hour))
     place = Place.all[case.moves().count(move => move <= half_hour) % 3]
     position = case.all_rules().find_where(rule => {
-      (rule.places.is_empty() or rule.places.has(place))
+      rule.is_for(place)
         and (rule.windows.is_empty() or rule.windows.any(window => case.is_open(window, now)))
     }) else break
 
@@ -129,7 +154,8 @@ fn Case.trip(self) -> Trip {
   }
 }
 
-test "each half hour has the rate that the calendar gives, or the trip is refused" (case: Case) {
+test "each half hour has the rate that the calendar gives, or the trip is refused" (drawn: Case) {
+  case = drawn.unhidden()
   expected = model(case)
   receipt = fare.replay(case.tariff(), case.trip()) catch NoRate(gap) {
     expect expected.size < half_hours and gap.at == case.at(expected.size)
@@ -172,6 +198,9 @@ test "a tariff is refused if any one list in any of its rates is emptied" (case:
 }
 
 fn refusal(prices: Tariff, trip: Trip) -> Problem? {
-  _ = fare.replay(prices, trip) catch Problem(problem) { return problem }
+  _ = fare.replay(prices, trip) catch e {
+    return if e is Problem(problem) { problem } else { none }
+  }
+
   none
 }

@@ -210,8 +210,8 @@ fn distinct(names: [Text]) -> Set<Text> {
   seen
 }
 
-// Whether every name is given once, every name that's used is given, no rate has an empty list, and
-// no fixed fares overlap.
+// Whether every name is given once, every name that's used is given, no rate has an empty list or
+// is hidden, and no fixed fares overlap.
 pub spec fn Tariff.is_consistent(self) -> Bool {
   are_distinct(@zones)
     and are_distinct(@rates.map(rate => rate.name))
@@ -222,6 +222,22 @@ pub spec fn Tariff.is_consistent(self) -> Bool {
     and every charge in @zone_charges { @zones.has(charge.zone) }
     and every toll in @tolls { @zones.has(toll.to) and @zones.has(toll.from else toll.to) }
     and every fixed in @fixed_fares { @allows(fixed) }
+    and every index in 0..@rates.size { not @hides_rate(index) }
+}
+
+// Whether each zone that the rate is for has an earlier rate with no hours. A tariff with no zones
+// hides nothing, since it's each trip's zone that's missing.
+spec fn Tariff.hides_rate(self, index: Int) -> Bool {
+  require 0 <= index < @rates.size
+
+  @zones.size > 0
+    and every name in (@rates[index].zones else @zones) { is_taken(name, @rates[..index]) }
+}
+
+spec fn is_taken(in_zone: Str, rates: [Rate]) -> Bool {
+  any rate in rates {
+    rate.hours is none and (rate.zones is not some(zones) or zones.has(in_zone))
+  }
 }
 
 spec fn Rate.has_no_empty_list(self) -> Bool {
