@@ -47,6 +47,7 @@ None.
 - A trip is refused if no rate covers some moment of it, even if it has a fixed fare.
 - Tolls, zone charges, extras and fixed fares are the same at all hours. If several tolls match a crossing, all are charged. One from a zone to itself is accepted, and never matches.
 - A tariff is refused if two fixed fares cover the same journey, or if two zones, two rates or two charges share a name.
+- If several rates are hidden, the first is named. A tariff with no zones hides none: each trip is refused for its unknown zone.
 - A rate's `zones`, `hours`, `days` or `dates` is refused if it's null.
 - Legs and steps show only the local time of day, so their times go back when the clocks do.
 - A trip is refused if its total or its metered fare is too large to count, which is above about 92 quadrillion.

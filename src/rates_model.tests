@@ -63,9 +63,7 @@ fn Rule.is_for(self, place: Place) -> Bool { @places.is_empty() or @places.has(p
 fn Case.unhidden(self) -> Case {
   for position in 0..@all_rules().size {
     if not @is_hidden(position) { continue }
-    expect "{refusal(@tariff(), @trip()) else panic("a hidden rate was accepted")}".starts_with(
-      `the rate "rate ` + "{position}" + `" can never apply`
-    )
+    expect refusal(@tariff(), @trip()) == Problem.hidden_rate("rate {position}")
     if position == @rules.size { return Case { ..self, has_fallback: false } }
     return Case { ..self, rules: @rules[..position] + @rules[position + 1..] }.unhidden()
   }

@@ -71,6 +71,7 @@ pub type Problem =
   | repeated_name(Text)
   | two_fixed_fares(from: Text, to: Text)
   | empty_list(rate: Text, field: RateList)
+  | hidden_rate(Text)
 
 pub type RateList = zones | hours | days | dates
 
@@ -83,13 +84,15 @@ Problem is Shown {
       :repeated_name(name) => "the name \"{name}\" is given twice"
       :two_fixed_fares(from, to) => "there are two fixed fares from \"{from}\" to \"{to}\""
       :empty_list(rate, field) => "the rate \"{rate}\" has an empty list of {field.name}"
+      :hidden_rate(name) => {
+        "the rate \"{name}\" can never apply: each of its zones has an earlier rate with no hours"
+      }
     }
   }
 }
 
-// Refuses a tariff whose names don't agree, or that has a rate with an empty list. A misspelled
-// zone or an empty list would otherwise never match, and the fare would be wrong with no sign of
-// it.
+// Refuses a tariff whose names don't agree, or that has a hidden rate or one with an empty list.
+// Such a part would otherwise never match, and the fare would be wrong with no sign of it.
 internal fn Tariff.validate(self) {
   claim succeeds == @is_consistent()
 
@@ -109,6 +112,38 @@ internal fn Tariff.validate(self) {
 
   fare_counts = count_by_journey(@fixed_fares)
   for fixed in @fixed_fares { fixed.validate(zones, charges, fare_counts) }
+  @refuse_hidden_rates()
+}
+
+fn Tariff.refuse_hidden_rates(self) {
+  proved require every rate in @rates {
+    every name in (rate.zones else []) { @zones.has(name) }
+  }
+
+  claim fails == any index in 0..@rates.size { @hides_rate(index) }
+  claim if fails Problem.hidden_rate(name) {
+    any index in 0..@rates.size { @hides_rate(index) and @rates[index].name == name }
+  }
+
+  if @zones.is_empty() { return }
+
+  // The zones that no rate so far has taken for all hours.
+  var open = Set.of(@zones)
+  for index, rate in @rates {
+    invariant every name: Text {
+      open.has(name) == (@zones.has(name) and not is_taken(name, @rates[..index]))
+    }
+
+    invariant every earlier in 0..index { not @hides_rate(earlier) }
+
+    if rate.zones is some(zones) {
+      if not zones.any(name => open.has(name)) { fail Problem.hidden_rate(rate.name) }
+      if rate.hours is none { remove_each(edit open, zones) }
+    } else {
+      if open.is_empty() { fail Problem.hidden_rate(rate.name) }
+      if rate.hours is none { open.clear() }
+    }
+  }
 }
 
 pub fn Tariff.fixed_fare(self, pickup: Str, dropoff: Str) -> FixedFare? {
@@ -190,6 +225,21 @@ fn Tariff.charge_names(self) -> List<Text> {
 
 fn require_zone(zones: Set<Text>, name: Str) {
   if not zones.has(name) { fail Problem.unknown_zone(name) }
+}
+
+// `Set.remove_all` would visit the whole set for each rate.
+fn remove_each(edit set: Set<Text>, names: [Text]) {
+  claim every each: Text {
+    set.has(each) == ((old set).has(each) and not names.has(each))
+  }
+
+  for index, name in names {
+    invariant every each: Text {
+      set.has(each) == ((old set).has(each) and not names[..index].has(each))
+    }
+
+    set.swap_remove(name)
+  }
 }
 
 // The names as a set. Fails if one is given twice.

@@ -53,3 +53,19 @@ test "a misspelled zone is found in the last toll, zone charge or fixed fare" {
   fixed_fares = city.fixed_fares + [FixedFare { name: "Tour", from: "x", to: "center", price: 1 }]
   expect Tariff { ..city, fixed_fares }.validate() fails Problem.unknown_zone("x")
 }
+
+test "a rate that only rates with hours hide is accepted" {
+  var city = city_tariff()
+  city.rates.insert(2, Rate { ..city.rates[1], name: "night again" })
+  city.validate()
+}
+
+test "a tariff with no zones isn't blamed for hiding its rates" {
+  Tariff {
+    currency: "GBP",
+    distance_unit: :km,
+    time_zone: "Europe/London",
+    zones: [],
+    rates: [city_tariff().rates[2]],
+  }.validate()
+}
