@@ -247,3 +247,10 @@ test "a tariff with a hidden rate gets a reason, and no price" with scenarios {
     expect priced.exit_code == 0 and priced.stdout.ends_with(" 12.00\n")
   })
 }
+
+test "a tariff with a toll from a zone to itself gets a reason, and no price" with scenarios {
+  with_samples(() => {
+    expect run_edited("tariff", `"Tunnel", "from": "center"`, `"Tunnel", "from": "suburbs"`)
+      == refusal(`tariff: the toll "Tunnel" is from a zone to itself`)
+  })
+}
