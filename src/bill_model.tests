@@ -123,10 +123,28 @@ fn Case.trip(self) -> Trip {
   trip
 }
 
-test "the bill has the charges and the fixed fare of the places visited" (case: Case) {
-  if case.has_overlapping_deals() {
-    expect fare.replay(case.tariff(), case.trip()) fails tariff.Problem.two_fixed_fares(_, _)
+fn can_be_owed(kind: Kind) -> Bool {
+  Place.all.any(from => Place.all.any(to => from != to and times_charged(kind, [from, to]) > 0))
+}
+
+fn refusal(case: Case) -> Text {
+  _ = fare.replay(case.tariff(), case.trip()) catch e { return "{e}" }
+  "accepted"
+}
+
+test "the bill has the charges and the fixed fare of the places visited" (drawn: Case) {
+  if drawn.has_overlapping_deals() {
+    expect fare.replay(drawn.tariff(), drawn.trip()) fails tariff.Problem.two_fixed_fares(_, _)
     return
+  }
+
+  // The tariff has to be refused for each toll that no trip could owe, until that's mended.
+  var case = drawn
+  for position, item in drawn.items {
+    if item.kind is :toll(_, to) and not can_be_owed(item.kind) {
+      expect refusal(case).starts_with(`the toll "` + "item {position}" + `"`)
+      case.items[position].kind = :toll(none, to)
+    }
   }
 
   receipt = fare.replay(case.tariff(), case.trip())

@@ -261,7 +261,7 @@ fn distinct(names: [Text]) -> Set<Text> {
 }
 
 // Whether every name is given once, every name that's used is given, no rate has an empty list or
-// is hidden, and no fixed fares overlap.
+// is hidden, every toll is between two zones, and no fixed fares overlap.
 pub spec fn Tariff.is_consistent(self) -> Bool {
   are_distinct(@zones)
     and are_distinct(@rates.map(rate => rate.name))
@@ -271,6 +271,7 @@ pub spec fn Tariff.is_consistent(self) -> Bool {
     }
     and every charge in @zone_charges { @zones.has(charge.zone) }
     and every toll in @tolls { @zones.has(toll.to) and @zones.has(toll.from else toll.to) }
+    and every toll in @tolls { toll.from != toll.to }
     and every fixed in @fixed_fares { @allows(fixed) }
     and every index in 0..@rates.size { not @hides_rate(index) }
 }
