@@ -45,7 +45,7 @@ None.
 - A crossing has to lie between the first reading and the last, and to enter a different zone. Crossings at one moment happen in the order given.
 - A crossing at the first reading affects the opening rate, but the pickup is still in `start_zone`. One at the last reading sets the drop-off zone.
 - A trip is refused if no rate covers some moment of it, even if it has a fixed fare.
-- Tolls, zone charges, extras and fixed fares are the same at all hours. If several tolls match a crossing, all are charged. One from a zone to itself is accepted, and never matches.
+- Tolls, zone charges, extras and fixed fares are the same at all hours. If several tolls match a crossing, all are charged.
 - A tariff is refused if two fixed fares cover the same journey, or if two zones, two rates or two charges share a name.
 - If several rates are hidden, the first is named. A tariff with no zones hides none: each trip is refused for its unknown zone.
 - A rate's `zones`, `hours`, `days` or `dates` is refused if it's null.

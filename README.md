@@ -126,7 +126,7 @@ Between two readings, the car can be between two millionths of the unit. The far
 | a rate's `step` | `{price, distance, seconds}`: the price of that distance, or of that time when crawling |
 | a rate's `hours` | A list of `{from?, until?, days?, dates?}` in local time. They may run past midnight, and belong to the day on which they begin. A time that's left out is midnight, and days are `mon` to `sun`. With both `days` and `dates`, a day has to be in both. `days`, `dates` and a rate's `zones` and `hours` restrict nothing if they're left out. If one is given but empty, the tariff is refused |
 | `charge_steps`? | `when_completed`, the default, or `when_begun` for a tariff that says "or part thereof" |
-| `tolls`? | `{name, from?, to, price}`, charged at every such crossing |
+| `tolls`? | `{name, from?, to, price}`, charged at every such crossing. If `from` is the same as `to`, the tariff is refused |
 | `zone_charges`? | `{name, zone, on?, price}`, charged once, on a `visit` (the default), `pickup` or `dropoff` |
 | `extras`? | `{name, price}`, charged for each one |
 | `fixed_fares`? | `{name, from, to, both_ways?, price, includes?}`, by the zones of the pickup and drop-off. `includes` names the charges that it pays for |
@@ -168,7 +168,7 @@ These hold for every tariff and trip, with or without a tick or a time to stop a
 - **A record that contradicts itself is refused.** There has to be a reading, neither time nor the odometer may run backward, and no moment may have two different readings. Crossings have to be in order, within the trip, and each into a different zone.
 - **So is a trip that's too fast or too long** by the limits above, and a time that's outside the record.
 - **So is a trip that the tariff can't price:** one in another unit, with an unknown zone or extra, or with a moment of the priced part that no rate covers.
-- **So is a faulty tariff:** one that names an unknown time zone, zone or charge, gives two zones, rates or charges the same name, or has fixed fares that overlap, a hidden rate, or a rate with an empty list of `zones`, `hours`, `days` or `dates`.
+- **So is a faulty tariff:** one that names an unknown time zone, zone or charge, gives two zones, rates or charges the same name, or has fixed fares that overlap, a toll from a zone to itself, a hidden rate, or a rate with an empty list of `zones`, `hours`, `days` or `dates`.
 - **Any other trip gets a receipt, unless its amounts are huge.** For example, that's proved for a trip of up to a day and 1,000 km or miles, if the rates' step prices add up to at most a million, and the opening fares, fixed fares and charges owed to at most a trillion.
 - **Deleting an item from a rate's `zones`, `hours`, `days` or `dates` never makes that list match more,** even if it's the last.
 - **`replay` and `replay_until` always finish, and never panic.** That leaves out running out of memory, or out of stack in the arithmetic of very large integers.

@@ -127,9 +127,9 @@ fn can_be_owed(kind: Kind) -> Bool {
   Place.all.any(from => Place.all.any(to => from != to and times_charged(kind, [from, to]) > 0))
 }
 
-fn refusal(case: Case) -> Text {
-  _ = fare.replay(case.tariff(), case.trip()) catch e { return "{e}" }
-  "accepted"
+fn refusal(case: Case) -> tariff.Problem? {
+  _ = fare.replay(case.tariff(), case.trip()) catch tariff.Problem(problem) { return problem }
+  none
 }
 
 test "the bill has the charges and the fixed fare of the places visited" (drawn: Case) {
@@ -142,7 +142,7 @@ test "the bill has the charges and the fixed fare of the places visited" (drawn:
   var case = drawn
   for position, item in drawn.items {
     if item.kind is :toll(_, to) and not can_be_owed(item.kind) {
-      expect refusal(case).starts_with(`the toll "` + "item {position}" + `"`)
+      expect refusal(case) == :toll_within_zone("item {position}")
       case.items[position].kind = :toll(none, to)
     }
   }

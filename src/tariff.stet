@@ -72,6 +72,7 @@ pub type Problem =
   | two_fixed_fares(from: Text, to: Text)
   | empty_list(rate: Text, field: RateList)
   | hidden_rate(Text)
+  | toll_within_zone(Text)
 
 pub type RateList = zones | hours | days | dates
 
@@ -87,12 +88,14 @@ Problem is Shown {
       :hidden_rate(name) => {
         "the rate \"{name}\" can never apply: each of its zones has an earlier rate with no hours"
       }
+      :toll_within_zone(name) => "the toll \"{name}\" is from a zone to itself"
     }
   }
 }
 
-// Refuses a tariff whose names don't agree, or that has a hidden rate or one with an empty list.
-// Such a part would otherwise never match, and the fare would be wrong with no sign of it.
+// Refuses a tariff whose names don't agree, or that has an empty list in a rate, a hidden rate or a
+// toll from a zone to itself. Such a part would otherwise never match, and the fare would be wrong
+// with no sign of it.
 internal fn Tariff.validate(self) {
   claim succeeds == @is_consistent()
 
@@ -103,16 +106,40 @@ internal fn Tariff.validate(self) {
     for name in rate.zones else [] { require_zone(zones, name) }
   }
 
+  prove every rate in @rates {
+    rate.has_no_empty_list() and every name in (rate.zones else []) { @zones.has(name) }
+  }
+
   charges = distinct(@charge_names())
   for charge in @zone_charges { require_zone(zones, charge.zone) }
+  prove every charge in @zone_charges { @zones.has(charge.zone) }
   for toll in @tolls {
     if toll.from is some(from) { require_zone(zones, from) }
     require_zone(zones, toll.to)
   }
 
-  fare_counts = count_by_journey(@fixed_fares)
-  for fixed in @fixed_fares { fixed.validate(zones, charges, fare_counts) }
+  prove every toll in @tolls { @zones.has(toll.to) and @zones.has(toll.from else toll.to) }
+
+  @validate_fixed_fares(zones, charges)
   @refuse_hidden_rates()
+  if @tolls.first_where(toll => toll.from == toll.to) is some(toll) {
+    fail Problem.toll_within_zone(toll.name)
+  }
+}
+
+fn Tariff.validate_fixed_fares(self, zones: Set<Text>, charges: Set<Text>) {
+  proved require every name: Text { zones.has(name) == @zones.has(name) }
+  proved require every name: Text { charges.has(name) == @names_on_bills().has(name) }
+
+  claim succeeds == every fixed in @fixed_fares { @allows(fixed) }
+
+  fare_counts = count_by_journey(@fixed_fares)
+  for index, fixed in @fixed_fares {
+    invariant every earlier in 0..index { @allows(@fixed_fares[earlier]) }
+
+    prove @fixed_fares.count(other => other.is_for(fixed.from, fixed.to)) >= 1
+    fixed.validate(zones, charges, fare_counts)
+  }
 }
 
 fn Tariff.refuse_hidden_rates(self) {
@@ -279,6 +306,8 @@ pub spec fn Tariff.is_consistent(self) -> Bool {
 // Whether each zone that the rate is for has an earlier rate with no hours. A tariff with no zones
 // hides nothing, since it's each trip's zone that's missing.
 spec fn Tariff.hides_rate(self, index: Int) -> Bool {
+  opaque
+
   require 0 <= index < @rates.size
 
   @zones.size > 0
