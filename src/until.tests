@@ -188,3 +188,25 @@ test "a drop-off at a reading, or between two that are the same, isn't called an
   expect receipts.map(receipt => receipt.total) == [5.40, 13.40, 7.40]
   expect receipts.map(receipt => heading(receipt).size) == [3, 3, 3]
 }
+
+test "the heading's times show any part of a second, and legs and steps don't" {
+  end = Reading { at: after(300) + 400ms, odometer: 2 }
+  trip = in_suburbs([reading(0, 0), end])
+  whole = fare.replay(city_tariff(), trip)
+  expect whole.total == 5.40
+    and heading(whole) == [
+      "Pickup    suburbs  2027-01-07 12:00:00 GMT    0.000 km",
+      "Drop-off  suburbs  2027-01-07 12:05:00.4 GMT  2.000 km",
+    ]
+  expect whole.text_with_steps().contains("  12:00:00  12:05:00  2.000  ")
+  expect whole.text_with_steps().contains("\n   6  12:05:00       2.000  ")
+  expect priced(trip, end.at).text_with_steps() == whole.text_with_steps()
+
+  sooner = priced(trip, after(300))
+  expect sooner.total == 5
+    and heading(sooner)[2..] == [
+      "The record runs on until 2027-01-07 12:05:00.4 GMT.",
+      "The drop-off's odometer is an estimate. "
+        + "The last reading before it is 0.000 km, at 2027-01-07 12:00:00 GMT.",
+    ]
+}
