@@ -135,3 +135,34 @@ test "a name can't add a line to the receipt or to its steps" {
   write_steps(receipt, line => text.add(line))
   expect not text.contains(forged)
 }
+
+// Up to a minute, with any number of zeros at its end.
+data Gap { micros: Micros, zeros: Zeros }
+type Micros = Int where 1 <= it <= 60_000_000
+type Zeros = Int where 0 <= it <= 7
+
+fn Gap.duration(self) -> Duration { @micros.round_up(10.pow(@zeros)) * 1us }
+
+// The time before "GMT" in a line, which has to be written in the shortest way.
+fn time_in(line: Str) -> Moment {
+  words = line.cut_text(" GMT").0.words().list()
+  [.., date, clock] = words[..] else panic("the line has no time")
+  expect not (clock.contains(".") and clock.ends_with("0"))
+  moment("{date}T{clock}Z")
+}
+
+test "each time in the heading reads back as just the moment that it stands for" (gaps: [Gap; 4]) {
+  pickup = moment(each("2027-01-07T12:00:00Z", "1960-01-07T12:00:00Z")) + gaps[0].duration()
+  last_before = pickup + gaps[1].duration()
+  dropoff = last_before + gaps[2].duration()
+  end = dropoff + gaps[3].duration()
+  readings: List<Reading> = [
+    Reading { at: pickup, odometer: 0 },
+    Reading { at: last_before, odometer: 0.1 },
+    Reading { at: end, odometer: 0.2 },
+  ]
+
+  trip = Trip { distance_unit: :km, readings, start_zone: "suburbs" }
+  text = receipt_text(fare.replay_until(city_tariff(), trip, dropoff))
+  expect text.lines()[..4].map(line => time_in(line)) == [pickup, dropoff, end, last_before]
+}
