@@ -25,7 +25,7 @@ Build it with `stet build src/taxi-fare/main.stet -o tmp/taxi-fare`, and then:
 
     Charged 14.00, which is 1.20 too much.
 
-`--steps` also lists when and where each step of the meter was charged. The exit code is 1 if `--charged` differs from the total by more than any margin, 2 if the input is refused, 3 if output is lost, and otherwise 0.
+The times above the legs show any part of a second, as in `12:05:00.4`, while legs and steps drop it. `--steps` also lists when and where each step of the meter was charged. The exit code is 1 if `--charged` differs from the total by more than any margin, 2 if the input is refused, 3 if output is lost, and otherwise 0.
 
 ## A coarse odometer, and a margin
 

@@ -1,5 +1,5 @@
-// A receipt as text for people. Times are shown to the second by the tariff's local clock, and
-// distances to a thousandth of the unit.
+// A receipt as text for people. Times are by the tariff's local clock: exact in the heading, and to
+// the second in legs and steps. Distances are to a thousandth of the unit.
 import printf
 import unicode
 import zone
@@ -71,7 +71,9 @@ fn end_row(
   [label, place, date_and_time(reading.at, local_time), "{distance_text(reading.odometer)} {unit}"]
 }
 
-fn date_and_time(at: Moment, local_time: zone.Zone) -> Text { local_time.format("%F %T %Z", at) }
+fn date_and_time(at: Moment, local_time: zone.Zone) -> Text {
+  local_time.format("%F %T.%f %Z", at).without_trailing_zeros()
+}
 
 fn tick_line(receipt: Receipt) -> Text {
   if receipt.odometer_tick == 0 { return "" }
