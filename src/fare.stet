@@ -257,7 +257,6 @@ fn run_meter(prices: Tariff, path: Trace, zones: Route) -> Meter {
   proof legs_cost_at_most(all_legs, path, rates, opening)
   for index, leg in all_legs {
     invariant running.legs.map(each => each.leg) == all_legs[..index]
-    invariant running.opens_at(opening, prices.charge_steps)
     invariant running.fare.units <= opening.opening_fare.units + most_for(all_legs[..index])
 
     proof legs.each_can_follow_the_last(all_legs, index, path, rates)
@@ -390,5 +389,11 @@ pub proof fn until_the_end_changes_nothing(prices: Tariff, trip: Trip) {
 
   claim if replay(prices, trip) returns receipt {
     identical(replay_until(prices, trip, end), receipt)
+  }
+
+  // Nothing is cut from the drive or the route. Saying so keeps the search short.
+  if replay(prices, trip) returns receipt {
+    prove Trace.new(trip.readings).until(end) == Trace.new(trip.readings)
+    prove identical(receipt.route.until(end), receipt.route)
   }
 }

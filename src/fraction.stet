@@ -34,12 +34,10 @@ pub fn Fraction.in_lowest_terms(self) -> Fraction {
   require @is_small()
 
   claim result.equals(self) and result.is_small() and result.is_in_lowest_terms()
-
   claim if @is_zero() { result == zero }
 
   common = Int(@parts).gcd(Int(@per_whole))
   reduced = Fraction { parts: @parts / common, per_whole: @per_whole / common }
-  proof euclid_divides(@per_whole, @parts)
   proof reducing_is_enough(self, common, reduced)
   reduced
 }

@@ -58,7 +58,6 @@ pub fn split(path: Trace, rates: Schedule) -> List<Leg> {
 
     steady = path.stretch_to(index)
     spec var beyond = fraction.zero
-    proof steady.passes_its_start()
     while from.at < steady.to.at {
       invariant runs_between(legs, path.start(), from) and steady.passes(from, beyond)
       invariant from.at < steady.to.at or from == steady.to

@@ -260,13 +260,7 @@ fn remove_each(edit set: Set<Text>, names: [Text]) {
     set.has(each) == ((old set).has(each) and not names.has(each))
   }
 
-  for index, name in names {
-    invariant every each: Text {
-      set.has(each) == ((old set).has(each) and not names[..index].has(each))
-    }
-
-    set.swap_remove(name)
-  }
+  for name in names { set.swap_remove(name) }
 }
 
 // The names as a set. Fails if one is given twice.

@@ -133,9 +133,7 @@ internal fn Trace.until(self, at: Moment) -> Trace {
   steady = @stretch_to(passed)
   last = steady.until(at)
   beyond = last.beyond.in_lowest_terms()
-  proof passes_either_way(steady, last.to, last.beyond, beyond)
   proof passes_within(steady, last.to, beyond)
-  prove beyond.is_zero() == (beyond == fraction.zero)
   Trace { corners: @corners[..passed] + [last.to], beyond }
 }
 
@@ -197,7 +195,6 @@ internal fn Stretch.until(self, at: Moment) -> Stretch {
   duration = @duration().micros()
   covered = (to.odometer - @from.odometer).units
   rest = i128(@length().units) * elapsed - i128(covered) * duration
-  proof rest_is_small(self, elapsed, covered, rest)
   beyond =
     fraction.new(rest * @beyond.per_whole + @beyond.parts * elapsed, @beyond.per_whole * duration)
   proof rest_is_beyond(self, to, beyond)

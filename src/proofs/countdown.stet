@@ -115,27 +115,11 @@ proof fn compares_alike(a: Progress, b: Progress) {
   claim (a.parts - a.per_step).sign() == (b.parts - b.per_step).sign()
 }
 
-proof fn scaling_changes_nothing(a: Progress, b: Progress, factor: Int) {
-  require a.parts == b.parts * factor, a.per_step == b.per_step * factor
-
-  claim a.equals(b)
-}
-
-proof fn equals_carries_over(a: Progress, b: Progress, c: Progress) {
-  require a.equals(b), b.equals(c)
-
-  claim a.equals(c)
-
-  fraction.cancels(a.parts * c.per_step, c.parts * a.per_step, b.per_step)
-}
-
 // If `b` is `a`, then what's `b` and a little more is `a` and as much more.
 proof fn sum_carries_over(sum: Progress, b: Progress, a: Progress, amount: Int, size: Int) {
   require size > 0, b.equals(a), sum.equals(b.plus(amount, size))
 
   claim sum.equals(a.plus(amount, size))
-
-  equals_carries_over(sum, b.plus(amount, size), a.plus(amount, size))
 }
 
 // Adding `amount / per_whole` units to what's left adds as many steps as they make.
@@ -179,9 +163,6 @@ proof fn is_one_step_at_most(
   spec charged = Progress { ..spent, parts: spent.parts + spent.per_step }
 
   claim charged.parts > 0 and charged.equals(start.plus(size - amount, size))
-
-  prove charged.equals(start.plus(size - amount, size))
-  compares_alike(charged, start.plus(size - amount, size))
 }
 
 proof fn stays_within_a_step(before: Countdown, after: Countdown, amount: Int, size: Int) {
@@ -219,22 +200,11 @@ proof fn spends_the_span(
   spec first = start.remaining().plus(from.parts, step_size * from.per_whole)
   spec second = first.plus(count * step_size - amount, step_size)
   spec last = last_count * (step_size * to.per_whole) - to.parts
-  prove rewound.remaining().equals(first)
-  prove end.follows(nearly, to.parts, step_size * to.per_whole, last_count)
-  sum_carries_over(
-    nearly.remaining(),
-    rewound.remaining(),
-    first,
-    count * step_size - amount,
-    step_size,
-  )
   sum_carries_over(end.remaining(), nearly.remaining(), second, last, step_size * to.per_whole)
   spec third = second.plus(last, step_size * to.per_whole)
   spec whole = start.remaining().plus((count + last_count) * size - span, size)
   prove third.parts == whole.parts * (step_size * step_size)
   prove third.per_step == whole.per_step * (step_size * step_size)
-  scaling_changes_nothing(third, whole, step_size * step_size)
-  equals_carries_over(end.remaining(), third, whole)
   if count > 0 and last_count == 0 {
     stays_within_a_step(nearly, end, to.parts, step_size * to.per_whole)
   }

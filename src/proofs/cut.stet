@@ -36,18 +36,6 @@ pub proof fn has_one_estimate(
   require is_estimated_from(found, a, at), is_estimated_from(other_found, b, at)
 
   claim found == other_found
-
-  times_never_fall(a)
-  times_never_fall(b)
-  prove every i in 0..=index { a[i] == b[i] }
-}
-
-proof fn times_never_fall(readings: [Reading]) {
-  require is_possible(readings)
-
-  claim every later in 0..readings.size {
-    every earlier in 0..later { readings[earlier].at <= readings[later].at }
-  }
 }
 
 proof fn is_cut_from_the_first(short: Trace, readings: [Reading], index: Int, at: Moment) {
@@ -61,7 +49,6 @@ proof fn is_cut_from_the_first(short: Trace, readings: [Reading], index: Int, at
     spec earlier = readings[..readings.size - 1]
     ends_with_last(earlier)
     corners_agree_with_readings(earlier)
-    prove readings[index].at <= earlier[earlier.size - 1].at
     was_cut_before(short, corners_of(earlier), readings[readings.size - 1], at)
     is_cut_from_the_first(short, earlier, index, at)
   }
@@ -91,8 +78,6 @@ proof fn passes_alike(a: Reading, place: Reading, beyond: Fraction, b: Reading, 
   spec covered = (place.odometer.units - a.odometer.units) * beyond.per_whole + beyond.parts
   spec elapsed = (place.at.micros() - a.at.micros()) * beyond.per_whole
   spec (near, far) = (b.at.micros() - a.at.micros(), c.at.micros() - a.at.micros())
-  prove covered * far == (c.odometer.units - a.odometer.units) * elapsed
-  prove (b.odometer.units - a.odometer.units) * far == (c.odometer.units - a.odometer.units) * near
   fraction.cancels(covered * near, (b.odometer.units - a.odometer.units) * elapsed, far)
 }
 
@@ -105,12 +90,9 @@ proof fn has_one_cut(a: Trace, b: Trace, corners: [Reading], at: Moment) {
   claim a == b
 
   spec last = a.corners.size - 1
-  prove b.corners.size == a.corners.size
   if last > 0 {
     spec steady = Stretch { from: corners[last - 1], to: corners[last] }
     never_goes_back(steady, a.end(), a.beyond, b.end(), b.beyond)
     never_goes_back(steady, b.end(), b.beyond, a.end(), a.beyond)
-    prove a.end() == b.end()
-    fraction.has_one_lowest_form(a.beyond, b.beyond)
   }
 }

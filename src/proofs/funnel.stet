@@ -196,6 +196,7 @@ proof fn pulling_keeps_it_right(
 
   // The ends that were taken in before are still cleared, on both sides.
   prove every i in 0..done { after.clears(ends[i], before.side) } by {
+    // This mirrors the step below.
     still_clears(before, point, after, ends[i], before.side)
   }
 
@@ -217,7 +218,6 @@ proof fn last_pull_is_tight(before: Funnel, after: Funnel, bottoms: [Point], top
   pulling_keeps_it_right(before, after, tops, bottoms, last, last)
   times_rise(after.string)
   compares_at_once(after.string[after.string.size - 2], tops[last], bottoms[last])
-  prove clears(after.string, after.string.size, bottoms[last], :bottom)
   prove every i in 0..last { clears(after.string, after.string.size, bottoms[i], :bottom) }
   prove every i in 0..=last { clears(after.string, after.string.size, tops[i], :top) }
 }
@@ -228,12 +228,9 @@ proof fn stays_open(before: Funnel, point: Point, after: Funnel) {
   claim after.is_open()
 
   spec last = after.string.size - 2
-  times_rise(before.other)
   if last > 0 {
     compares_at_once(after.string[last - 1], after.string[last], point)
   }
-
-  prove after.string[last].at < point.at
 }
 
 proof fn stays_held(

@@ -81,7 +81,5 @@ pub proof fn each_can_follow_the_last(legs: [Leg], index: Int, path: Trace, rate
 
   claim legs[index].can_follow(start)
 
-  prove legs[index].follows(path) and (index == 0 or legs[index - 1].follows(path))
   path.never_goes_back(stretch.from, start, stretch.to, stretch.beyond)
-  fraction.span_is_positive(start, stretch.length().units, stretch.beyond)
 }

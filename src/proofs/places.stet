@@ -1,20 +1,6 @@
 // Proves what follows from the car's being exactly at a place.
 part of trace
 
-// What's left once the whole millionths that the car has covered are taken out.
-proof fn rest_is_small(steady: Stretch, elapsed: Int, covered: Int, rest: Int) {
-  spec duration = steady.to.at.micros() - steady.from.at.micros()
-  spec per_whole = steady.beyond.per_whole
-  spec parts = rest * per_whole + steady.beyond.parts * elapsed
-
-  require 0 <= elapsed <= duration
-  require covered == steady.length_in_parts() * elapsed / (per_whole * duration)
-  require rest == steady.length().units * elapsed - covered * duration
-
-  claim parts == steady.length_in_parts() * elapsed - covered * (per_whole * duration)
-  claim 0 <= parts < per_whole * duration and -duration <= rest <= duration
-}
-
 proof fn rest_is_beyond(steady: Stretch, place: Reading, beyond: Fraction) {
   spec per_whole = steady.beyond.per_whole * (steady.to.at.micros() - steady.from.at.micros())
   spec parts = steady.length_in_parts() * (place.at.micros() - steady.from.at.micros())
@@ -23,7 +9,7 @@ proof fn rest_is_beyond(steady: Stretch, place: Reading, beyond: Fraction) {
   require steady.from.at <= place.at <= steady.to.at
   require beyond.parts == parts, beyond.per_whole == if parts == 0 { 1 } else { per_whole }
 
-  claim steady.passes(place, beyond) by { cases parts == 0 }
+  claim steady.passes(place, beyond)
 }
 
 pub proof fn passes_within(steady: Stretch, place: Reading, beyond: Fraction) {
@@ -38,24 +24,6 @@ pub proof fn passes_within(steady: Stretch, place: Reading, beyond: Fraction) {
   spec duration = steady.to.at.micros() - steady.from.at.micros()
   spec whole = steady.length_in_parts() * beyond.per_whole
   prove 0 <= covered * steady.beyond.per_whole * duration <= whole * duration
-  fraction.cancels(whole, covered * steady.beyond.per_whole, duration)
-  prove 0 <= covered * steady.beyond.per_whole <= whole
-  prove covered >= 0
-  prove covered < (steady.length().units + 1) * beyond.per_whole
-  prove if place.at == steady.to.at { covered >= steady.length().units * beyond.per_whole }
-}
-
-proof fn passes_either_way(steady: Stretch, place: Reading, beyond: Fraction, same: Fraction) {
-  require steady.passes(place, beyond), same.equals(beyond)
-
-  claim steady.passes(place, same)
-
-  spec covered = (place.odometer.units - steady.from.odometer.units) * same.per_whole + same.parts
-  fraction.cancels(
-    covered * steady.beyond.per_whole * (steady.to.at.micros() - steady.from.at.micros()),
-    steady.length_in_parts() * (place.at.micros() - steady.from.at.micros()) * same.per_whole,
-    beyond.per_whole,
-  )
 }
 
 pub proof fn never_goes_back(
@@ -75,10 +43,7 @@ pub proof fn never_goes_back(
   prove span * factor
     == steady.length_in_parts() * (b.at.micros() - a.at.micros())
       * (a_beyond.per_whole * b_beyond.per_whole)
-  prove steady.length_in_parts() * (b.at.micros() - a.at.micros()) >= 0
   prove span * factor >= 0
-  fraction.cancels(span, 0, factor)
-  prove span >= 0
 }
 
 pub proof fn Trace.never_goes_back(
@@ -94,30 +59,29 @@ pub proof fn Trace.never_goes_back(
   claim a.odometer < b.odometer or a_beyond.is_zero() or fraction.span(a_beyond, 0, b_beyond) >= 0
   claim b_beyond.is_zero() or b.odometer.units < Int.max_value()
 
+  // Either both are on one stretch, or there's a corner between them, which is at a whole
+  // millionth.
   corners_are_in_order(self)
   prove every j in 1..@corners.size {
-    if @corners[j - 1].at < b.at and @stretch_to(j).passes(b, b_beyond) {
-      (b_beyond.is_zero() or b.odometer.units < Int.max_value()) and every i in 1..@corners.size {
-        if @corners[i - 1].at < a.at and @stretch_to(i).passes(a, a_beyond) {
-          a.odometer < b.odometer or a_beyond.is_zero() or fraction.span(a_beyond, 0, b_beyond) >= 0
-        }
-      }
+    if @stretch_to(j).passes(b, b_beyond) {
+      @corners[j - 1].odometer <= b.odometer
+        and (b_beyond.is_zero() or b.odometer.units < Int.max_value())
     }
   } by {
-    if @corners[j - 1].at < b.at and @stretch_to(j).passes(b, b_beyond) {
-      passes_within(@stretch_to(j), b, b_beyond)
-      prove every i in 1..@corners.size {
-        if @corners[i - 1].at < a.at and @stretch_to(i).passes(a, a_beyond) {
-          a.odometer < b.odometer or a_beyond.is_zero() or fraction.span(a_beyond, 0, b_beyond) >= 0
-        }
-      } by {
-        if @corners[i - 1].at < a.at and @stretch_to(i).passes(a, a_beyond) {
-          passes_within(@stretch_to(i), a, a_beyond)
-          if i == j { never_goes_back(@stretch_to(i), a, a_beyond, b, b_beyond) }
-        }
-      }
+    if @stretch_to(j).passes(b, b_beyond) { passes_within(@stretch_to(j), b, b_beyond) }
+  }
+
+  prove every i in 1..@corners.size {
+    if @stretch_to(i).passes(a, a_beyond) {
+      (i == @corners.size - 1 or a_beyond.is_zero() or a.odometer < @corners[i].odometer)
+        and (not @stretch_to(i).passes(b, b_beyond)
+          or fraction.span(a_beyond, b.odometer.units - a.odometer.units, b_beyond) >= 0)
+    }
+  } by {
+    spec steady = @stretch_to(i)
+    if steady.passes(a, a_beyond) {
+      passes_within(steady, a, a_beyond)
+      if steady.passes(b, b_beyond) { never_goes_back(steady, a, a_beyond, b, b_beyond) }
     }
   }
 }
-
-pub proof fn Stretch.passes_its_start(self) { claim @passes(@from, fraction.zero) }
