@@ -187,7 +187,7 @@ All of these have the same limits.
 - The moment and the odometer reading of each listed step, and that `Receipt.each_step` passes on the meter's whole list. These are compared with a simple meter that runs a second at a time, on generated tariffs and trips.
 - That listing the steps and printing don't panic, on generated numbers of any size. Their indexes and sums are checked at run time.
 - Reading the files and the options, the printed receipt and verdict, the reason that's given for a refusal, and the exit codes. These have example tests.
-- Size. A week of readings, one a second, takes about a second and under 400 MB, with a tick or without. A tariff with a fixed fare between every two of 260 zones takes a tenth of a second.
+- Size. A week of readings, one a second, takes about a second and 400 MB, with a tick or without. A tariff with a fixed fare between every two of 260 zones takes a tenth of a second.
 - Thousands of changes of rate. Exact places cost time that can grow as the square of the number of changes that fall between readings. With readings at odd microseconds, which are the slow kind, 1,000 changes added nothing that could be measured, 10,000 added 0.15 s, 100,000 added 10 s, and one each second for a week took three minutes instead of one second. With readings on whole seconds, that week takes about a fifth longer than it would with rounded places. These were timed by hand, and a test runs 10,000.
 - That another program can add the library, and use all of its interface.
 

@@ -391,9 +391,10 @@ pub proof fn until_the_end_changes_nothing(prices: Tariff, trip: Trip) {
     identical(replay_until(prices, trip, end), receipt)
   }
 
-  // Nothing is cut from the drive or the route. Saying so keeps the search short.
+  // Nothing is cut from the drive or the route, or estimated. Saying so keeps the search short.
   if replay(prices, trip) returns receipt {
     prove Trace.new(trip.readings).until(end) == Trace.new(trip.readings)
     prove identical(receipt.route.until(end), receipt.route)
+    trace.no_estimate_at_the_end(trip.readings)
   }
 }

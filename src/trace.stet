@@ -102,6 +102,11 @@ pub fn Trace.end(self) -> Reading { @corners[@corners.size - 1] }
 internal fn Trace.stretch_to(self, index: Int) -> Stretch {
   require 0 < index < @corners.size
 
+  // The claims about legs call this too, so they would agree with a wrong stretch.
+  claim result.from == @corners[index - 1] and result.to == @corners[index]
+  claim result.beyond == if result.to == @end() { @beyond } else { fraction.zero }
+
+  proof corners_are_in_order(self)
   beyond = if index == @corners.size - 1 { @beyond } else { fraction.zero }
   Stretch { from: @corners[index - 1], to: @corners[index], beyond }
 }

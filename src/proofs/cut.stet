@@ -96,3 +96,9 @@ proof fn has_one_cut(a: Trace, b: Trace, corners: [Reading], at: Moment) {
     never_goes_back(steady, b.end(), b.beyond, a.end(), a.beyond)
   }
 }
+
+pub proof fn no_estimate_at_the_end(readings: [Reading]) {
+  require is_possible(readings)
+
+  claim estimated_from(readings, readings[readings.size - 1].at) is none
+}
