@@ -1,7 +1,7 @@
 // Compares the bill with one that's worked out from a list of the places visited, on generated
 // tariffs. The model is written from README.md and NOTES.md, and calls none of the library's code.
 import ./fare { Trip }
-import ./samples { city_tariff, crossing, reading }
+import ./samples { city_tariff, crossing, reading, tariff_problem, trip_of }
 import ./tariff { Extra, FixedFare, Occasion, Tariff, Toll, ZoneCharge }
 import ./units { Money }
 
@@ -108,11 +108,7 @@ fn Case.tariff(self) -> Tariff {
 }
 
 fn Case.trip(self) -> Trip {
-  var trip = Trip {
-    distance_unit: :km,
-    readings: [reading(0, 5), reading(10, 5.1)],
-    start_zone: @pickup.name,
-  }
+  var trip = trip_of([reading(0, 5), reading(10, 5.1)], from: @pickup.name)
 
   // The crossings are in pairs that share a moment, and the first pair is at the pickup.
   for index, place in @places()[1..] { trip.crossings.push(crossing(index / 2 * 5, place.name)) }
@@ -127,11 +123,6 @@ fn can_be_owed(kind: Kind) -> Bool {
   Place.all.any(from => Place.all.any(to => from != to and times_charged(kind, [from, to]) > 0))
 }
 
-fn refusal(case: Case) -> tariff.Problem? {
-  _ = fare.replay(case.tariff(), case.trip()) catch tariff.Problem(problem) { return problem }
-  none
-}
-
 test "the bill has the charges and the fixed fare of the places visited" (drawn: Case) {
   if drawn.has_overlapping_deals() {
     expect fare.replay(drawn.tariff(), drawn.trip()) fails tariff.Problem.two_fixed_fares(_, _)
@@ -142,7 +133,7 @@ test "the bill has the charges and the fixed fare of the places visited" (drawn:
   var case = drawn
   for position, item in drawn.items {
     if item.kind is :toll(_, to) and not can_be_owed(item.kind) {
-      expect refusal(case) == :toll_within_zone("item {position}")
+      expect tariff_problem(case.tariff(), case.trip()) == :toll_within_zone("item {position}")
       case.items[position].kind = :toll(none, to)
     }
   }

@@ -2,32 +2,14 @@
 import ./fare { Receipt, Trip }
 import ./legs { Basis }
 import ./printing
-import ./samples { city_tariff, reading }
+import ./samples { city_tariff, leg_list, priced, reading, six_am, steps_text, trip_of }
 import ./steadiest { OdometerTick }
 import ./tariff { Tariff }
 import ./trace { Problem, Reading }
 import ./units { Length }
 
-const six_am = -6 * 3600  // when the day rate begins, in seconds after noon
-
-fn trip(readings: [Reading], odometer_tick: OdometerTick) -> Trip {
-  Trip { distance_unit: :km, readings: copy readings, start_zone: "suburbs", odometer_tick }
-}
-
-fn priced(readings: [Reading], tick: OdometerTick) -> Receipt {
-  fare.replay(city_tariff(), trip(readings, tick))
-}
-
-fn Receipt.leg_list(self) -> List<(Text, Basis, Length, Int)> {
-  @meter.legs.map(
-    each => (each.leg.rate_name, each.leg.basis, each.leg.stretch.length(), each.step_count())
-  )
-}
-
-fn Receipt.step_text(self) -> Text {
-  var text = ""
-  printing.write_steps(self, line => text.add(line))
-  text
+fn leg_lengths(receipt: Receipt) -> List<Length> {
+  receipt.meter.legs.map(each => each.leg.stretch.length())
 }
 
 fn with_a_stop() -> List<Reading> {
@@ -36,13 +18,14 @@ fn with_a_stop() -> List<Reading> {
 
 test "a steady drive that's logged in tenths is priced as a steady drive" {
   readings = List.filled_by(1001, at => reading(at, Length.units(at / 10 * 100_000)))
-  receipt = priced(readings, 0.1)
-  expect receipt.leg_list() == [("day", :distance, 10, 38)] and receipt.total == 18.20
-  expect priced(readings, 0).total == 24.20
+  receipt = priced(trip_of(readings, tick: 0.1))
+  expect leg_list(receipt) == [("day", :distance, 38)]
+  expect leg_lengths(receipt) == [10] and receipt.total == 18.20
+  expect priced(trip_of(readings)).total == 24.20
 }
 
 test "the legs and the steps follow the steadiest drive" {
-  receipt = priced(with_a_stop(), 0.1)
+  receipt = priced(trip_of(with_a_stop(), tick: 0.1))
   expect printing.receipt_text(receipt) == """
     Pickup    suburbs  2027-01-07 12:00:00 GMT  0.000 km
     Drop-off  suburbs  2027-01-07 12:07:00 GMT  2.000 km
@@ -59,10 +42,10 @@ test "the legs and the steps follow the steadiest drive" {
 
     """
 
-  steps = receipt.step_text().lines()
+  steps = steps_text(receipt).lines()
   expect steps[7] == "   7  12:06:00       1.100     5.80  time      day"
   expect steps[10] == "  10  12:06:50       1.850     7.00  distance  day"
-  expect priced(with_a_stop(), 0).total == 7.40
+  expect priced(trip_of(with_a_stop())).total == 7.40
 }
 
 test "extra readings on steady stretches change nothing, nor do repeats of the first and last" {
@@ -73,29 +56,29 @@ test "extra readings on steady stretches change nothing, nor do repeats of the f
     reading(390, 1.5),
     reading(420, 2),
   ]
-  receipt = priced(with_a_stop(), 0.1)
-  with_extra = priced((with_a_stop() + extra).sorted_by(each => each.at), 0.1)
+  receipt = priced(trip_of(with_a_stop(), tick: 0.1))
+  with_extra = priced(trip_of((with_a_stop() + extra).sorted_by(each => each.at), tick: 0.1))
   expect printing.receipt_text(with_extra) == printing.receipt_text(receipt)
-  expect with_extra.step_text() == receipt.step_text()
+  expect steps_text(with_extra) == steps_text(receipt)
 }
 
 test "the car's place at a change of rate follows the drive, so a tick can raise the fare" {
   readings = [reading(six_am - 120, 0), reading(six_am, 1), reading(six_am + 120, 4)]
-  expect priced(readings, 0).total == 10
+  expect priced(trip_of(readings)).total == 10
 
-  half = priced(readings, 0.5)
-  expect half.leg_list() == [("night", :distance, 1.5, 5), ("day", :distance, 2.5, 10)]
-  expect half.total == 10
+  half = priced(trip_of(readings, tick: 0.5))
+  expect leg_list(half) == [("night", :distance, 5), ("day", :distance, 10)]
+  expect leg_lengths(half) == [1.5, 2.5] and half.total == 10
 
-  whole = priced(readings, 1)
-  expect whole.leg_list() == [("night", :distance, 2, 8), ("day", :distance, 2, 8)]
-  expect whole.total == 10.40
+  whole = priced(trip_of(readings, tick: 1))
+  expect leg_list(whole) == [("night", :distance, 8), ("day", :distance, 8)]
+  expect leg_lengths(whole) == [2, 2] and whole.total == 10.40
   expect printing.receipt_text(whole).contains("tick of 1 km.\n")
 }
 
 test "the receipt gives the whole tick in the trip's unit, even if it made no difference" {
   prices = Tariff { ..city_tariff(), distance_unit: :mi }
-  parked = Trip { ..trip([reading(0, 0)], 0.000001), distance_unit: :mi }
+  parked = trip_of([reading(0, 0)], tick: 0.000001, unit: :mi)
   expect printing.receipt_text(fare.replay(prices, parked)).lines()[2]
     == "Priced as the steadiest drive for an odometer tick of 0.000001 mi."
 }
@@ -103,12 +86,12 @@ test "the receipt gives the whole tick in the trip's unit, even if it made no di
 test "a tick excuses no odometer that runs backward or too fast" {
   var backward = with_a_stop()
   backward[2].odometer = 0.95
-  expect priced(backward, 0.1) fails Problem.odometer_goes_back(2)
+  expect priced(trip_of(backward, tick: 0.1)) fails Problem.odometer_goes_back(2)
 
   dash = [reading(0, 0), reading(60, 6.000001), reading(600, 6.000001)]
-  expect priced(dash, 1) fails Problem.too_fast(1)
+  expect priced(trip_of(dash, tick: 1)) fails Problem.too_fast(1)
 
   // The steadiest drive for these would be slow enough.
   late_dash = [reading(0, 0), reading(600, 0), reading(660, 6.000001)]
-  expect priced(late_dash, 1) fails Problem.too_fast(2)
+  expect priced(trip_of(late_dash, tick: 1)) fails Problem.too_fast(2)
 }

@@ -2,7 +2,7 @@
 // so that readings often repeat, stand still, or lie along one steady stretch.
 import ./fare { Trip }
 import ./printing
-import ./samples { after, city_tariff, reading }
+import ./samples { after, priced, reading, trip_of }
 import ./trace { Reading }
 import ./units { Length }
 
@@ -33,11 +33,10 @@ test "a drop-off is called an estimate just when the readings don't settle it" (
     readings.push(last)
   }
 
-  odometer_tick = each(Length(0), Length(0.002))
-  trip = Trip { distance_unit: :km, readings, start_zone: "suburbs", odometer_tick }
+  trip = trip_of(readings, tick: each(Length(0), Length(0.002)))
   for halves in 0..=moves.sum(move => move.seconds) * 2 {
     until = after(0) + halves * 500ms
-    text = printing.receipt_text(fare.replay_until(city_tariff(), trip, until))
+    text = printing.receipt_text(priced(trip, until))
     expect text.lines().filter(line => line.contains("estimate")).map(line => "{line}")
       == estimate_lines(readings, until)
   }

@@ -3,28 +3,18 @@ import ./countdown { Charging }
 import ./fare { Receipt, Trip }
 import ./legs { Basis }
 import ./route { Crossing }
-import ./samples { after, city_tariff, crossing, reading }
+import ./samples { after, city_tariff, crossing, leg_list, priced, reading, ten_pm, trip_of }
 import ./tariff { Tariff }
 import ./trace { Reading }
 import ./units { Length, Money }
-
-const ten_pm = 10 * 3600  // when the night rate begins, in seconds after noon
-
-fn trip(readings: [Reading], crossings: [Crossing] = [], start_zone: Str = "suburbs") -> Trip {
-  Trip { distance_unit: :km, readings: copy readings, start_zone, crossings: copy crossings }
-}
-
-fn Receipt.leg_list(self) -> List<(Text, Basis, Int)> {
-  @meter.legs.map(each => (each.leg.rate_name, each.leg.basis, each.step_count()))
-}
 
 // A third of a km leaves 2/3 of a step of the allowance, and 2/3 of a km is 3 1/3 country steps.
 // Waiting 15 s is another third.
 test "a trip of exactly three steps doesn't begin a fourth" {
   prices = Tariff { ..city_tariff(), charge_steps: :when_begun }
   readings = [reading(0, 0), reading(90, 1), reading(105, 1)]
-  receipt = fare.replay(prices, trip(readings, [crossing(30, "country")]))
-  expect receipt.leg_list()
+  receipt = fare.replay(prices, trip_of(readings, [crossing(30, "country")]))
+  expect leg_list(receipt)
     == [("day", :distance, 0), ("country", :distance, 3), ("country", :time, 0)]
   expect receipt.total == 4.50
 }
@@ -34,25 +24,20 @@ test "a trip of exactly three steps doesn't begin a fourth" {
 test "a step that falls just at a change of rate has the old price" {
   readings = [reading(ten_pm - 80, 0), reading(ten_pm + 40, 1)]
   crossings = [crossing(ten_pm - 20, "suburbs"), crossing(ten_pm + 20, "country")]
-  expect fare.replay(city_tariff(), trip(readings, crossings, "country")).total == 5.80
+  expect priced(trip_of(readings, crossings, "country")).total == 5.80
 }
 
 // The second step falls at the crossing, at 1 km. It's 0.40 before it, and 0.50 after.
 test "a later drop-off doesn't move a step that falls just at a change of rate" {
-  ride = Trip {
-    ..trip([reading(0, 0), reading(360, 2)], [crossing(180, "country")]),
-    odometer_tick: each(Length(0), Length(0.1)),
-  }
-
+  tick = each(Length(0), Length(0.1))
+  ride = trip_of([reading(0, 0), reading(360, 2)], [crossing(180, "country")], tick: tick)
   cases: List<(Int, Money)> = [(180, 3.80), (181, 3.80), (189, 3.80), (220, 4.30), (360, 6.30)]
-  for (seconds, total) in cases {
-    expect fare.replay_until(city_tariff(), ride, after(seconds)).total == total
-  }
+  for (seconds, total) in cases { expect priced(ride, after(seconds)).total == total }
 }
 
 test "the changeover speed is charged by distance, wherever the drop-off is" {
-  receipt = fare.replay_until(city_tariff(), trip([reading(0, 0), reading(240, 1)]), after(181))
-  expect receipt.leg_list() == [("day", :distance, 1)] and receipt.total == 3.40
+  receipt = priced(trip_of([reading(0, 0), reading(240, 1)]), after(181))
+  expect leg_list(receipt) == [("day", :distance, 1)] and receipt.total == 3.40
 }
 
 // These distances are a few millionths, so that any rounding would be a large part of a step.
@@ -76,7 +61,7 @@ fn Case.priced(self, scale: Int, until: Moment) -> Receipt {
   }
 
   var last = reading(0, 0)
-  var ride = Trip { ..trip([last]), odometer_tick: Length.units(@tick * scale) }
+  var ride = trip_of([last], tick: Length.units(@tick * scale))
   for move in @moves {
     if move.crosses_after is some(seconds) and seconds <= move.seconds {
       into = if ride.crossings.size % 2 == 0 { "country" } else { "suburbs" }
@@ -96,6 +81,6 @@ test "no fare depends on how finely distance is measured" (case: Case) {
   for halves in 0..=case.moves.sum(move => move.seconds) * 2 {
     coarse = case.priced(1, after(0) + halves * 500ms)
     fine = case.priced(10_080, after(0) + halves * 500ms)
-    expect (coarse.leg_list(), coarse.total) == (fine.leg_list(), fine.total)
+    expect (leg_list(coarse), coarse.total) == (leg_list(fine), fine.total)
   }
 }

@@ -6,7 +6,7 @@ import ./fare { Receipt, Trip }
 import ./limits_model { at_top_speed }
 import ./printing
 import ./route { Crossing }
-import ./samples { after, city_tariff }
+import ./samples { after, city_tariff, steps_text }
 import ./steadiest { OdometerTick }
 import ./tariff { Rate, StepSize, Tariff }
 import ./trace { Reading }
@@ -106,7 +106,6 @@ test "a step can fall on the largest odometer reading" {
     drives: [Drive { micros: 1, length: 1, crosses_after: 2 }],
   }
 
-  var text = ""
-  printing.write_steps(fare.replay(case.tariff(), case.trip()), line => text.add(line))
+  text = steps_text(fare.replay(case.tariff(), case.trip()))
   expect text.lines()[1..] == ["   1  12:00:00  9223372036854.776     3.01  distance  town"]
 }

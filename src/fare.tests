@@ -1,13 +1,8 @@
-import ./samples { after, city_tariff, crossing, reading }
+import ./samples { after, city_tariff, crossing, reading, trip_of }
 
 // 2 km at the day rate, which is 5.40 on the meter.
 fn short_trip(start_zone: Str, crossings: [Crossing] = []) -> Trip {
-  Trip {
-    distance_unit: :km,
-    readings: [reading(0, 10), reading(200, 12)],
-    start_zone,
-    crossings: copy crossings,
-  }
+  trip_of([reading(0, 10), reading(200, 12)], crossings, from: start_zone)
 }
 
 test "the total is the meter and the charges" {
@@ -20,7 +15,7 @@ test "the total is the meter and the charges" {
 }
 
 test "a trip of one reading costs the opening fare" {
-  trip = Trip { ..short_trip("suburbs"), readings: [reading(0, 10)] }
+  trip = trip_of([reading(0, 10)])
   expect replay(city_tariff(), trip).total == 3
 }
 

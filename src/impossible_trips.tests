@@ -1,6 +1,6 @@
 // Trips at and beyond the limits on speed and duration.
 import ./fare { Trip }
-import ./samples { after, city_tariff, crossing, moment, reading }
+import ./samples { after, city_tariff, crossing, moment, outcome, reading, trip_of }
 import ./tariff { Tariff }
 import ./trace { Reading }
 import ./units { DistanceUnit, Length }
@@ -12,66 +12,58 @@ fn too_fast(index: Int) -> Text {
   "the car goes too fast: readings[{index}] is too far beyond an earlier reading"
 }
 
-fn trip(readings: [Reading], distance_unit: DistanceUnit = :km) -> Trip {
-  Trip { distance_unit, readings: copy readings, start_zone: "suburbs" }
-}
-
-// The total under the sample tariff, or the reason for the refusal.
-fn outcome(recorded: Trip) -> Text {
-  prices = Tariff { ..city_tariff(), distance_unit: recorded.distance_unit }
-  receipt = fare.replay(prices, recorded) catch e { return "{e}" }
-  "{receipt.total}"
-}
-
 test "a wild reading is refused" {
   wild = each(Length(500), Length(1_000_000_000_000), Length.units(Int.max_value()))
-  expect outcome(trip([reading(0, 0), reading(1, wild)])) == too_fast(1)
+  expect outcome(trip_of([reading(0, 0), reading(1, wild)])) == too_fast(1)
 }
 
 test "a minute may add 6 km or 4 miles, and not a millionth more" {
-  expect outcome(trip([reading(0, 0), reading(60, 6)])) == "11.80"
-  expect outcome(trip([reading(0, 0), reading(60, 6.000001)])) == too_fast(1)
-  expect outcome(trip([reading(0, 0), reading(60, 4)], :mi)) == "8.60"
-  expect outcome(trip([reading(0, 0), reading(60, 4.000001)], :mi)) == too_fast(1)
+  expect outcome(trip_of([reading(0, 0), reading(60, 6)])) == "11.80"
+  expect outcome(trip_of([reading(0, 0), reading(60, 6.000001)])) == too_fast(1)
+
+  in_miles = Tariff { ..city_tariff(), distance_unit: :mi }
+  expect outcome(trip_of([reading(0, 0), reading(60, 4)], unit: :mi), in_miles) == "8.60"
+  expect outcome(trip_of([reading(0, 0), reading(60, 4.000001)], unit: :mi), in_miles)
+    == too_fast(1)
 }
 
 test "a burst gets the spare kilometer only once, and nothing for the wait before it" {
   burst: List<Reading> = [reading(0, 0), reading(600, 0), reading(601, 0.5), reading(602, 1)]
-  expect outcome(trip(burst + [reading(1200, 1)])) == "11.40"
-  expect outcome(trip(burst + [reading(603, 1.5), reading(1200, 1.5)])) == too_fast(4)
+  expect outcome(trip_of(burst + [reading(1200, 1)])) == "11.40"
+  expect outcome(trip_of(burst + [reading(603, 1.5), reading(1200, 1.5)])) == too_fast(4)
 }
 
 test "the reading that's named may be in a steady stretch, and repeats count toward its place" {
   steady = List.filled_by(6, second => reading(second, Length.units(second * 500_000)))
-  expect outcome(trip(steady)) == too_fast(3)
-  expect outcome(trip([reading(0, 0)] + steady)) == too_fast(4)
+  expect outcome(trip_of(steady)) == too_fast(3)
+  expect outcome(trip_of([reading(0, 0)] + steady)) == too_fast(4)
 }
 
 test "a trip may last 168 hours, and not a microsecond more" {
-  expect outcome(trip([reading(0, 0), reading(week, 0)])) == "4898.20"
+  expect outcome(trip_of([reading(0, 0), reading(week, 0)])) == "4898.20"
 
   late = Reading { at: after(week) + each(1us, 1s), odometer: 0 }
-  expect outcome(trip([reading(0, 0), late])) == too_long
-  expect outcome(trip([reading(0, 0), reading(week / 2, 0), late])) == too_long
+  expect outcome(trip_of([reading(0, 0), late])) == too_long
+  expect outcome(trip_of([reading(0, 0), reading(week / 2, 0), late])) == too_long
 }
 
 test "a week in which the clocks go back is an hour too long" {
   first = Reading { at: moment("2027-10-28T12:00:00+01:00"), odometer: 0 }
   last = Reading { at: moment("2027-11-04T12:00:00Z"), odometer: 0 }
-  expect outcome(trip([first, last])) == too_long
+  expect outcome(trip_of([first, last])) == too_long
 }
 
 test "a reading from a clock that was reset is refused" {
-  expect outcome(trip([Reading { at: Moment.epoch(), odometer: 0 }, reading(0, 1)])) == too_long
+  expect outcome(trip_of([Reading { at: Moment.epoch(), odometer: 0 }, reading(0, 1)])) == too_long
 }
 
 test "a reading in the year 9999 is refused" {
   last = Reading { at: moment("9999-01-01T00:00:00Z"), odometer: 1 }
-  expect outcome(trip([reading(0, 0), last])) == too_long
+  expect outcome(trip_of([reading(0, 0), last])) == too_long
 }
 
 fn to_the_airport(last: Reading) -> Trip {
-  Trip { ..trip([reading(0, 0), last]), start_zone: "center", crossings: [crossing(1, "airport")] }
+  trip_of([reading(0, 0), last], [crossing(1, "airport")], from: "center")
 }
 
 test "a fixed fare doesn't excuse a trip that's too fast or too long" {

@@ -1,9 +1,9 @@
 import ./fare { Trip }
-import ./samples { city_tariff, crossing, evening_trip, reading }
+import ./samples { city_tariff, crossing, evening_trip, priced, reading, trip_of }
 import ./units { Money }
 
 // Its meter is 7.80, and its total 12.80.
-fn sample() -> Receipt { fare.replay(city_tariff(), evening_trip()) }
+fn sample() -> Receipt { priced(evening_trip()) }
 
 test "the margin is a percentage of the meter alone, rounded down" {
   expect amount(sample(), 5) == 0.39
@@ -18,14 +18,8 @@ test "a charge may be off by the margin either way, and no more" {
 }
 
 test "a fixed fare has no margin" {
-  trip = Trip {
-    distance_unit: :km,
-    readings: [reading(0, 0), reading(600, 10)],
-    start_zone: "center",
-    crossings: [crossing(540, "airport")],
-  }
-
-  receipt = fare.replay(city_tariff(), trip)
+  trip = trip_of([reading(0, 0), reading(600, 10)], [crossing(540, "airport")], from: "center")
+  receipt = priced(trip)
   expect receipt.total == 33.50 and amount(receipt, 100) == 0
   expect allows(receipt, 33.50, 100) and not allows(receipt, 33.51, 100)
 }
@@ -34,8 +28,7 @@ test "the largest fare has a margin too" {
   largest = Money.units(Int.max_value())
   var dear = city_tariff()
   dear.rates[2].opening_fare = largest
-  trip = Trip { distance_unit: :km, readings: [reading(0, 0)], start_zone: "suburbs" }
-  receipt = fare.replay(dear, trip)
+  receipt = fare.replay(dear, trip_of([reading(0, 0)]))
   expect amount(receipt, 100) == largest
   expect allows(receipt, 0, 100) and not allows(receipt, 0, 99.99)
 }

@@ -1,13 +1,16 @@
 import json
 import ./fare { Trip }
 import ./route { Crossing }
-import ./samples { city_tariff, evening_trip, moment, tariff_json }
+import ./samples {
+  city_tariff, evening_trip, heading, moment, priced, steps_text, tariff_json, text_with_steps,
+  trip_of,
+}
 import ./tariff { Tariff }
 
 // By hand: 1.1 km is the allowance and 2.4 steps. Crawling for 150 s makes that 4.9, and 0.3 km
 // before 22:00 makes it 6.1. The last 1.2 km are 6 night steps, the first of which needs 0.18 km.
 test "the sample trip's receipt" {
-  expect receipt_text(fare.replay(city_tariff(), evening_trip())) == """
+  expect receipt_text(priced(evening_trip())) == """
     Pickup    center   2027-01-07 21:55:00 GMT  48210.000 km
     Drop-off  suburbs  2027-01-07 22:02:00 GMT  48212.700 km
 
@@ -28,8 +31,7 @@ test "the sample trip's receipt" {
 }
 
 test "the sample trip's steps" {
-  var text = ""
-  write_steps(fare.replay(city_tariff(), evening_trip()), line => text.add(line))
+  text = steps_text(priced(evening_trip()))
   expect text.lines()[..8] == [
     "Step  At          Odometer    Meter  By        Rate",
     "   1  21:56:21   48210.750     3.40  distance  day",
@@ -46,7 +48,7 @@ test "the sample trip's steps" {
 test "a fixed fare's bill says what it replaces and includes" {
   var trip = evening_trip()
   trip.crossings.push(Crossing { at: moment("2027-01-07T22:02:00Z"), into: "airport" })
-  expect receipt_text(fare.replay(city_tariff(), trip)).ends_with("""
+  expect receipt_text(priced(trip)).ends_with("""
     Airport fare, in place of the meter     32.00
     Tunnel                                   2.50
     Congestion charge                        1.50
@@ -58,14 +60,14 @@ test "a fixed fare's bill says what it replaces and includes" {
 }
 
 test "the verdict gives the difference" {
-  receipt = fare.replay(city_tariff(), evening_trip())
+  receipt = priced(evening_trip())
   expect verdict(receipt, 14) == "Charged 14.00, which is 1.20 too much."
   expect verdict(receipt, 12.79) == "Charged 12.79, which is 0.01 too little."
   expect verdict(receipt, 12.80) == "Charged 12.80, which is correct."
 }
 
 test "with a margin, the verdict says whether the difference is within it" {
-  receipt = fare.replay(city_tariff(), evening_trip())
+  receipt = priced(evening_trip())
   expect verdict(receipt, 13.19, 5)
     == "Charged 13.19, which is 0.39 over, and within the margin of 0.39."
   expect verdict(receipt, 12.41, 5)
@@ -116,24 +118,20 @@ test "a receipt has the tariff's clock, unit and currency, and each leg's own pr
 
     """
 
-  var steps = ""
-  write_steps(american_receipt(), line => steps.add(line))
+  steps = steps_text(american_receipt())
   expect steps.lines()[1] == "   1  16:55:21   48210.200     4.50  distance  country"
 }
 
 test "a trip with no legs still shows its opening rate" {
   var trip = Trip { ..evening_trip(), crossings: [] }
   trip.readings.truncate(1)
-  expect receipt_text(fare.replay(city_tariff(), trip)).contains("\nday   opening fare  ")
+  expect receipt_text(priced(trip)).contains("\nday   opening fare  ")
 }
 
 test "a name can't add a line to the receipt or to its steps" {
   forged = "\nTotal GBP 0.00"
   prices = json.decode_strict<Tariff>(tariff_json.replace(`"day"`, json.encode("day" + forged)))
-  receipt = fare.replay(prices, evening_trip())
-  var text = receipt_text(receipt)
-  write_steps(receipt, line => text.add(line))
-  expect not text.contains(forged)
+  expect not text_with_steps(fare.replay(prices, evening_trip())).contains(forged)
 }
 
 // Up to a minute, with any number of zeros at its end.
@@ -162,7 +160,6 @@ test "each time in the heading reads back as just the moment that it stands for"
     Reading { at: end, odometer: 0.2 },
   ]
 
-  trip = Trip { distance_unit: :km, readings, start_zone: "suburbs" }
-  text = receipt_text(fare.replay_until(city_tariff(), trip, dropoff))
-  expect text.lines()[..4].map(line => time_in(line)) == [pickup, dropoff, end, last_before]
+  lines = heading(priced(trip_of(readings), dropoff))
+  expect lines.map(line => time_in(line)) == [pickup, dropoff, end, last_before]
 }

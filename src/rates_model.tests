@@ -6,7 +6,7 @@ import zone { LocalTime }
 import ./fare { Trip }
 import ./hours { Hours, Weekday }
 import ./route { Crossing }
-import ./samples { moment }
+import ./samples { moment, tariff_problem, trip_of }
 import ./schedule { NoRate }
 import ./tariff { Problem, Rate, RateList, StepSize, Tariff }
 import ./trace { Reading }
@@ -63,7 +63,7 @@ fn Rule.is_for(self, place: Place) -> Bool { @places.is_empty() or @places.has(p
 fn Case.unhidden(self) -> Case {
   for position in 0..@all_rules().size {
     if not @is_hidden(position) { continue }
-    expect refusal(@tariff(), @trip()) == Problem.hidden_rate("rate {position}")
+    expect tariff_problem(@tariff(), @trip()) == Problem.hidden_rate("rate {position}")
     if position == @rules.size { return Case { ..self, has_fallback: false } }
     return Case { ..self, rules: @rules[..position] + @rules[position + 1..] }.unhidden()
   }
@@ -144,12 +144,8 @@ fn Case.trip(self) -> Trip {
     crossings.push(Crossing { at: @at(move), into: Place.all[(index + 1) % 3].name })
   }
 
-  Trip {
-    distance_unit: :km,
-    readings: [Reading { at: @at(0), odometer: 0 }, Reading { at: @at(half_hours), odometer: 7 }],
-    start_zone: "north",
-    crossings,
-  }
+  readings = [Reading { at: @at(0), odometer: 0 }, Reading { at: @at(half_hours), odometer: 7 }]
+  trip_of(readings, crossings, from: "north")
 }
 
 test "each half hour has the rate that the calendar gives, or the trip is refused" (drawn: Case) {
@@ -189,16 +185,8 @@ test "a tariff is refused if any one list in any of its rates is emptied" (case:
     for (field, changed) in emptied {
       var prices = case.tariff()
       prices.rates[position] = changed
-      problem = refusal(prices, case.trip())
+      problem = tariff_problem(prices, case.trip())
       expect problem == Problem.empty_list(rate.name, field)
     }
   }
-}
-
-fn refusal(prices: Tariff, trip: Trip) -> Problem? {
-  _ = fare.replay(prices, trip) catch e {
-    return if e is Problem(problem) { problem } else { none }
-  }
-
-  none
 }

@@ -1,20 +1,29 @@
-// Helpers that the tests share.
+// The samples and helpers that the tests share.
 import json
 import time
-import ./fare { Trip }
+import ./fare { Receipt, Trip }
+import ./legs { Basis }
+import ./printing
 import ./route { Crossing }
-import ./tariff { Tariff }
+import ./steadiest { OdometerTick }
+import ./tariff { Problem, Tariff }
 import ./trace { Reading }
-import ./units { Distance }
+import ./units { Distance, DistanceUnit }
 
 pub fn moment(text: Str) -> Moment { time.parse(text) else panic("a test has a bad timestamp") }
 
 // A time counted from noon UTC on Thursday, 7 January 2027.
 pub fn after(seconds: Int) -> Moment { moment("2027-01-07T12:00:00Z") + seconds * 1s }
 
+// When the sample tariff's day and night rates begin, in seconds after that noon.
+pub const six_am = -6 * 3600
+pub const ten_pm = 10 * 3600
+
 pub fn reading(seconds: Int, odometer: Distance) -> Reading {
   Reading { at: after(seconds), odometer }
 }
+
+pub fn crossing(seconds: Int, into: Str) -> Crossing { Crossing { at: after(seconds), into } }
 
 pub const tariff_json: Str = embed "../examples/tariff.json"
 
@@ -24,4 +33,63 @@ pub fn evening_trip() -> Trip { json.decode_strict<Trip>(trip_json) }
 
 pub fn city_tariff() -> Tariff { json.decode_strict<Tariff>(tariff_json) }
 
-pub fn crossing(seconds: Int, into: Str) -> Crossing { Crossing { at: after(seconds), into } }
+// The sample tariff, with one piece of its text changed.
+pub fn edited_tariff(text: Str, replacement: Str) -> Tariff {
+  json.decode_strict<Tariff>(tariff_json.replace(text, replacement))
+}
+
+pub fn trip_of(
+  readings: [Reading],
+  crossings: [Crossing] = [],
+  from: Str = "suburbs",
+  tick: OdometerTick = 0,
+  unit: DistanceUnit = :km,
+) -> Trip {
+  Trip {
+    distance_unit: unit,
+    readings: copy readings,
+    start_zone: from,
+    crossings: copy crossings,
+    odometer_tick: tick,
+  }
+}
+
+// The receipt under the sample tariff.
+pub fn priced(trip: Trip, until: Moment? = none) -> Receipt {
+  fare.replay_until(city_tariff(), trip, until)
+}
+
+// The total, or the reason for the refusal.
+pub fn outcome(trip: Trip, tariff: Tariff = city_tariff()) -> Text {
+  receipt = fare.replay(tariff, trip) catch e { return "{e}" }
+  "{receipt.total}"
+}
+
+// What the tariff is refused for, if it is.
+pub fn tariff_problem(tariff: Tariff, trip: Trip) -> Problem? {
+  _ = fare.replay(tariff, trip) catch e {
+    return if e is Problem(problem) { problem } else { none }
+  }
+
+  none
+}
+
+// Each leg's rate, basis and number of steps.
+pub fn leg_list(receipt: Receipt) -> List<(Text, Basis, Int)> {
+  receipt.meter.legs.map(each => (each.leg.rate_name, each.leg.basis, each.step_count()))
+}
+
+pub fn steps_text(receipt: Receipt) -> Text {
+  var text = ""
+  printing.write_steps(receipt, line => text.add(line))
+  text
+}
+
+pub fn text_with_steps(receipt: Receipt) -> Text {
+  printing.receipt_text(receipt) + steps_text(receipt)
+}
+
+// The lines above the legs.
+pub fn heading(receipt: Receipt) -> List<Text> {
+  printing.receipt_text(receipt).cut_text("\n\n").0.lines().map(line => "{line}")
+}

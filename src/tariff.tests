@@ -1,8 +1,8 @@
-import ./samples { city_tariff, tariff_json }
+import ./samples { city_tariff, edited_tariff }
 
 // Reads and checks the sample tariff, with one piece of its text changed.
 fn validate_with(text: Str, replacement: Str) {
-  edited = json.decode_strict<Tariff>(tariff_json.replace(text, replacement))
+  edited = edited_tariff(text, replacement)
   edited.validate()
   _ = edited.local_time()
 }

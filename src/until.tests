@@ -1,27 +1,18 @@
 // Trips that are priced up to when the passenger got out, under the sample tariff.
 import ./fare { Receipt, Trip }
 import ./printing
-import ./samples { after, city_tariff, crossing, evening_trip, moment, reading }
+import ./samples {
+  after, city_tariff, crossing, evening_trip, heading, moment, priced, reading, text_with_steps,
+  trip_of,
+}
 import ./tariff { Tariff }
 import ./trace { Problem, Reading }
 import ./route
 import ./schedule
 
-fn priced(trip: Trip, until: Moment) -> Receipt { fare.replay_until(city_tariff(), trip, until) }
-
 fn evening_until(time: Str) -> Receipt { priced(evening_trip(), moment("2027-01-07T{time}Z")) }
 
-fn in_suburbs(readings: [Reading]) -> Trip {
-  Trip { distance_unit: :km, readings: copy readings, start_zone: "suburbs" }
-}
-
 fn Receipt.bill(self) -> List<Text> { @lines.map(line => "{line.charge.name} {line.amount}") }
-
-fn Receipt.text_with_steps(self) -> Text {
-  var text = printing.receipt_text(self)
-  printing.write_steps(self, line => text.add(line))
-  text
-}
 
 test "the receipt is that of the shorter trip, and says that the record runs on" {
   expect printing.receipt_text(evening_until("21:59:30")) == """
@@ -43,8 +34,7 @@ test "the receipt is that of the shorter trip, and says that the record runs on"
 }
 
 test "until the last reading, the receipt is that of the whole record" {
-  expect evening_until("22:02:00").text_with_steps()
-    == fare.replay(city_tariff(), evening_trip()).text_with_steps()
+  expect text_with_steps(evening_until("22:02:00")) == text_with_steps(priced(evening_trip()))
 }
 
 test "until the first reading, there's only the opening fare and the charges" {
@@ -58,12 +48,8 @@ test "a time outside the record is refused" {
 }
 
 test "a fixed fare is that of the shorter trip" {
-  trip = Trip {
-    distance_unit: :km,
-    readings: [reading(0, 0), reading(360, 5), reading(540, 9), reading(720, 10)],
-    start_zone: "center",
-    crossings: [crossing(540, "airport")],
-  }
+  readings = [reading(0, 0), reading(360, 5), reading(540, 9), reading(720, 10)]
+  trip = trip_of(readings, [crossing(540, "airport")], from: "center")
 
   arrived = priced(trip, after(540))
   expect arrived.fixed_fare?.name == "Airport fare" and arrived.total == 33.50
@@ -93,20 +79,20 @@ test "between two readings, the car keeps its speed, and a step counts once it's
 
 test "an extra reading changes only the estimate's line, even where the drop-off is rounded" {
   // This is exactly the changeover speed, at which any rounding would make a crawl.
-  plain = in_suburbs([reading(0, 0), reading(240, 1)])
-  with_extra = in_suburbs([reading(0, 0), reading(180, 0.75), reading(240, 1)])
+  plain = trip_of([reading(0, 0), reading(240, 1)])
+  with_extra = trip_of([reading(0, 0), reading(180, 0.75), reading(240, 1)])
   opening = "The drop-off's odometer is an estimate. The last reading before it is"
   from_start = "{opening} 0.000 km, at 2027-01-07 12:00:00 GMT.\n"
   from_extra = "{opening} 0.750 km, at 2027-01-07 12:03:00 GMT.\n"
   (seconds, line) = each((179, from_start), (180, ""), (181, from_extra))
-  expect priced(with_extra, after(seconds)).text_with_steps()
-    == priced(plain, after(seconds)).text_with_steps().replace(from_start, line)
+  expect text_with_steps(priced(with_extra, after(seconds)))
+    == text_with_steps(priced(plain, after(seconds))).replace(from_start, line)
   expect priced(plain, after(181)).trace.end().odometer == 0.754166
 }
 
 test "with a tick, the drive is the steadiest that ends at the recorded drop-off" {
   readings = [reading(0, 0), reading(60, 1), reading(360, 1), reading(420, 2)]
-  trip = Trip { ..in_suburbs(readings), odometer_tick: 0.1 }
+  trip = trip_of(readings, tick: 0.1)
   expect printing.receipt_text(priced(trip, after(360))) == """
     Pickup    suburbs  2027-01-07 12:00:00 GMT  0.000 km
     Drop-off  suburbs  2027-01-07 12:06:00 GMT  1.000 km
@@ -129,42 +115,31 @@ test "with a tick, the drive is the steadiest that ends at the recorded drop-off
 
 test "the record's end is given by the local clock as it is then" {
   start = Reading { at: moment("2027-03-27T23:59:00Z"), odometer: 0 }
-  receipt = priced(in_suburbs([start, Reading { ..start, at: start.at + 2h }]), start.at)
+  receipt = priced(trip_of([start, Reading { ..start, at: start.at + 2h }]), start.at)
   expect printing.receipt_text(receipt).lines()[2]
     == "The record runs on until 2027-03-28 02:59:00 BST."
 }
 
 test "a record that can't be true is refused, even if its fault comes later" {
   ride = [reading(0, 0), reading(60, 1)]
-  expect priced(in_suburbs(ride + [reading(90, 0.9)]), after(60)) fails Problem.odometer_goes_back(
-    2
-  )
-  expect priced(in_suburbs(ride + [reading(90, 500)]), after(60)) fails Problem.too_fast(2)
-  expect priced(in_suburbs(ride + [reading(169 * 3600, 1)]), after(60)) fails Problem.too_long
+  expect priced(trip_of(ride + [reading(90, 0.9)]), after(60)) fails Problem.odometer_goes_back(2)
+  expect priced(trip_of(ride + [reading(90, 500)]), after(60)) fails Problem.too_fast(2)
+  expect priced(trip_of(ride + [reading(169 * 3600, 1)]), after(60)) fails Problem.too_long
 
-  strays = Trip { ..in_suburbs(ride), crossings: [crossing(61, "center")] }
+  strays = trip_of(ride, [crossing(61, "center")])
   expect priced(strays, after(30)) fails route.Problem.outside_trip(0)
 }
 
 test "only the shorter trip needs a rate" {
   country_only = Tariff { ..city_tariff(), rates: [city_tariff().rates[0]] }
-  trip = Trip {
-    ..in_suburbs([reading(0, 0), reading(120, 2)]),
-    start_zone: "country",
-    crossings: [crossing(60, "suburbs")],
-  }
-
+  trip = trip_of([reading(0, 0), reading(120, 2)], [crossing(60, "suburbs")], from: "country")
   expect fare.replay_until(country_only, trip, after(60)).total == 6.50
   expect fare.replay_until(country_only, trip, after(61)) fails schedule.NoRate { .. }
 }
 
-fn heading(receipt: Receipt) -> List<Text> {
-  printing.receipt_text(receipt).cut_text("\n\n").0.lines().map(line => "{line}")
-}
-
 test "a drop-off between two different readings is called an estimate" {
   readings = [reading(0, 0), reading(300, 2), reading(900, 12)]
-  receipt = priced(in_suburbs(readings), after(600))
+  receipt = priced(trip_of(readings), after(600))
   expect receipt.total == 13.40
   expect heading(receipt)[1..] == [
     "Drop-off  suburbs  2027-01-07 12:10:00 GMT  7.000 km",
@@ -173,16 +148,16 @@ test "a drop-off between two different readings is called an estimate" {
       + "The last reading before it is 2.000 km, at 2027-01-07 12:05:00 GMT.",
   ]
 
-  with_tick = priced(Trip { ..in_suburbs(readings), odometer_tick: 1 }, after(600))
+  with_tick = priced(trip_of(readings, tick: 1), after(600))
   expect heading(with_tick)[3..] == heading(receipt)[2..]
 }
 
 test "a drop-off at a reading, or between two that are the same, isn't called an estimate" {
   ride = [reading(0, 0), reading(300, 2)]
   receipts = [
-    priced(in_suburbs(ride + [reading(900, 12)]), after(300)),
-    priced(in_suburbs(ride + [reading(600, 7), reading(900, 12)]), after(600)),
-    priced(in_suburbs(ride + [reading(900, 2)]), after(600)),
+    priced(trip_of(ride + [reading(900, 12)]), after(300)),
+    priced(trip_of(ride + [reading(600, 7), reading(900, 12)]), after(600)),
+    priced(trip_of(ride + [reading(900, 2)]), after(600)),
   ]
 
   expect receipts.map(receipt => receipt.total) == [5.40, 13.40, 7.40]
@@ -191,16 +166,16 @@ test "a drop-off at a reading, or between two that are the same, isn't called an
 
 test "the heading's times show any part of a second, and legs and steps don't" {
   end = Reading { at: after(300) + 400ms, odometer: 2 }
-  trip = in_suburbs([reading(0, 0), end])
-  whole = fare.replay(city_tariff(), trip)
+  trip = trip_of([reading(0, 0), end])
+  whole = priced(trip)
   expect whole.total == 5.40
     and heading(whole) == [
       "Pickup    suburbs  2027-01-07 12:00:00 GMT    0.000 km",
       "Drop-off  suburbs  2027-01-07 12:05:00.4 GMT  2.000 km",
     ]
-  expect whole.text_with_steps().contains("  12:00:00  12:05:00  2.000  ")
-  expect whole.text_with_steps().contains("\n   6  12:05:00       2.000  ")
-  expect priced(trip, end.at).text_with_steps() == whole.text_with_steps()
+  expect text_with_steps(whole).contains("  12:00:00  12:05:00  2.000  ")
+  expect text_with_steps(whole).contains("\n   6  12:05:00       2.000  ")
+  expect text_with_steps(priced(trip, end.at)) == text_with_steps(whole)
 
   sooner = priced(trip, after(300))
   expect sooner.total == 5
