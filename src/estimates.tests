@@ -2,7 +2,7 @@
 // so that readings often repeat, stand still, or lie along one steady stretch.
 import ./fare { Trip }
 import ./printing
-import ./samples { after, priced, reading, trip_of }
+import ./samples { after, drive_on, priced, reading, trip_of }
 import ./trace { Reading }
 import ./units { Length }
 
@@ -25,19 +25,15 @@ fn estimate_lines(readings: [Reading], until: Moment) -> List<Text> {
 }
 
 test "a drop-off is called an estimate just when the readings don't settle it" (moves: Moves) {
-  var last = reading(0, 0)
-  var readings: List<Reading> = [last]
+  var trip = trip_of([reading(0, 0)], tick: each(Length(0), Length(0.002)))
   for move in moves {
-    last.at += move.seconds * 1s
-    last.odometer += Length.units(move.seconds * move.meters * 1000)
-    readings.push(last)
+    drive_on(edit trip, move.seconds * 1s, Length.units(move.seconds * move.meters * 1000))
   }
 
-  trip = trip_of(readings, tick: each(Length(0), Length(0.002)))
   for halves in 0..=moves.sum(move => move.seconds) * 2 {
     until = after(0) + halves * 500ms
     text = printing.receipt_text(priced(trip, until))
     expect text.lines().filter(line => line.contains("estimate")).map(line => "{line}")
-      == estimate_lines(readings, until)
+      == estimate_lines(trip.readings, until)
   }
 }

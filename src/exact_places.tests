@@ -3,7 +3,9 @@ import ./countdown { Charging }
 import ./fare { Receipt, Trip }
 import ./legs { Basis }
 import ./route { Crossing }
-import ./samples { after, city_tariff, crossing, leg_list, priced, reading, ten_pm, trip_of }
+import ./samples {
+  after, city_tariff, crossing, drive_on, leg_list, priced, reading, ten_pm, trip_of,
+}
 import ./tariff { Tariff }
 import ./trace { Reading }
 import ./units { Length, Money }
@@ -60,17 +62,10 @@ fn Case.priced(self, scale: Int, until: Moment) -> Receipt {
     rate.allowance = Length.units(@allowance * scale)
   }
 
-  var last = reading(0, 0)
-  var ride = trip_of([last], tick: Length.units(@tick * scale))
+  var ride = trip_of([reading(0, 0)], tick: Length.units(@tick * scale))
   for move in @moves {
-    if move.crosses_after is some(seconds) and seconds <= move.seconds {
-      into = if ride.crossings.size % 2 == 0 { "country" } else { "suburbs" }
-      ride.crossings.push(Crossing { at: last.at + seconds * 1s, into })
-    }
-
-    last.at += move.seconds * 1s
-    last.odometer += Length.units(move.length * scale)
-    ride.readings.push(last)
+    crosses_after = move.crosses_after.map(seconds => seconds * 1s)
+    drive_on(edit ride, move.seconds * 1s, Length.units(move.length * scale), crosses_after)
   }
 
   fare.replay_until(prices, ride, until)

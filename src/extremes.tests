@@ -6,7 +6,7 @@ import ./fare { Receipt, Trip }
 import ./limits_model { at_top_speed }
 import ./printing
 import ./route { Crossing }
-import ./samples { after, city_tariff, steps_text }
+import ./samples { after, city_tariff, drive_on, last_reading, reading, steps_text, trip_of }
 import ./steadiest { OdometerTick }
 import ./tariff { Rate, StepSize, Tariff }
 import ./trace { Reading }
@@ -44,15 +44,11 @@ fn Case.tariff(self) -> Tariff {
 // A drive is cut short where it would be too fast, or overflow the odometer, and the trip ends
 // before it's too long.
 fn Case.trip(self) -> Trip {
-  var last = Reading { at: after(0), odometer: @first_odometer }
-  var trip = Trip { distance_unit: :km, readings: [last], start_zone: "center" }
+  var trip = trip_of([reading(0, @first_odometer)], from: "center")
   for drive in @drives {
+    last = last_reading(trip)
     at = last.at + drive.micros * 1us
     if at > after(0) + 168h { break }
-    if drive.crosses_after <= drive.micros {
-      into = if trip.crossings.size % 2 == 0 { "country" } else { "center" }
-      trip.crossings.push(Crossing { at: last.at + drive.crosses_after * 1us, into })
-    }
 
     var length: Length = min(drive.length, largest - last.odometer)
     for earlier in trip.readings {
@@ -60,8 +56,7 @@ fn Case.trip(self) -> Trip {
       length = min(length, 1 + at_top_speed(at - earlier.at, :km) - gained)
     }
 
-    last = Reading { at, odometer: last.odometer + length }
-    trip.readings.push(last)
+    drive_on(edit trip, drive.micros * 1us, length, drive.crosses_after * 1us)
   }
 
   trip

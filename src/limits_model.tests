@@ -1,7 +1,7 @@
 // Compares what's refused as too fast or too long with a check of every pair of readings. The model
 // is written from README.md, and calls none of the library's code.
 import ./fare { Trip }
-import ./samples { after, city_tariff }
+import ./samples { after, city_tariff, drive_on, trip_of }
 import ./tariff { Tariff }
 import ./trace { Problem, Reading }
 import ./units { DistanceUnit, Length }
@@ -37,28 +37,25 @@ type Halves = Int where -2 <= it <= 2
 data Drive { wait: Wait, halves: Halves, micros: Nudge, millionths: Nudge, is_repeated: Bool }
 type Drives = List<Drive> where it.size <= 8
 
-fn readings_of(drives: Drives, unit: DistanceUnit) -> List<Reading> {
-  var last = Reading { at: after(0), odometer: 1234.567 }
-  var readings: List<Reading> = [last]
+fn trip_with(drives: Drives, unit: DistanceUnit) -> Trip {
+  var trip = trip_of([Reading { at: after(0), odometer: 1234.567 }], unit: unit)
   for drive in drives {
     extra = Length.units(drive.halves * 500_000 + drive.millionths)
-    last.at += drive.wait.duration + drive.micros * 1us
-    last.odometer += max(at_top_speed(drive.wait.duration, unit) + extra, 0)
-    readings.push(last)
-    if drive.is_repeated { readings.push(last) }
+    length = max(at_top_speed(drive.wait.duration, unit) + extra, 0)
+    drive_on(edit trip, drive.wait.duration + drive.micros * 1us, length)
+    if drive.is_repeated { drive_on(edit trip, 0s, 0) }
   }
 
-  readings
+  trip
 }
 
 test "a trip is refused just when it's beyond a limit" (drives: Drives, unit: DistanceUnit) {
-  readings = readings_of(drives, unit)
+  trip = trip_with(drives, unit)
   var faults = List<Problem>()
-  if first_too_fast(readings, unit) is some(index) { faults.push(:too_fast(index)) }
-  if readings.any(reading => reading.at > after(168 * 3600)) { faults.push(:too_long) }
+  if first_too_fast(trip.readings, unit) is some(index) { faults.push(:too_fast(index)) }
+  if trip.readings.any(reading => reading.at > after(168 * 3600)) { faults.push(:too_long) }
 
   prices = Tariff { ..city_tariff(), distance_unit: unit }
-  trip = Trip { distance_unit: unit, readings, start_zone: "suburbs" }
   _ = fare.replay(prices, trip) catch Problem(fault) {
     expect faults.has(fault)
     return

@@ -7,7 +7,7 @@ import ./fare { Trip }
 import ./hours { Hours }
 import ./limits_model { first_too_fast }
 import ./route { Crossing }
-import ./samples { moment }
+import ./samples { drive_on, last_reading, moment, trip_of }
 import ./steadiest { OdometerTick }
 import ./tariff { Rate, StepSize, Tariff }
 import ./trace { Reading }
@@ -142,20 +142,10 @@ fn Case.tariff(self) -> Tariff {
 fn Case.start(self) -> Moment { moment("2027-01-07T22:00:00+01:00") - @until_night * 1s }
 
 fn Case.trip(self) -> Trip {
-  var last = Reading { at: @start(), odometer: 1234.567 }
-  var trip = Trip { distance_unit: :km, readings: [last], start_zone: "town" }
+  var trip = trip_of([Reading { at: @start(), odometer: 1234.567 }], from: "town")
   for drive in @drives {
-    if drive.crosses_after is some(seconds) and seconds <= drive.seconds {
-      into = if trip.crossings.size % 2 == 0 { "country" } else { "town" }
-      trip.crossings.push(Crossing { at: last.at + seconds * 1s, into })
-    }
-
-    last = Reading {
-      at: last.at + drive.seconds * 1s,
-      odometer: last.odometer + Length.units(drive.meters * 1000),
-    }
-
-    trip.readings.push(last)
+    crosses_after = drive.crosses_after.map(seconds => seconds * 1s)
+    drive_on(edit trip, drive.seconds * 1s, Length.units(drive.meters * 1000), crosses_after)
   }
 
   trip
@@ -246,7 +236,7 @@ test "at one rate, no other drive that fits costs less" (
 ) {
   case = drawn.possible_part()
   var rival = case.trip()
-  end = rival.readings[rival.readings.size - 1].odometer
+  end = last_reading(rival).odometer
   for index in 1..rival.readings.size {
     place =
       rival.readings[index].odometer + Length.units(tick * 250 * (leads.get(index - 1) else 0))
@@ -288,7 +278,7 @@ test "a trip up to a time is priced as its record would be, if it were trimmed b
   odometer_tick = each(Length(0), tick)
   trimmed = Trip { ..case.trimmed(place % case.drives.size, eighths), odometer_tick }
   expected = fare.replay(case.tariff(), trimmed)
-  until = trimmed.readings[trimmed.readings.size - 1].at
+  until = last_reading(trimmed).at
   receipt = fare.replay_until(case.tariff(), Trip { ..case.trip(), odometer_tick }, until)
   expect (receipt.trace, receipt.route, receipt.meter.legs, receipt.total)
     == (expected.trace, expected.route, expected.meter.legs, expected.total)

@@ -8,7 +8,7 @@ import ./route { Crossing }
 import ./steadiest { OdometerTick }
 import ./tariff { Problem, Tariff }
 import ./trace { Reading }
-import ./units { Distance, DistanceUnit }
+import ./units { Distance, DistanceUnit, Length }
 
 pub fn moment(text: Str) -> Moment { time.parse(text) else panic("a test has a bad timestamp") }
 
@@ -52,6 +52,25 @@ pub fn trip_of(
     crossings: copy crossings,
     odometer_tick: tick,
   }
+}
+
+pub fn last_reading(trip: Trip) -> Reading { trip.readings[trip.readings.size - 1] }
+
+// Adds a move at a constant speed. If `crosses_after` falls within it, the car then enters the
+// country, or comes back from there.
+pub fn drive_on(
+  edit trip: Trip,
+  duration: Duration,
+  length: Length,
+  crosses_after: Duration? = none,
+) {
+  last = last_reading(trip)
+  if crosses_after is some(elapsed) and elapsed <= duration {
+    into: Text = if trip.crossings.size % 2 == 0 { "country" } else { trip.start_zone }
+    trip.crossings.push(Crossing { at: last.at + elapsed, into })
+  }
+
+  trip.readings.push(Reading { at: last.at + duration, odometer: last.odometer + length })
 }
 
 // The receipt under the sample tariff.

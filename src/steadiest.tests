@@ -1,4 +1,4 @@
-import ./samples { after, reading }
+import ./samples { after, drive_on, last_reading, reading, trip_of }
 import ./units { Length }
 
 fn corners_for(readings: [Reading], tick: OdometerTick) -> List<Reading> {
@@ -64,14 +64,13 @@ data Move { seconds: Few, length: Few }
 
 test "the drive is the slow model's" (moves: List<Move>, tick: Few) {
   scale = each(1, 100_000)
-  var last = reading(0, 5)
-  var readings: List<Reading> = [last]
+  var trip = trip_of([reading(0, 5)])
   for move in moves {
-    last.at += move.seconds * 1s
-    if move.seconds > 0 { last.odometer += Length.units(move.length * scale) }
-    readings.push(last)
+    millionths = if move.seconds > 0 { move.length * scale } else { 0 }
+    drive_on(edit trip, move.seconds * 1s, Length.units(millionths))
   }
 
   size = Length.units(tick * scale)
-  expect corners_for(readings, size) == Trace.new(model(readings[0], last, readings, size)).corners
+  expected = model(trip.readings[0], last_reading(trip), trip.readings, size)
+  expect corners_for(trip.readings, size) == Trace.new(expected).corners
 }
