@@ -1,9 +1,13 @@
-// Trips that give an odometer tick, under the sample tariff.
-import ./fare { Receipt, Trip }
-import ./legs { Basis }
+// Trips that give an odometer tick.
+import ./drawn_trips { Case, TickMeters }
+import ./fare { Receipt }
+import ./legs
+import ./limits_model { first_too_fast }
 import ./printing
-import ./samples { city_tariff, leg_list, priced, reading, six_am, steps_text, trip_of }
-import ./steadiest { OdometerTick }
+import ./samples {
+  city_tariff, last_reading, leg_list, priced, reading, six_am, steps_text, trip_of,
+}
+import ./steadiest
 import ./tariff { Tariff }
 import ./trace { Problem, Reading }
 import ./units { Length }
@@ -94,4 +98,40 @@ test "a tick excuses no odometer that runs backward or too fast" {
   // The steadiest drive for these would be slow enough.
   late_dash = [reading(0, 0), reading(600, 0), reading(660, 6.000001)]
   expect priced(trip_of(late_dash, tick: 1)) fails Problem.too_fast(2)
+}
+
+test "at one rate, a larger tick never raises the fare" (
+  drawn: Case,
+  a: TickMeters,
+  b: TickMeters,
+) {
+  case = drawn.possible_part()
+  fares = [0, min(a, b), max(a, b)].map(
+    tick => fare.replay(case.flat_tariff(), case.trip_with_tick(tick)).total
+  )
+  expect fares[0] >= fares[1] >= fares[2]
+}
+
+type Quarters = Int where 0 <= it <= 4
+
+// The rival is some quarters of a tick beyond each reading, as far as it can be without going
+// backward or passing the last.
+test "at one rate, no other drive that fits costs less" (
+  drawn: Case,
+  tick: TickMeters,
+  leads: List<Quarters>,
+) {
+  case = drawn.possible_part()
+  var rival = case.trip()
+  end = last_reading(rival).odometer
+  for index in 1..rival.readings.size {
+    place =
+      rival.readings[index].odometer + Length.units(tick * 250 * (leads.get(index - 1) else 0))
+    rival.readings[index].odometer = min(max(place, rival.readings[index - 1].odometer), end)
+  }
+
+  // A rival that's too fast has no fare to compare.
+  if first_too_fast(rival.readings, :km) is not none { return }
+  expect fare.replay(case.flat_tariff(), case.trip_with_tick(tick)).total
+    <= fare.replay(case.flat_tariff(), rival).total
 }

@@ -1,6 +1,6 @@
 // A receipt never shows an estimated drop-off as if it were recorded. The numbers here are small,
 // so that readings often repeat, stand still, or lie along one steady stretch.
-import ./fare { Trip }
+import ./fare
 import ./printing
 import ./samples { after, drive_on, priced, reading, trip_of }
 import ./trace { Reading }

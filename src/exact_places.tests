@@ -1,13 +1,13 @@
 // Trips on which the car is between two millionths at a change of rate or at the drop-off.
 import ./countdown { Charging }
-import ./fare { Receipt, Trip }
-import ./legs { Basis }
-import ./route { Crossing }
+import ./fare { Receipt }
+import ./legs
+import ./route
 import ./samples {
   after, city_tariff, crossing, drive_on, leg_list, priced, reading, ten_pm, trip_of,
 }
 import ./tariff { Tariff }
-import ./trace { Reading }
+import ./trace
 import ./units { Length, Money }
 
 // A third of a km leaves 2/3 of a step of the allowance, and 2/3 of a km is 3 1/3 country steps.

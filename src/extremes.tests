@@ -5,11 +5,11 @@ import ./countdown { Charging }
 import ./fare { Receipt, Trip }
 import ./limits_model { at_top_speed }
 import ./printing
-import ./route { Crossing }
+import ./route
 import ./samples { after, city_tariff, drive_on, last_reading, reading, steps_text, trip_of }
 import ./steadiest { OdometerTick }
 import ./tariff { Rate, StepSize, Tariff }
-import ./trace { Reading }
+import ./trace
 import ./units { Distance, Length }
 
 const largest = Length.units(Int.max_value())

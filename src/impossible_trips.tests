@@ -3,7 +3,7 @@ import ./fare { Trip }
 import ./samples { after, city_tariff, crossing, moment, outcome, reading, trip_of }
 import ./tariff { Tariff }
 import ./trace { Reading }
-import ./units { DistanceUnit, Length }
+import ./units { Length }
 
 const week = 168 * 3600
 const too_long = "the trip is too long: its last reading is over 168 hours after its first"

@@ -1,4 +1,4 @@
-import ./fare { Trip }
+import ./fare
 import ./samples { city_tariff, crossing, evening_trip, priced, reading, trip_of }
 import ./units { Money }
 

@@ -1,8 +1,33 @@
+import ./drawn_trips { Case }
+import ./fare { Trip }
 import ./samples { after, reading }
+import ./steadiest { OdometerTick }
 
 test "only the readings at which the speed changes are kept" {
   readings = [reading(0, 5), reading(10, 5.1), reading(30, 5.3), reading(40, 5.3), reading(90, 5.3)]
   expect Trace.new(readings).corners == [reading(0, 5), reading(30, 5.3), reading(90, 5.3)]
+}
+
+test "extra readings at each eighth of every stretch change nothing" (
+  drawn: Case,
+  tick: OdometerTick,
+) {
+  case = drawn.possible_part()
+  trip = Trip { ..case.trip(), odometer_tick: each(Length(0), tick) }
+  var readings: List<Reading> = [trip.readings[0]]
+  for index, drive in case.drives {
+    from = trip.readings[index]
+    for eighths in 0..=8 {
+      readings.push(Reading {
+        at: from.at + drive.seconds * eighths * 125ms,
+        odometer: from.odometer + Length.units(drive.meters * eighths * 125),
+      })
+    }
+  }
+
+  receipt = fare.replay(case.tariff(), trip)
+  with_extra = fare.replay(case.tariff(), Trip { ..trip, readings })
+  expect (with_extra.meter.legs, with_extra.total) == (receipt.meter.legs, receipt.total)
 }
 
 test "a repeated reading is harmless" {

@@ -1,14 +1,17 @@
-// Trips that are priced up to when the passenger got out, under the sample tariff.
+// Trips that are priced up to when the passenger got out.
+import ./drawn_trips { Case, Drive, TickMeters }
 import ./fare { Receipt, Trip }
 import ./printing
 import ./samples {
-  after, city_tariff, crossing, evening_trip, heading, moment, priced, reading, text_with_steps,
-  trip_of,
+  after, city_tariff, crossing, evening_trip, heading, last_reading, moment, priced, reading,
+  text_with_steps, trip_of,
 }
+import ./steadiest { OdometerTick }
 import ./tariff { Tariff }
 import ./trace { Problem, Reading }
 import ./route
 import ./schedule
+import ./units { Length, Money }
 
 fn evening_until(time: Str) -> Receipt { priced(evening_trip(), moment("2027-01-07T{time}Z")) }
 
@@ -184,4 +187,71 @@ test "the heading's times show any part of a second, and legs and steps don't" {
       "The drop-off's odometer is an estimate. "
         + "The last reading before it is 0.000 km, at 2027-01-07 12:00:00 GMT.",
     ]
+}
+
+test "getting out sooner never costs more" (drawn: Case, further: Drive) {
+  longer = Case { ..drawn, drives: drawn.drives + [further] }.possible_part()
+  case = Case { ..longer, drives: copy longer.drives[..longer.drives.size - 1] }
+  expect fare.replay(case.tariff(), case.trip()).total
+    <= fare.replay(longer.tariff(), longer.trip()).total
+}
+
+type Eighths = Int where 0 <= it <= 8
+
+// The record as a clerk would trim it, some eighths of the way through one of its drives.
+fn trimmed_by_hand(case: Case, index: Int, eighths: Eighths) -> Trip {
+  whole = case.trip()
+  from = whole.readings[index]
+  end = Reading {
+    at: from.at + case.drives[index].seconds * eighths * 125ms,
+    odometer: from.odometer + Length.units(case.drives[index].meters * eighths * 125),
+  }
+
+  Trip {
+    ..whole,
+    readings: whole.readings[..index + 1] + [end],
+    crossings: whole.crossings.filter(crossing => crossing.at <= end.at),
+  }
+}
+
+test "a trip up to a time is priced as its record would be, if it were trimmed by hand" (
+  drawn: Case,
+  place: Size,
+  eighths: Eighths,
+  tick: OdometerTick,
+) {
+  case = drawn.possible_part()
+  if case.drives.is_empty() { return }
+  odometer_tick = each(Length(0), tick)
+  trimmed = Trip { ..trimmed_by_hand(case, place % case.drives.size, eighths), odometer_tick }
+  expected = fare.replay(case.tariff(), trimmed)
+  until = last_reading(trimmed).at
+  receipt = fare.replay_until(case.tariff(), Trip { ..case.trip(), odometer_tick }, until)
+  expect (receipt.trace, receipt.route, receipt.meter.legs, receipt.total)
+    == (expected.trace, expected.route, expected.meter.legs, expected.total)
+}
+
+// Some microsecond of the trip, at which the odometer is usually between two millionths.
+fn moment_for(case: Case, number: Size) -> Moment {
+  case.start() + number % (case.drives.sum(drive => drive.seconds) * 1_000_000 + 1) * 1us
+}
+
+fn flat_fare_until(case: Case, until: Moment, tick: TickMeters) -> Money {
+  fare.replay_until(case.flat_tariff(), case.trip_with_tick(tick), until).total
+}
+
+test "at one rate, neither an earlier drop-off nor a larger tick raises the fare" (
+  drawn: Case,
+  a: Size,
+  b: Size,
+  tick: TickMeters,
+) {
+  case = drawn.possible_part()
+  sooner = min(moment_for(case, a), moment_for(case, b))
+  later = max(moment_for(case, a), moment_for(case, b))
+  expect flat_fare_until(case, sooner, tick) <= flat_fare_until(case, sooner, 0)
+
+  meters: TickMeters = each(0, tick)
+  whole = fare.replay(case.flat_tariff(), case.trip_with_tick(meters)).total
+  expect flat_fare_until(case, sooner, meters) <= flat_fare_until(case, later, meters) <= whole
 }
