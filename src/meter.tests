@@ -1,5 +1,6 @@
+import ./fare
 import ./route { Crossing, Route }
-import ./samples { city_tariff, crossing, reading }
+import ./samples { city_tariff, crossing, reading, ten_pm, trip_of }
 import ./schedule { Schedule }
 
 // The steps of a trip that opens at the day rate: 3.00 for 0.5 km, then 0.40 for 0.25 km or 60 s.
@@ -39,6 +40,15 @@ test "half a step by distance and half by time make one" {
 test "four fifths of a day step and a fifth of a country step make one, at the country price" {
   expect steps_of([reading(0, 0), reading(80, 0.8)], [crossing(70, "country")])
     == [(reading(74, 0.74), :distance, 3.50)]
+}
+
+// The allowance of 0.5 km is two day steps, and two night steps are only 0.4 km.
+test "what's left of the allowance is carried into another rate as steps" {
+  var prices = city_tariff()
+  prices.charge_steps = :when_begun
+  expect fare.replay(prices, trip_of([reading(0, 0), reading(45, 0.45)])).total == 3
+  expect fare.replay(prices, trip_of([reading(ten_pm - 1, 0), reading(ten_pm + 44, 0.45)])).total
+    == 3.40
 }
 
 test "a step that's completed just as the rate changes has the old price" {

@@ -2,8 +2,8 @@ import json
 import ./fare { Trip }
 import ./route { Crossing }
 import ./samples {
-  city_tariff, evening_trip, heading, moment, priced, steps_text, tariff_json, text_with_steps,
-  trip_of,
+  after, city_tariff, evening_trip, heading, moment, priced, reading, steps_text, tariff_json,
+  text_with_steps, trip_of,
 }
 import ./tariff { Tariff }
 
@@ -122,6 +122,13 @@ test "a receipt has the tariff's clock, unit and currency, and each leg's own pr
   expect steps.lines()[1] == "   1  16:55:21   48210.200     4.50  distance  country"
 }
 
+test "the receipt gives the whole tick in the trip's unit, even if it made no difference" {
+  prices = Tariff { ..city_tariff(), distance_unit: :mi }
+  parked = trip_of([reading(0, 0)], tick: 0.000001, unit: :mi)
+  expect receipt_text(fare.replay(prices, parked)).lines()[2]
+    == "Priced as the steadiest drive for an odometer tick of 0.000001 mi."
+}
+
 test "a trip with no legs still shows its opening rate" {
   var trip = Trip { ..evening_trip(), crossings: [] }
   trip.readings.truncate(1)
@@ -132,6 +139,34 @@ test "a name can't add a line to the receipt or to its steps" {
   forged = "\nTotal GBP 0.00"
   prices = json.decode_strict<Tariff>(tariff_json.replace(`"day"`, json.encode("day" + forged)))
   expect not text_with_steps(fare.replay(prices, evening_trip())).contains(forged)
+}
+
+test "the record's end is given by the local clock as it is then" {
+  start = Reading { at: moment("2027-03-27T23:59:00Z"), odometer: 0 }
+  receipt = priced(trip_of([start, Reading { ..start, at: start.at + 2h }]), start.at)
+  expect receipt_text(receipt).lines()[2] == "The record runs on until 2027-03-28 02:59:00 BST."
+}
+
+test "the heading's times show any part of a second, and legs and steps don't" {
+  end = Reading { at: after(300) + 400ms, odometer: 2 }
+  trip = trip_of([reading(0, 0), end])
+  whole = priced(trip)
+  expect whole.total == 5.40
+    and heading(whole) == [
+      "Pickup    suburbs  2027-01-07 12:00:00 GMT    0.000 km",
+      "Drop-off  suburbs  2027-01-07 12:05:00.4 GMT  2.000 km",
+    ]
+  expect text_with_steps(whole).contains("  12:00:00  12:05:00  2.000  ")
+  expect text_with_steps(whole).contains("\n   6  12:05:00       2.000  ")
+  expect text_with_steps(priced(trip, end.at)) == text_with_steps(whole)
+
+  sooner = priced(trip, after(300))
+  expect sooner.total == 5
+    and heading(sooner)[2..] == [
+      "The record runs on until 2027-01-07 12:05:00.4 GMT.",
+      "The drop-off's odometer is an estimate. "
+        + "The last reading before it is 0.000 km, at 2027-01-07 12:00:00 GMT.",
+    ]
 }
 
 // Up to a minute, with any number of zeros at its end.

@@ -25,6 +25,11 @@ pub fn reading(seconds: Int, odometer: Distance) -> Reading {
 
 pub fn crossing(seconds: Int, into: Str) -> Crossing { Crossing { at: after(seconds), into } }
 
+// A km in a minute, five minutes of standing, and another km in a minute.
+pub fn stop_and_go() -> List<Reading> {
+  [reading(0, 0), reading(60, 1), reading(360, 1), reading(420, 2)]
+}
+
 pub const tariff_json: Str = embed "../examples/tariff.json"
 
 pub const trip_json: Str = embed "../examples/trip.json"

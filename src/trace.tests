@@ -1,6 +1,6 @@
 import ./drawn_trips { Case }
 import ./fare { Trip }
-import ./samples { after, reading }
+import ./samples { after, moment, priced, reading, trip_of }
 import ./steadiest { OdometerTick }
 
 test "only the readings at which the speed changes are kept" {
@@ -39,6 +39,15 @@ test "readings that no car could record are refused" {
   expect Trace.new([reading(9, 5), reading(8, 6)]) fails :time_goes_back(1)
   expect Trace.new([reading(0, 5), reading(1, 6), reading(2, 5.9)]) fails :odometer_goes_back(2)
   expect Trace.new([reading(0, 5), reading(0, 6)]) fails :odometer_jumps(1)
+}
+
+test "a reading in a leap second clashes with one a second later" {
+  leap = trip_of([
+    Reading { at: moment("2016-12-31T23:59:60Z"), odometer: 0 },
+    Reading { at: moment("2017-01-01T00:00:00Z"), odometer: 0.01 },
+  ])
+
+  expect priced(leap) fails Problem.odometer_jumps(1)
 }
 
 fn with_a_stop() -> Trace {

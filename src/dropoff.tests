@@ -3,8 +3,8 @@ import ./drawn_trips { Case, Drive, TickMeters }
 import ./fare { Receipt, Trip }
 import ./printing
 import ./samples {
-  after, city_tariff, crossing, evening_trip, heading, last_reading, moment, priced, reading,
-  text_with_steps, trip_of,
+  after, city_tariff, crossing, drive_on, evening_trip, heading, last_reading, moment, priced,
+  reading, stop_and_go, text_with_steps, trip_of,
 }
 import ./steadiest { OdometerTick }
 import ./tariff { Tariff }
@@ -94,7 +94,7 @@ test "an extra reading changes only the estimate's line, even where the drop-off
 }
 
 test "with a tick, the drive is the steadiest that ends at the recorded drop-off" {
-  readings = [reading(0, 0), reading(60, 1), reading(360, 1), reading(420, 2)]
+  readings = stop_and_go()
   trip = trip_of(readings, tick: 0.1)
   expect printing.receipt_text(priced(trip, after(360))) == """
     Pickup    suburbs  2027-01-07 12:00:00 GMT  0.000 km
@@ -114,13 +114,6 @@ test "with a tick, the drive is the steadiest that ends at the recorded drop-off
 
   expect priced(trip, after(200)).trace.end() == reading(200, 1)
   expect priced(trip, after(390)).trace.corners[2..] == [reading(360, 1.1), reading(390, 1.5)]
-}
-
-test "the record's end is given by the local clock as it is then" {
-  start = Reading { at: moment("2027-03-27T23:59:00Z"), odometer: 0 }
-  receipt = priced(trip_of([start, Reading { ..start, at: start.at + 2h }]), start.at)
-  expect printing.receipt_text(receipt).lines()[2]
-    == "The record runs on until 2027-03-28 02:59:00 BST."
 }
 
 test "a record that can't be true is refused, even if its fault comes later" {
@@ -167,26 +160,37 @@ test "a drop-off at a reading, or between two that are the same, isn't called an
   expect receipts.map(receipt => heading(receipt).size) == [3, 3, 3]
 }
 
-test "the heading's times show any part of a second, and legs and steps don't" {
-  end = Reading { at: after(300) + 400ms, odometer: 2 }
-  trip = trip_of([reading(0, 0), end])
-  whole = priced(trip)
-  expect whole.total == 5.40
-    and heading(whole) == [
-      "Pickup    suburbs  2027-01-07 12:00:00 GMT    0.000 km",
-      "Drop-off  suburbs  2027-01-07 12:05:00.4 GMT  2.000 km",
-    ]
-  expect text_with_steps(whole).contains("  12:00:00  12:05:00  2.000  ")
-  expect text_with_steps(whole).contains("\n   6  12:05:00       2.000  ")
-  expect text_with_steps(priced(trip, end.at)) == text_with_steps(whole)
+// The numbers here are small, so that readings often repeat, stand still, or keep one speed.
+type Few = Int where 0 <= it <= 3
+data Move { seconds: Few, meters: Few }
+type Moves = List<Move> where it.size <= 8
 
-  sooner = priced(trip, after(300))
-  expect sooner.total == 5
-    and heading(sooner)[2..] == [
-      "The record runs on until 2027-01-07 12:05:00.4 GMT.",
-      "The drop-off's odometer is an estimate. "
-        + "The last reading before it is 0.000 km, at 2027-01-07 12:00:00 GMT.",
-    ]
+// The line that's owed unless the readings leave just one place where the car could have been.
+fn estimate_lines(readings: [Reading], until: Moment) -> List<Text> {
+  before = readings.last_where(each => each.at <= until) else never
+  next = readings.first_where(each => each.at >= until) else never
+  if before.odometer == next.odometer { return [] }
+
+  meters = (before.odometer.units / 1000).zero_pad(3)
+  seconds = (before.at - after(0)).seconds().zero_pad(2)
+  [
+    "The drop-off's odometer is an estimate. "
+      + "The last reading before it is 0.{meters} km, at 2027-01-07 12:00:{seconds} GMT.",
+  ]
+}
+
+test "a drop-off is called an estimate just when the readings don't settle it" (moves: Moves) {
+  var trip = trip_of([reading(0, 0)], tick: each(Length(0), Length(0.002)))
+  for move in moves {
+    drive_on(edit trip, move.seconds * 1s, Length.units(move.seconds * move.meters * 1000))
+  }
+
+  for halves in 0..=moves.sum(move => move.seconds) * 2 {
+    until = after(0) + halves * 500ms
+    text = printing.receipt_text(priced(trip, until))
+    expect text.lines().filter(line => line.contains("estimate")).map(line => "{line}")
+      == estimate_lines(trip.readings, until)
+  }
 }
 
 test "getting out sooner never costs more" (drawn: Case, further: Drive) {

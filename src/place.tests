@@ -1,4 +1,5 @@
-// Trips on which the car is between two millionths at a change of rate or at the drop-off.
+// No rounding changes a fare where the car is between two millionths, at a change of rate or at the
+// drop-off.
 import ./countdown { Charging }
 import ./fare { Receipt }
 import ./legs

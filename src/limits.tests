@@ -1,8 +1,10 @@
 // Trips at and beyond the limits on speed and duration.
 import ./fare { Trip }
-import ./samples { after, city_tariff, crossing, moment, outcome, reading, trip_of }
+import ./samples {
+  after, city_tariff, crossing, moment, outcome, priced, reading, stop_and_go, trip_of,
+}
 import ./tariff { Tariff }
-import ./trace { Reading }
+import ./trace { Problem, Reading }
 import ./units { Length }
 
 const week = 168 * 3600
@@ -70,4 +72,17 @@ test "a fixed fare doesn't excuse a trip that's too fast or too long" {
   expect outcome(to_the_airport(reading(60, 6))) == "33.50"
   expect outcome(to_the_airport(reading(1, 500))) == too_fast(1)
   expect outcome(to_the_airport(reading(week + 1, 6))) == too_long
+}
+
+test "a tick excuses no odometer that runs backward or too fast" {
+  var backward = stop_and_go()
+  backward[2].odometer = 0.95
+  expect priced(trip_of(backward, tick: 0.1)) fails Problem.odometer_goes_back(2)
+
+  dash = [reading(0, 0), reading(60, 6.000001), reading(600, 6.000001)]
+  expect priced(trip_of(dash, tick: 1)) fails Problem.too_fast(1)
+
+  // The steadiest drive for these would be slow enough.
+  late_dash = [reading(0, 0), reading(600, 0), reading(660, 6.000001)]
+  expect priced(trip_of(late_dash, tick: 1)) fails Problem.too_fast(2)
 }
