@@ -148,6 +148,20 @@ test "a drop-off between two different readings is called an estimate" {
   expect heading(with_tick)[3..] == heading(receipt)[2..]
 }
 
+test "a fixed fare's receipt names the tick, the record's end and the estimate, in that order" {
+  readings = [reading(0, 0), reading(600, 10)]
+  trip = trip_of(readings, [crossing(300, "airport")], from: "center", tick: 0.1)
+  receipt = priced(trip, after(360))
+  expect receipt.fixed_fare?.name == "Airport fare" and receipt.total == 33.50
+  expect heading(receipt)[1..] == [
+    "Drop-off  airport  2027-01-07 12:06:00 GMT  6.000 km",
+    "Priced as the steadiest drive for an odometer tick of 0.1 km.",
+    "The record runs on until 2027-01-07 12:10:00 GMT.",
+    "The drop-off's odometer is an estimate. "
+      + "The last reading before it is 0.000 km, at 2027-01-07 12:00:00 GMT.",
+  ]
+}
+
 test "a drop-off at a reading, or between two that are the same, isn't called an estimate" {
   ride = [reading(0, 0), reading(300, 2)]
   receipts = [

@@ -2,6 +2,7 @@ import ./fare
 import ./route { Crossing, Route }
 import ./samples { city_tariff, crossing, reading, ten_pm, trip_of }
 import ./schedule { Schedule }
+import ./tariff { StepDistance, StepSize, Tariff }
 
 // The steps of a trip that opens at the day rate: 3.00 for 0.5 km, then 0.40 for 0.25 km or 60 s.
 fn steps_of(readings: [Reading], crossings: [Crossing] = []) -> List<(Reading, Basis, Money)> {
@@ -54,6 +55,20 @@ test "what's left of the allowance is carried into another rate as steps" {
 test "a step that's completed just as the rate changes has the old price" {
   expect steps_of([reading(0, 0), reading(80, 0.8)], [crossing(75, "country")])
     == [(reading(75, 0.75), :distance, 3.40)]
+}
+
+fn fare_for_a_mile(charge_steps: Charging, distance: StepDistance) -> Money {
+  step = StepSize { price: 0.40, distance, seconds: 60 }
+  rate = Rate { name: "standard", opening_fare: 3, step }
+  in_miles = Tariff { ..city_tariff(), distance_unit: :mi, rates: [rate], charge_steps }
+  fare.replay(in_miles, trip_of([reading(0, 0), reading(120, 1)], unit: :mi)).total
+}
+
+test "a mile is nine steps if a ninth is rounded up when begun, or down when completed" {
+  expect fare_for_a_mile(:when_begun, 0.111111) == 7.00
+  expect fare_for_a_mile(:when_begun, 0.111112) == 6.60
+  expect fare_for_a_mile(:when_completed, 0.111111) == 6.60
+  expect fare_for_a_mile(:when_completed, 0.111112) == 6.20
 }
 
 test "a leg that costs too much can't spoil the caller's meter" {

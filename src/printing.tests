@@ -2,8 +2,8 @@ import json
 import ./fare { Trip }
 import ./route { Crossing }
 import ./samples {
-  after, city_tariff, evening_trip, heading, moment, priced, reading, steps_text, tariff_json,
-  text_with_steps, trip_of,
+  after, city_tariff, evening_trip, heading, leg_list, moment, priced, reading, steps_text,
+  tariff_json, text_with_steps, trip_of,
 }
 import ./tariff { Tariff }
 
@@ -141,6 +141,32 @@ test "a name can't add a line to the receipt or to its steps" {
   expect not text_with_steps(fare.replay(prices, evening_trip())).contains(forged)
 }
 
+test "a printed distance that's a tie goes to the even thousandth" {
+  receipt = priced(trip_of([reading(0, 0.0005), reading(120, 1.0015)]))
+  expect heading(receipt) == [
+    "Pickup    suburbs  2027-01-07 12:00:00 GMT  0.000 km",
+    "Drop-off  suburbs  2027-01-07 12:02:00 GMT  1.002 km",
+  ]
+  expect receipt_text(receipt).contains("  12:00:00  12:02:00  1.001  ") and receipt.total == 3.80
+}
+
+test "the times of legs and steps go back when the clocks do" {
+  start = Reading { at: moment("2027-10-31T00:58:00Z"), odometer: 0 }
+  receipt = priced(trip_of([start, Reading { ..start, at: start.at + 4m }]))
+  expect heading(receipt) == [
+    "Pickup    suburbs  2027-10-31 01:58:00 BST  0.000 km",
+    "Drop-off  suburbs  2027-10-31 01:02:00 GMT  0.000 km",
+  ]
+  expect leg_list(receipt) == [("night", :time, 4)] and receipt.total == 5.60
+  expect receipt_text(receipt).contains("  01:58:00  01:02:00  ")
+  expect steps_text(receipt).lines()[1..] == [
+    "   1  01:00:00       0.000     4.40  time      night",
+    "   2  01:00:40       0.000     4.80  time      night",
+    "   3  01:01:20       0.000     5.20  time      night",
+    "   4  01:02:00       0.000     5.60  time      night",
+  ]
+}
+
 test "the record's end is given by the local clock as it is then" {
   start = Reading { at: moment("2027-03-27T23:59:00Z"), odometer: 0 }
   receipt = priced(trip_of([start, Reading { ..start, at: start.at + 2h }]), start.at)
@@ -167,6 +193,13 @@ test "the heading's times show any part of a second, and legs and steps don't" {
       "The drop-off's odometer is an estimate. "
         + "The last reading before it is 0.000 km, at 2027-01-07 12:00:00 GMT.",
     ]
+}
+
+test "a time that's finer than a microsecond is cut, and not rounded up to a step" {
+  end = json.decode_strict<Reading>(`{"at": "2027-01-07T12:02:59.9999999Z", "odometer": 0}`)
+  receipt = priced(trip_of([reading(0, 0), end]))
+  expect heading(receipt)[1] == "Drop-off  suburbs  2027-01-07 12:02:59.999999 GMT  0.000 km"
+  expect leg_list(receipt) == [("day", :time, 0)] and receipt.total == 3
 }
 
 // Up to a minute, with any number of zeros at its end.

@@ -119,6 +119,14 @@ test "the car's place at a change of rate follows the drive, so a tick can raise
   expect printing.receipt_text(whole).contains("tick of 1 km.\n")
 }
 
+test "a tick can overstate the fare at one rate, since the first and last readings are exact" {
+  logged = priced(trip_of([reading(0, 0), reading(6, 1), reading(600, 1)], tick: 1))
+  expect leg_list(logged) == [("day", :distance, 2), ("day", :time, 9)] and logged.total == 7.40
+
+  // This steady crawl could have made that log.
+  expect priced(trip_of([reading(0, 0.99), reading(600, 1.99)])).total == 6.20
+}
+
 test "at one rate, a larger tick never raises the fare" (
   drawn: Case,
   a: TickMeters,

@@ -1,9 +1,13 @@
 // Does what README.md offers a caller. This imports the library by its name, so it sees only what
 // another program would.
-import time { TimeOfDay }
+import json
 import taxi_fare {
-  Crossing, Extra, FixedFare, Hours, Rate, Reading, StepSize, Tariff, Toll, Trip, ZoneCharge,
+  Crossing, Extra, FixedFare, Fraction, Hours, Rate, Reading, StepSize, Stretch, Tariff, Toll, Trip,
+  ZoneCharge,
 }
+import time { TimeOfDay }
+
+const example_tariff: Str = embed "../examples/tariff.json"
 
 // A time counted from noon UTC on Thursday, 7 January 2027.
 fn after(seconds: Int) -> Moment {
@@ -91,6 +95,23 @@ test "a caller can price a trip up to a time, and see where the record ends" {
     trip(),
     after(101),
   ) fails taxi_fare.ReadingProblem.outside_record(_)
+}
+
+test "a caller can read just where the drive and each of its legs end" {
+  ride = Trip {
+    distance_unit: :km,
+    readings: [Reading { at: after(0), odometer: 0 }, Reading { at: after(90), odometer: 1 }],
+    start_zone: "suburbs",
+  }
+
+  example = json.decode_strict<Tariff>(example_tariff)
+  receipt = taxi_fare.replay_until(example, ride, after(60))
+  expect receipt.trace.end().odometer == 0.666666 and receipt.total == 3
+  expect receipt.trace.beyond == Fraction { parts: 2, per_whole: 3 }
+
+  Stretch { from, to, beyond } = receipt.meter.legs[0].leg.stretch
+  expect from == receipt.trace.start() and to == receipt.trace.end()
+  expect beyond.is_small() and beyond.in_lowest_terms() == receipt.trace.beyond
 }
 
 test "a caller can tell each kind of refusal from the others" {

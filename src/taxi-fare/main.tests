@@ -235,11 +235,12 @@ fn run_with_day_first(zones: List<Text>?) -> CommandResult {
   run_command("tariff trip")
 }
 
+const night_is_hidden =
+  `tariff: the rate "night" can never apply: each of its zones has an earlier rate with no hours`
+
 test "a tariff with a hidden rate gets a reason, and no price" with scenarios {
   with_samples(() => {
-    hidden = refusal(
-      `tariff: the rate "night" can never apply: each of its zones has an earlier rate with no hours`
-    )
+    hidden = refusal(night_is_hidden)
     expect run_with_day_first(none) == hidden
     expect run_with_day_first(["center", "suburbs", "airport"]) == hidden
 
@@ -252,5 +253,20 @@ test "a tariff with a toll from a zone to itself gets a reason, and no price" wi
   with_samples(() => {
     expect run_edited("tariff", `"Tunnel", "from": "center"`, `"Tunnel", "from": "suburbs"`)
       == refusal(`tariff: the toll "Tunnel" is from a zone to itself`)
+  })
+}
+
+test "a tariff with several faults gets the reason of the first check that fails" with scenarios {
+  with_samples(() => {
+    var faulty = city_tariff()
+    faulty.rates.reverse()
+    faulty.tolls[0].from = "suburbs"
+    write_file("tariff", json.encode(faulty))
+    expect run_command("tariff trip") == refusal(night_is_hidden)
+
+    faulty.fixed_fares[0].includes.push("Parking")
+    write_file("tariff", json.encode(faulty))
+    expect run_command("tariff trip")
+      == refusal(`tariff: a fixed fare includes "Parking", but there's no such charge`)
   })
 }
