@@ -22,8 +22,10 @@ import ./src/units
 // reason.
 pub fn replay(prices: Tariff, trip: Trip) -> Receipt
     fails TariffProblem | ReadingProblem | RouteProblem | WrongUnit | UnknownExtra | NoRate | TooLarge {
-  // So all that's claimed of `fare.replay` holds here too.
-  claim same as fare.replay
+  // It ends just as `fare.replay` does, so all that's claimed of that holds here too. `same as`
+  // would need `prices` to be renamed, and a caller may use that name as a label.
+  claim if fare.replay(prices, trip) returns receipt { succeeds and identical(result, receipt) }
+  claim if fare.replay(prices, trip) fails reason { fails given and identical(given, reason) }
   claim never panics except ["deep recursion"]
 
   fare.replay(prices, trip)
@@ -33,7 +35,14 @@ pub fn replay(prices: Tariff, trip: Trip) -> Receipt
 // that time is before the first reading or after the last.
 pub fn replay_until(prices: Tariff, trip: Trip, until: Moment?) -> Receipt
     fails TariffProblem | ReadingProblem | RouteProblem | WrongUnit | UnknownExtra | NoRate | TooLarge {
-  claim same as fare.replay_until
+  claim if fare.replay_until(prices, trip, until) returns receipt {
+    succeeds and identical(result, receipt)
+  }
+
+  claim if fare.replay_until(prices, trip, until) fails reason {
+    fails given and identical(given, reason)
+  }
+
   claim never panics except ["deep recursion"]
 
   fare.replay_until(prices, trip, until)

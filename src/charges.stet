@@ -14,29 +14,29 @@ UnknownExtra is Shown {
 }
 
 // The charges that the trip incurred, in the tariff's order. `extras` has a count for each name.
-pub fn incurred(prices: Tariff, zones: Route, extras: Map<Text, Count>) -> List<Charge> {
-  claim succeeds == are_offered(prices, extras)
-  claim if succeeds { result == owed(prices, zones, extras) }
+pub fn incurred(tariff: Tariff, route: Route, extras: Map<Text, Count>) -> List<Charge> {
+  claim succeeds == are_offered(tariff, extras)
+  claim if succeeds { result == owed(tariff, route, extras) }
 
   for name, _ in extras {
-    if not prices.extras.any(extra => extra.name == name) { fail UnknownExtra { name } }
+    if not tariff.extras.any(extra => extra.name == name) { fail UnknownExtra { name } }
   }
 
   var found = List<Charge>()
-  for toll in prices.tolls {
-    count = zones.count_entries(toll.from, toll.to)
+  for toll in tariff.tolls {
+    count = route.count_entries(toll.from, toll.to)
     if count > 0 {
       found.push(Charge { name: toll.name, count, price: toll.price })
     }
   }
 
-  for charge in prices.zone_charges {
-    if applies(charge, zones) {
+  for charge in tariff.zone_charges {
+    if applies(charge, route) {
       found.push(Charge { name: charge.name, count: 1, price: charge.price })
     }
   }
 
-  for extra in prices.extras {
+  for extra in tariff.extras {
     count = extras.get(extra.name) else continue
     if count > 0 {
       found.push(Charge { name: extra.name, count, price: extra.price })
@@ -46,49 +46,49 @@ pub fn incurred(prices: Tariff, zones: Route, extras: Map<Text, Count>) -> List<
   found
 }
 
-fn applies(charge: ZoneCharge, zones: Route) -> Bool {
-  claim result == is_owed(charge, zones)
+fn applies(charge: ZoneCharge, route: Route) -> Bool {
+  claim result == is_owed(charge, route)
 
   match charge.on {
-    :visit => zones.visits(charge.zone)
-    :pickup => zones.start_zone == charge.zone
-    :dropoff => zones.end_zone() == charge.zone
+    :visit => route.visits(charge.zone)
+    :pickup => route.start_zone == charge.zone
+    :dropoff => route.end_zone() == charge.zone
   }
 }
 
-pub spec fn are_offered(prices: Tariff, extras: Map<Text, Count>) -> Bool {
+pub spec fn are_offered(tariff: Tariff, extras: Map<Text, Count>) -> Bool {
   every name, _ in extras {
-    any extra in prices.extras { extra.name == name }
+    any extra in tariff.extras { extra.name == name }
   }
 }
 
 // Each of the tariff's charges with the number of times that it's owed, unless that's 0.
-pub spec fn owed(prices: Tariff, zones: Route, extras: Map<Text, Count>) -> [Charge] {
-  tolls_owed(prices.tolls, zones)
-    + zone_charges_owed(prices.zone_charges, zones)
-    + extras_owed(prices.extras, extras)
+pub spec fn owed(tariff: Tariff, route: Route, extras: Map<Text, Count>) -> [Charge] {
+  tolls_owed(tariff.tolls, route)
+    + zone_charges_owed(tariff.zone_charges, route)
+    + extras_owed(tariff.extras, extras)
 }
 
-spec fn tolls_owed(tolls: [Toll], zones: Route) -> [Charge] {
-  tolls.filter(toll => zones.entries(toll.from, toll.to) > 0).map(toll => Charge {
+spec fn tolls_owed(tolls: [Toll], route: Route) -> [Charge] {
+  tolls.filter(toll => route.entries(toll.from, toll.to) > 0).map(toll => Charge {
     name: toll.name,
-    count: zones.entries(toll.from, toll.to),
+    count: route.entries(toll.from, toll.to),
     price: toll.price,
   })
 }
 
-spec fn zone_charges_owed(charges: [ZoneCharge], zones: Route) -> [Charge] {
+spec fn zone_charges_owed(charges: [ZoneCharge], route: Route) -> [Charge] {
   charges
-    .filter(charge => is_owed(charge, zones))
+    .filter(charge => is_owed(charge, route))
     .map(charge => Charge { name: charge.name, count: 1, price: charge.price })
 }
 
-spec fn is_owed(charge: ZoneCharge, zones: Route) -> Bool {
-  is_pickup = zones.start_zone == charge.zone
+spec fn is_owed(charge: ZoneCharge, route: Route) -> Bool {
+  is_pickup = route.start_zone == charge.zone
   match charge.on {
-    :visit => is_pickup or any crossing in zones.crossings { crossing.into == charge.zone }
+    :visit => is_pickup or any crossing in route.crossings { crossing.into == charge.zone }
     :pickup => is_pickup
-    :dropoff => zones.dropoff() == charge.zone
+    :dropoff => route.dropoff() == charge.zone
   }
 }
 

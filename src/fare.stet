@@ -64,20 +64,20 @@ pub type Receipt {
 pub data Line { charge: Charge, is_included: Bool, amount: Price }
 
 // Prices the whole record. The claims are on `replay_until`.
-pub fn replay(prices: Tariff, trip: Trip) -> Receipt { replay_until(prices, trip, none) }
+pub fn replay(tariff: Tariff, trip: Trip) -> Receipt { replay_until(tariff, trip, none) }
 
 // Prices the trip as if its record stopped at `until`, if that's given. Fails if the tariff or any
 // part of the record doesn't make sense, with a failure that prints the reason.
-pub fn replay_until(prices: Tariff, trip: Trip, until: Moment?) -> Receipt {
+pub fn replay_until(tariff: Tariff, trip: Trip, until: Moment?) -> Receipt {
   // The only recursion is in the arithmetic of very large integers.
   claim never panics except ["deep recursion"]
   claim terminates
 
   // A record that can't be true is never priced.
-  claim if succeeds { trip.is_possible(prices.zones) }
+  claim if succeeds { trip.is_possible(tariff.zones) }
 
   // Nor is a trip that the tariff can't make sense of.
-  claim if succeeds { prices.is_consistent() and trip.suits(prices) }
+  claim if succeeds { tariff.is_consistent() and trip.suits(tariff) }
 
   // Nor is a time outside the record.
   claim if succeeds and until is some(at) {
@@ -85,23 +85,23 @@ pub fn replay_until(prices: Tariff, trip: Trip, until: Moment?) -> Receipt {
   }
 
   // Any other trip is priced, if the time zone exists, there's always a rate, and the sums fit.
-  claim if prices.is_consistent() and trip.is_possible(prices.zones) and trip.suits(prices) {
+  claim if tariff.is_consistent() and trip.is_possible(tariff.zones) and trip.suits(tariff) {
     start = trip.readings[0]
     end = trip.readings[trip.readings.size - 1]
-    passed = Route.new(prices.zones, trip.start_zone, trip.crossings, start.at, end.at)
+    passed = Route.new(tariff.zones, trip.start_zone, trip.crossings, start.at, end.at)
     if until is some(at) {
       if start.at <= at <= end.at {
         dropoff = Trace.new(trip.readings).until(at).end()
-        if can_price(prices, start, dropoff, passed.until(at), trip.extras) { succeeds }
+        if can_price(tariff, start, dropoff, passed.until(at), trip.extras) { succeeds }
       }
     } else {
-      if can_price(prices, start, end, passed, trip.extras) { succeeds }
+      if can_price(tariff, start, end, passed, trip.extras) { succeeds }
     }
   }
 
   // The receipt is for this trip and this tariff.
   claim if succeeds {
-    result.tariff == prices
+    result.tariff == tariff
       and result.odometer_tick == trip.odometer_tick
       and result.trace.start() == trip.readings[0]
       and result.record_end == trip.readings[trip.readings.size - 1].at
@@ -148,32 +148,32 @@ pub fn replay_until(prices: Tariff, trip: Trip, until: Moment?) -> Receipt {
 
   // The meter opens at the first moment's rate, and each leg has the right rate and basis.
   claim if succeeds {
-    is_metered(result.meter, result.trace, Schedule.new(prices, result.route), prices.charge_steps)
+    is_metered(result.meter, result.trace, Schedule.new(tariff, result.route), tariff.charge_steps)
   }
 
   // It has a line for each charge that's owed, and no others.
   claim if succeeds {
-    result.lines.map(line => line.charge) == charges.owed(prices, result.route, trip.extras)
+    result.lines.map(line => line.charge) == charges.owed(tariff, result.route, trip.extras)
   }
 
-  prices.validate()
-  if trip.distance_unit != prices.distance_unit {
-    fail WrongUnit { trip: trip.distance_unit, tariff: prices.distance_unit }
+  tariff.validate()
+  if trip.distance_unit != tariff.distance_unit {
+    fail WrongUnit { trip: trip.distance_unit, tariff: tariff.distance_unit }
   }
 
   recorded = Trace.new(trip.readings)
   trace.check_limits(trip.readings, trip.distance_unit)
 
   // Only the trace is priced, which is why a reading that it drops can't change the fare.
-  zones =
-    Route.new(prices.zones, trip.start_zone, trip.crossings, recorded.start().at, recorded.end().at)
+  route =
+    Route.new(tariff.zones, trip.start_zone, trip.crossings, recorded.start().at, recorded.end().at)
   if until is some(at) {
-    shorter = price(prices, recorded.until(at), trip.odometer_tick, zones.until(at), trip.extras)
+    shorter = price(tariff, recorded.until(at), trip.odometer_tick, route.until(at), trip.extras)
     estimated_from = trace.estimated_from(trip.readings, at)
     return Receipt { ..shorter, record_end: recorded.end().at, estimated_from }
   }
 
-  receipt = price(prices, recorded, trip.odometer_tick, zones, trip.extras)
+  receipt = price(tariff, recorded, trip.odometer_tick, route, trip.extras)
   proof steadiest.dropped_readings_fit(receipt.trace, recorded, trip.readings, trip.odometer_tick)
   receipt
 }
@@ -184,30 +184,30 @@ pub fn Receipt.each_step<E>(self, visit: fn(Step) fails E) fails E {
 }
 
 fn price(
-  prices: Tariff,
+  tariff: Tariff,
   recorded: Trace,
   odometer_tick: OdometerTick,
-  zones: Route,
+  route: Route,
   extras: Map<Text, Count>,
 ) -> Receipt {
-  proved require prices.is_consistent()
+  proved require tariff.is_consistent()
 
-  claim if charges.are_offered(prices, extras)
-      and can_price(prices, recorded.start(), recorded.end(), zones, extras) {
+  claim if charges.are_offered(tariff, extras)
+      and can_price(tariff, recorded.start(), recorded.end(), route, extras) {
     succeeds
   }
 
   path = steadiest.drive(recorded, odometer_tick)
-  metered = run_meter(prices, path, zones)
-  fixed_fare = prices.fixed_fare(zones.start_zone, zones.end_zone())
-  lines = charges.incurred(prices, zones, extras).map(charge => line_for(charge, fixed_fare))
+  metered = run_meter(tariff, path, route)
+  fixed_fare = tariff.fixed_fare(route.start_zone, route.end_zone())
+  lines = charges.incurred(tariff, route, extras).map(charge => line_for(charge, fixed_fare))
 
   var total = fixed_fare?.price else metered.fare
   spec base = total.units
-  spec owed = charges.owed(prices, zones, extras)
+  spec owed = charges.owed(tariff, route, extras)
   prove base
-    <= most_metered(prices.rates, path.start(), path.end())
-      + prices.fixed_fares.sum(fixed => fixed.price.units)
+    <= most_metered(tariff.rates, path.start(), path.end())
+      + tariff.fixed_fares.sum(fixed => fixed.price.units)
   proof lines_cost_at_most(lines, owed)
   for index, line in lines {
     invariant total.units == base + lines[..index].sum(each => each.amount.units)
@@ -217,10 +217,10 @@ fn price(
   }
 
   Receipt {
-    tariff: prices,
+    tariff: tariff,
     odometer_tick,
     trace: path,
-    route: zones,
+    route: route,
     record_end: recorded.end().at,
     estimated_from: none,
     meter: metered,
@@ -230,29 +230,29 @@ fn price(
   }
 }
 
-fn run_meter(prices: Tariff, path: Trace, zones: Route) -> Meter {
-  proved require prices.is_consistent()
+fn run_meter(tariff: Tariff, path: Trace, route: Route) -> Meter {
+  proved require tariff.is_consistent()
 
   claim if succeeds {
     legs.runs_between(result.legs.map(each => each.leg), path.start(), path.end())
   }
 
   claim if succeeds {
-    is_metered(result, path, Schedule.new(prices, zones), prices.charge_steps)
+    is_metered(result, path, Schedule.new(tariff, route), tariff.charge_steps)
   }
 
-  spec most = most_metered(prices.rates, path.start(), path.end())
+  spec most = most_metered(tariff.rates, path.start(), path.end())
 
   claim if succeeds { result.fare.units <= most }
-  claim if Schedule.new(prices, zones) returns in_force
+  claim if Schedule.new(tariff, route) returns in_force
       and in_force.covers(path.start().at, path.end().at)
       and most <= Int.max_value() {
     succeeds
   }
 
-  rates = Schedule.new(prices, zones)
+  rates = Schedule.new(tariff, route)
   opening = rates.period(path.start().at, path.end().at).rate
-  var running = Meter.new(opening, prices.charge_steps)
+  var running = Meter.new(opening, tariff.charge_steps)
   all_legs = legs.split(path, rates)
   proof legs_cost_at_most(all_legs, path, rates, opening)
   for index, leg in all_legs {
@@ -285,8 +285,8 @@ pub spec fn Trip.is_possible(self, zones: [Text]) -> Bool {
     )
 }
 
-pub spec fn Trip.suits(self, prices: Tariff) -> Bool {
-  @distance_unit == prices.distance_unit and charges.are_offered(prices, @extras)
+pub spec fn Trip.suits(self, tariff: Tariff) -> Bool {
+  @distance_unit == tariff.distance_unit and charges.are_offered(tariff, @extras)
 }
 
 pub spec fn is_metered(metered: Meter, path: Trace, rates: Schedule, charging: Charging) -> Bool {
@@ -297,21 +297,21 @@ pub spec fn is_metered(metered: Meter, path: Trace, rates: Schedule, charging: C
 
 // Whether the time zone exists, every moment has a rate, and the sums are sure to fit.
 pub spec fn can_price(
-  prices: Tariff,
+  tariff: Tariff,
   start: Reading,
   end: Reading,
-  zones: Route,
+  route: Route,
   extras: Map<Text, Count>,
 ) -> Bool {
-  Schedule.new(prices, zones) returns rates
+  Schedule.new(tariff, route) returns rates
     and rates.covers(start.at, end.at)
-    and most_total(prices, start, end, charges.owed(prices, zones, extras)) <= Int.max_value()
+    and most_total(tariff, start, end, charges.owed(tariff, route, extras)) <= Int.max_value()
 }
 
 // More than the trip could cost: every fixed fare and every charge, as well as the meter.
-pub spec fn most_total(prices: Tariff, start: Reading, end: Reading, owed: [Charge]) -> Int {
-  most_metered(prices.rates, start, end)
-    + prices.fixed_fares.sum(fixed => fixed.price.units)
+pub spec fn most_total(tariff: Tariff, start: Reading, end: Reading, owed: [Charge]) -> Int {
+  most_metered(tariff.rates, start, end)
+    + tariff.fixed_fares.sum(fixed => fixed.price.units)
     + owed.sum(charge => charge.count * charge.price.units)
 }
 
@@ -328,7 +328,7 @@ spec fn span(start: Reading, end: Reading) -> Int {
 // An extra reading along a stretch of constant speed changes nothing on the receipt, except the
 // reading that the drop-off is estimated from, if any.
 pub proof fn extra_reading_changes_nothing(
-  prices: Tariff,
+  tariff: Tariff,
   trip: Trip,
   more: List<Reading>,
   index: Int,
@@ -337,8 +337,8 @@ pub proof fn extra_reading_changes_nothing(
   require more.size <= Size.max_items()
   require trace.has_extra_reading(trip.readings, more, index)
 
-  claim if replay_until(prices, trip, until) returns receipt {
-    with_extra = replay_until(prices, Trip { ..trip, readings: more }, until)
+  claim if replay_until(tariff, trip, until) returns receipt {
+    with_extra = replay_until(tariff, Trip { ..trip, readings: more }, until)
     identical(with_extra, Receipt { ..receipt, estimated_from: with_extra.estimated_from })
       and (until is not none or identical(with_extra, receipt))
   }
@@ -353,7 +353,7 @@ pub proof fn extra_reading_changes_nothing(
 // but for when they end, if they have the same crossings up to then, and the same readings up to
 // one that's no earlier.
 pub proof fn nothing_later_is_charged(
-  prices: Tariff,
+  tariff: Tariff,
   trip: Trip,
   other: Trip,
   until: Moment,
@@ -366,13 +366,13 @@ pub proof fn nothing_later_is_charged(
     == other.crossings.filter(each => each.at <= until)
   require identical(other, Trip { ..trip, readings: other.readings, crossings: other.crossings })
 
-  claim if replay_until(prices, trip, until) returns a
-      and replay_until(prices, other, until) returns b {
+  claim if replay_until(tariff, trip, until) returns a
+      and replay_until(tariff, other, until) returns b {
     identical(b, Receipt { ..a, record_end: b.record_end })
   }
 
   trace.later_readings_are_ignored(trip.readings, other.readings, index, until)
-  if replay_until(prices, trip, until) returns a and replay_until(prices, other, until) returns b {
+  if replay_until(tariff, trip, until) returns a and replay_until(tariff, other, until) returns b {
     prove Trace.new(trip.readings).until(until) == Trace.new(other.readings).until(until)
     prove identical(a.route, b.route)
     trace.has_one_estimate(
@@ -382,17 +382,17 @@ pub proof fn nothing_later_is_charged(
 }
 
 // Pricing a trip until its last reading is the same as pricing all of it.
-pub proof fn until_the_end_changes_nothing(prices: Tariff, trip: Trip) {
+pub proof fn until_the_end_changes_nothing(tariff: Tariff, trip: Trip) {
   require trip.readings.size > 0
 
   spec end = trip.readings[trip.readings.size - 1].at
 
-  claim if replay(prices, trip) returns receipt {
-    identical(replay_until(prices, trip, end), receipt)
+  claim if replay(tariff, trip) returns receipt {
+    identical(replay_until(tariff, trip, end), receipt)
   }
 
   // Nothing is cut from the drive or the route, or estimated. Saying so keeps the search short.
-  if replay(prices, trip) returns receipt {
+  if replay(tariff, trip) returns receipt {
     prove Trace.new(trip.readings).until(end) == Trace.new(trip.readings)
     prove identical(receipt.route.until(end), receipt.route)
     trace.no_estimate_at_the_end(trip.readings)

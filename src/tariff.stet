@@ -340,10 +340,10 @@ pub spec fn are_distinct(names: [Text]) -> Bool {
 }
 
 // No journey has two fixed fares, so what's paid never depends on the order of the list.
-pub proof fn fixed_fares_never_overlap(prices: Tariff, pickup: Str, dropoff: Str) {
-  require prices.is_consistent()
+pub proof fn fixed_fares_never_overlap(tariff: Tariff, pickup: Str, dropoff: Str) {
+  require tariff.is_consistent()
 
-  claim prices.fixed_fares.count(fixed => fixed.is_for(pickup, dropoff)) <= 1
+  claim tariff.fixed_fares.count(fixed => fixed.is_for(pickup, dropoff)) <= 1
 }
 
 // Deleting zones or hours, even the last of them, never makes a rate apply more widely.

@@ -34,9 +34,9 @@ fn read_json<T: Json + Owned>(file: cli.File) -> T {
 }
 
 fn replay_files(options: Options) -> Receipt {
-  prices = read_json<Tariff>(options.tariff)
+  tariff = read_json<Tariff>(options.tariff)
   trip = read_json<Trip>(options.trip)
-  taxi_fare.replay_until(prices, trip, options.until) catch e {
+  taxi_fare.replay_until(tariff, trip, options.until) catch e {
     file = if e is TariffProblem(_) { options.tariff } else { options.trip }
     fail BadInput { message: "{file.text()}: {e}" }
   }
