@@ -66,8 +66,8 @@ pub data Line { charge: Charge, is_included: Bool, amount: Price }
 // Prices the whole record. The claims are on `replay_until`.
 pub fn replay(tariff: Tariff, trip: Trip) -> Receipt { replay_until(tariff, trip, none) }
 
-// Prices the trip as if its record stopped at `until`, if that's given. Fails if the tariff or any
-// part of the record doesn't make sense, with a failure that prints the reason.
+// Prices the trip as if its record stopped at `until`, or else at its last reading. Fails if the
+// tariff or any part of the record doesn't make sense, with a failure that prints the reason.
 pub fn replay_until(tariff: Tariff, trip: Trip, until: Moment?) -> Receipt {
   // The only recursion is in the arithmetic of very large integers.
   claim never panics except ["deep recursion"]
@@ -80,22 +80,15 @@ pub fn replay_until(tariff: Tariff, trip: Trip, until: Moment?) -> Receipt {
   claim if succeeds { tariff.is_consistent() and trip.suits(tariff) }
 
   // Nor is a time outside the record.
-  claim if succeeds and until is some(at) {
-    trip.readings[0].at <= at <= trip.readings[trip.readings.size - 1].at
-  }
+  claim if succeeds { trip.first().at <= trip.ends_at(until) <= trip.last().at }
 
   // Any other trip is priced, if the time zone exists, there's always a rate, and the sums fit.
   claim if tariff.is_consistent() and trip.is_possible(tariff.zones) and trip.suits(tariff) {
-    start = trip.readings[0]
-    end = trip.readings[trip.readings.size - 1]
-    passed = Route.new(tariff.zones, trip.start_zone, trip.crossings, start.at, end.at)
-    if until is some(at) {
-      if start.at <= at <= end.at {
-        dropoff = Trace.new(trip.readings).until(at).end()
-        if can_price(tariff, start, dropoff, passed.until(at), trip.extras) { succeeds }
-      }
-    } else {
-      if can_price(tariff, start, end, passed, trip.extras) { succeeds }
+    (start, at, end) = (trip.first().at, trip.ends_at(until), trip.last().at)
+    if start <= at <= end {
+      cut = Trace.new(trip.readings).until(at)
+      passed = Route.new(tariff.zones, trip.start_zone, trip.crossings, start, end).until(at)
+      if can_price(tariff, trip.first(), cut.end(), passed, trip.extras) { succeeds }
     }
   }
 
@@ -103,21 +96,16 @@ pub fn replay_until(tariff: Tariff, trip: Trip, until: Moment?) -> Receipt {
   claim if succeeds {
     result.tariff == tariff
       and result.odometer_tick == trip.odometer_tick
-      and result.trace.start() == trip.readings[0]
-      and result.record_end == trip.readings[trip.readings.size - 1].at
+      and result.trace.start() == trip.first()
+      and result.record_end == trip.last().at
       and result.route.start_zone == trip.start_zone
   }
 
-  // It ends at the last reading, or else at `until`, and has just the crossings up to then.
+  // It ends at the drop-off, and has just the crossings up to then.
   claim if succeeds {
-    if until is some(at) {
-      result.trace.end().at == at
-        and result.route.crossings == trip.crossings.filter(crossing => crossing.at <= at)
-    } else {
-      result.trace.end() == trip.readings[trip.readings.size - 1]
-        and result.trace.beyond == fraction.zero
-        and result.route.crossings == trip.crossings
-    }
+    at = trip.ends_at(until)
+    result.trace.end().at == at
+      and result.route.crossings == trip.crossings.filter(crossing => crossing.at <= at)
   }
 
   // It says so just when the drop-off is between two readings with different odometers.
@@ -125,18 +113,10 @@ pub fn replay_until(tariff: Tariff, trip: Trip, until: Moment?) -> Receipt {
     trace.is_estimated_from(result.estimated_from, trip.readings, result.trace.end().at)
   }
 
-  // What's priced is the recorded drive, or with a tick the steadiest that fits.
-  claim if succeeds and until is none {
-    if trip.odometer_tick == 0 {
-      result.trace.corners == trace.corners_of(trip.readings)
-    } else {
-      steadiest.is_steadiest(result.trace, trip.readings, trip.odometer_tick)
-    }
-  }
-
-  // With `until`, the recorded drive is cut first.
-  claim if succeeds and until is some(at) {
-    cut = Trace.new(trip.readings).until(at)
+  // What's priced is the recorded drive as far as the drop-off, or with a tick the steadiest that
+  // fits it.
+  claim if succeeds {
+    cut = Trace.new(trip.readings).until(trip.ends_at(until))
     result.trace.end() == cut.end()
       and result.trace.beyond == cut.beyond
       and if trip.odometer_tick == 0 {
@@ -156,6 +136,7 @@ pub fn replay_until(tariff: Tariff, trip: Trip, until: Moment?) -> Receipt {
     result.lines.map(line => line.charge) == charges.owed(tariff, result.route, trip.extras)
   }
 
+  // The whole record is checked.
   tariff.validate()
   if trip.distance_unit != tariff.distance_unit {
     fail WrongUnit { trip: trip.distance_unit, tariff: tariff.distance_unit }
@@ -163,19 +144,14 @@ pub fn replay_until(tariff: Tariff, trip: Trip, until: Moment?) -> Receipt {
 
   recorded = Trace.new(trip.readings)
   trace.check_limits(trip.readings, trip.distance_unit)
+  (pickup, record_end) = (recorded.start().at, recorded.end().at)
+  whole_route = Route.new(tariff.zones, trip.start_zone, trip.crossings, pickup, record_end)
 
-  // Only the trace is priced, which is why a reading that it drops can't change the fare.
-  route =
-    Route.new(tariff.zones, trip.start_zone, trip.crossings, recorded.start().at, recorded.end().at)
-  if until is some(at) {
-    shorter = price(tariff, recorded.until(at), trip.odometer_tick, route.until(at), trip.extras)
-    estimated_from = trace.estimated_from(trip.readings, at)
-    return Receipt { ..shorter, record_end: recorded.end().at, estimated_from }
-  }
-
-  receipt = price(tariff, recorded, trip.odometer_tick, route, trip.extras)
-  proof steadiest.dropped_readings_fit(receipt.trace, recorded, trip.readings, trip.odometer_tick)
-  receipt
+  // It's priced as far as the drop-off. Only the trace is used, which is why a reading that it
+  // drops can't change the fare.
+  got_out = until else record_end
+  path = steadiest.drive(recorded.until(got_out), trip.odometer_tick)
+  receipt_for(tariff, trip, path, whole_route.until(got_out))
 }
 
 // Visits every step of the meter in order.
@@ -183,47 +159,34 @@ pub fn Receipt.each_step<E>(self, visit: fn(Step) fails E) fails E {
   @meter.each_step(@trace, visit)
 }
 
-fn price(
-  tariff: Tariff,
-  recorded: Trace,
-  odometer_tick: OdometerTick,
-  route: Route,
-  extras: Map<Text, Count>,
-) -> Receipt {
-  proved require tariff.is_consistent()
+// The receipt for the part of the trip that this drive and route cover.
+fn receipt_for(tariff: Tariff, trip: Trip, take path: Trace, take route: Route) -> Receipt {
+  proved require tariff.is_consistent() and trip.readings.size > 0
 
-  claim if charges.are_offered(tariff, extras)
-      and can_price(tariff, recorded.start(), recorded.end(), route, extras) {
+  claim if charges.are_offered(tariff, trip.extras)
+      and can_price(tariff, path.start(), path.end(), route, trip.extras) {
     succeeds
   }
 
-  path = steadiest.drive(recorded, odometer_tick)
-  metered = run_meter(tariff, path, route)
+  meter = run_meter(tariff, path, route)
   fixed_fare = tariff.fixed_fare(route.start_zone, route.end_zone())
-  lines = charges.incurred(tariff, route, extras).map(charge => line_for(charge, fixed_fare))
+  lines = charges.incurred(tariff, route, trip.extras).map(charge => line_for(charge, fixed_fare))
 
-  var total = fixed_fare?.price else metered.fare
-  spec base = total.units
-  spec owed = charges.owed(tariff, route, extras)
-  prove base
+  prove (fixed_fare?.price else meter.fare).units
     <= most_metered(tariff.rates, path.start(), path.end())
       + tariff.fixed_fares.sum(fixed => fixed.price.units)
-  proof lines_cost_at_most(lines, owed)
-  for index, line in lines {
-    invariant total.units == base + lines[..index].sum(each => each.amount.units)
-
-    prove lines[..index + 1].sum(each => each.amount.units) <= lines.sum(each => each.amount.units)
-    total = units.add(total, line.amount)
-  }
+  proof lines_cost_at_most(lines, charges.owed(tariff, route, trip.extras))
+  total = total_of(fixed_fare?.price else meter.fare, lines)
+  estimated_from = trace.estimated_from(trip.readings, path.end().at)
 
   Receipt {
-    tariff: tariff,
-    odometer_tick,
+    tariff,
+    odometer_tick: trip.odometer_tick,
     trace: path,
-    route: route,
-    record_end: recorded.end().at,
-    estimated_from: none,
-    meter: metered,
+    route,
+    record_end: trip.readings[trip.readings.size - 1].at,
+    estimated_from,
+    meter,
     fixed_fare,
     lines,
     total,
@@ -266,11 +229,34 @@ fn run_meter(tariff: Tariff, path: Trace, route: Route) -> Meter {
   running
 }
 
+fn total_of(fare: Price, lines: [Line]) -> Price {
+  spec sum = fare.units + lines.sum(line => line.amount.units)
+
+  claim if sum <= Int.max_value() { succeeds }
+  claim if succeeds { result.units == sum }
+
+  var total = fare
+  for index, line in lines {
+    invariant total.units == fare.units + lines[..index].sum(each => each.amount.units)
+
+    prove lines[..index + 1].sum(each => each.amount.units) <= lines.sum(each => each.amount.units)
+    total = units.add(total, line.amount)
+  }
+
+  total
+}
+
 fn line_for(charge: Charge, fixed_fare: FixedFare?) -> Line {
   is_included = fixed_fare is some(fixed) and fixed.includes.has(charge.name)
   amount: Price = if is_included { 0 } else { units.times(charge.price, charge.count) }
   Line { charge, is_included, amount }
 }
+
+pub spec fn Trip.first(self) -> Reading { @readings[0] }
+
+pub spec fn Trip.last(self) -> Reading { @readings[@readings.size - 1] }
+
+pub spec fn Trip.ends_at(self, until: Moment?) -> Moment { until else @last().at }
 
 // Whether a real car could have recorded this, among these zones.
 pub spec fn Trip.is_possible(self, zones: [Text]) -> Bool {
@@ -343,7 +329,13 @@ pub proof fn extra_reading_changes_nothing(
       and (until is not none or identical(with_extra, receipt))
   }
 
-  if trace.is_possible(trip.readings) { trace.extra_reading_is_dropped(trip.readings, more, index) }
+  if trace.is_possible(trip.readings) {
+    trace.extra_reading_is_dropped(trip.readings, more, index)
+    prove Trace.new(more) == Trace.new(trip.readings)
+    trace.no_estimate_at_the_end(trip.readings)
+    trace.no_estimate_at_the_end(more)
+  }
+
   if trace.is_within_limits(trip.readings, trip.distance_unit) {
     trace.extra_reading_is_within_limits(trip.readings, more, index, trip.distance_unit)
   }
@@ -396,5 +388,24 @@ pub proof fn until_the_end_changes_nothing(tariff: Tariff, trip: Trip) {
     prove Trace.new(trip.readings).until(end) == Trace.new(trip.readings)
     prove identical(receipt.route.until(end), receipt.route)
     trace.no_estimate_at_the_end(trip.readings)
+  }
+}
+
+// With no time given, all of the record is priced, and the drive fits every one of its readings.
+pub proof fn whole_record_is_priced(tariff: Tariff, trip: Trip) {
+  claim if replay_until(tariff, trip, none) returns receipt {
+    receipt.trace.end() == trip.last()
+      and receipt.trace.beyond == fraction.zero
+      and receipt.route.crossings == trip.crossings
+      and if trip.odometer_tick == 0 {
+        receipt.trace.corners == trace.corners_of(trip.readings)
+      } else {
+        steadiest.is_steadiest(receipt.trace, trip.readings, trip.odometer_tick)
+      }
+  }
+
+  if replay_until(tariff, trip, none) returns receipt {
+    spec recorded = Trace.new(trip.readings)
+    steadiest.dropped_readings_fit(receipt.trace, recorded, trip.readings, trip.odometer_tick)
   }
 }

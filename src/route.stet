@@ -59,11 +59,12 @@ internal fn Route.new(
 }
 
 // The route as far as this moment, with any crossing that's just then.
-internal fn Route.until(self, at: Moment) -> Route {
-  claim result.start_zone == @start_zone
-  claim result.crossings == @crossings.filter(crossing => crossing.at <= at)
+internal fn Route.until(take self, at: Moment) -> Route {
+  claim result.start_zone == old @start_zone
+  claim result.crossings == (old @crossings).filter(crossing => crossing.at <= at)
 
-  Route { start_zone: @start_zone, crossings: copy @crossings[..@crossed_by(at)] }
+  @crossings.truncate(@crossed_by(at))
+  self
 }
 
 pub fn Route.zone_at(self, at: Moment) -> Str {

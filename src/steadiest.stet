@@ -20,7 +20,7 @@ table Side.opposite(self) -> Side {
 
 // Only the recorded corners matter: a string that fits both ends of a steady stretch fits all of
 // its readings.
-pub fn drive(recorded: Trace, tick: OdometerTick) -> Trace {
+pub fn drive(take recorded: Trace, tick: OdometerTick) -> Trace {
   claim never panics
   claim result.start() == recorded.start() and result.end() == recorded.end()
   claim result.beyond == recorded.beyond

@@ -121,7 +121,7 @@ internal fn Trace.reading_at(self, at: Moment) -> Reading {
 }
 
 // The recorded drive as far as this moment.
-internal fn Trace.until(self, at: Moment) -> Trace {
+internal fn Trace.until(take self, at: Moment) -> Trace {
   proved require @beyond == fraction.zero
 
   claim succeeds == (@start().at <= at <= @end().at)
@@ -130,6 +130,7 @@ internal fn Trace.until(self, at: Moment) -> Trace {
   claim if at == @end().at { succeeds and result == self }
 
   if not (@start().at <= at <= @end().at) { fail Problem.outside_record(at) }
+  if at == @end().at { return self }
 
   passed = @corners.partition_point(corner => corner.at < at)
   if passed == 0 { return Trace { corners: [@start()], beyond: fraction.zero } }
