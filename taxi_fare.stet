@@ -11,6 +11,7 @@ import ./src/legs
 import ./src/margin
 import ./src/meter
 import ./src/printing
+import ./src/record
 import ./src/route
 import ./src/schedule
 import ./src/steadiest
@@ -106,7 +107,7 @@ pub type FixedFare = tariff.FixedFare
 
 // A trip and its parts.
 pub type Trip = fare.Trip
-pub type Reading = trace.Reading
+pub type Reading = record.Reading
 pub type OdometerTick = steadiest.OdometerTick
 pub type Crossing = route.Crossing
 
@@ -127,7 +128,7 @@ pub type Step = meter.Step
 // The reasons for a refusal.
 pub type TariffProblem = tariff.Problem
 pub type RateList = tariff.RateList
-pub type ReadingProblem = trace.Problem
+pub type ReadingProblem = record.Problem
 pub type RouteProblem = route.Problem
 pub type WrongUnit = fare.WrongUnit
 pub type UnknownExtra = charges.UnknownExtra

@@ -4,9 +4,9 @@ import ./countdown { Charging }
 import ./fare { Trip }
 import ./hours { Hours }
 import ./limits_model { first_too_fast }
+import ./record { Reading }
 import ./samples { drive_on, moment, trip_of }
 import ./tariff { Rate, StepSize, Tariff }
-import ./trace { Reading }
 import ./units { Length, Money }
 
 pub type Meters = Int where 0 <= it <= 600
@@ -81,7 +81,7 @@ pub fn Case.trip(self) -> Trip {
 // The case as far as it's possible. If one of its drives is too fast, all of it has to be refused.
 pub fn Case.possible_part(self) -> Case {
   index = first_too_fast(@trip().readings, :km) else return self
-  expect fare.replay(@tariff(), @trip()) fails trace.Problem.too_fast(_)
+  expect fare.replay(@tariff(), @trip()) fails record.Problem.too_fast(_)
   Case { ..self, drives: copy @drives[..index - 1] }
 }
 

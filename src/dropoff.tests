@@ -2,13 +2,13 @@
 import ./drawn_trips { Case, Drive, TickMeters }
 import ./fare { Receipt, Trip }
 import ./printing
+import ./record { Problem, Reading }
 import ./samples {
   after, city_tariff, crossing, drive_on, evening_trip, heading, last_reading, moment, priced,
   reading, stop_and_go, text_with_steps, trip_of,
 }
 import ./steadiest { OdometerTick }
 import ./tariff { Tariff }
-import ./trace { Problem, Reading }
 import ./route
 import ./schedule
 import ./units { Length, Money }

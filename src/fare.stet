@@ -6,12 +6,14 @@ import ./charges { Charge, Count }
 import ./countdown { Charging }
 import ./fraction
 import ./legs { Leg }
+import ./limits
 import ./meter { Meter, Step }
+import ./record { Reading }
 import ./route { Crossing, Route }
 import ./schedule { Schedule }
 import ./steadiest { OdometerTick }
 import ./tariff { FixedFare, Rate, Tariff }
-import ./trace { Reading, Trace }
+import ./trace { Trace }
 import ./units { DistanceUnit, Price }
 
 // What the car recorded. This is also the format of a trip's JSON file.
@@ -143,7 +145,7 @@ pub fn replay_until(tariff: Tariff, trip: Trip, until: Moment?) -> Receipt {
   }
 
   recorded = Trace.new(trip.readings)
-  trace.check_limits(trip.readings, trip.distance_unit)
+  limits.check(trip.readings, trip.distance_unit)
   (pickup, record_end) = (recorded.start().at, recorded.end().at)
   whole_route = Route.new(tariff.zones, trip.start_zone, trip.crossings, pickup, record_end)
 
@@ -260,8 +262,8 @@ pub spec fn Trip.ends_at(self, until: Moment?) -> Moment { until else @last().at
 
 // Whether a real car could have recorded this, among these zones.
 pub spec fn Trip.is_possible(self, zones: [Text]) -> Bool {
-  trace.is_possible(@readings)
-    and trace.is_within_limits(@readings, @distance_unit)
+  record.is_possible(@readings)
+    and limits.is_within_limits(@readings, @distance_unit)
     and route.is_possible(
       zones,
       @start_zone,
@@ -329,15 +331,15 @@ pub proof fn extra_reading_changes_nothing(
       and (until is not none or identical(with_extra, receipt))
   }
 
-  if trace.is_possible(trip.readings) {
+  if record.is_possible(trip.readings) {
     trace.extra_reading_is_dropped(trip.readings, more, index)
     prove Trace.new(more) == Trace.new(trip.readings)
     trace.no_estimate_at_the_end(trip.readings)
     trace.no_estimate_at_the_end(more)
   }
 
-  if trace.is_within_limits(trip.readings, trip.distance_unit) {
-    trace.extra_reading_is_within_limits(trip.readings, more, index, trip.distance_unit)
+  if limits.is_within_limits(trip.readings, trip.distance_unit) {
+    limits.extra_reading_is_within_limits(trip.readings, more, index, trip.distance_unit)
   }
 }
 

@@ -2,9 +2,10 @@
 part proofs/legs
 
 import ./fraction { Fraction }
+import ./record { Reading }
 import ./schedule { NoRate, Schedule }
 import ./tariff { Rate, StepSize }
-import ./trace { Reading, Stretch, Trace }
+import ./trace { Stretch, Trace }
 
 pub type Basis = time | distance
 

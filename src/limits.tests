@@ -1,10 +1,10 @@
 // Trips at and beyond the limits on speed and duration.
 import ./fare { Trip }
+import ./record { Problem, Reading }
 import ./samples {
   after, city_tariff, crossing, moment, outcome, priced, reading, stop_and_go, trip_of,
 }
 import ./tariff { Tariff }
-import ./trace { Problem, Reading }
 import ./units { Length }
 
 const week = 168 * 3600

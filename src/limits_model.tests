@@ -1,9 +1,9 @@
 // Compares what's refused as too fast or too long with a check of every pair of readings. The model
 // is written from README.md, and calls none of the library's code.
 import ./fare { Trip }
+import ./record { Problem, Reading }
 import ./samples { after, city_tariff, drive_on, trip_of }
 import ./tariff { Tariff }
-import ./trace { Problem, Reading }
 import ./units { DistanceUnit, Length }
 
 pub fn first_too_fast(readings: [Reading], unit: DistanceUnit) -> Int? {

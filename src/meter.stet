@@ -5,8 +5,9 @@ part proofs/meter
 import ./countdown { Charging, Countdown, Progress, Steps }
 import ./fraction { Fraction }
 import ./legs { Basis, Leg }
+import ./record { Reading }
 import ./tariff { Rate }
-import ./trace { Reading, Stretch, Trace }
+import ./trace { Stretch, Trace }
 import ./units { Length, Money, Price }
 
 pub type Meter {

@@ -5,7 +5,7 @@ import unicode
 import zone
 import ./fare { Line, Receipt }
 import ./margin { Percent }
-import ./trace { Reading }
+import ./record { Reading }
 import ./units { Length, Price }
 
 // Where the trip went, what the meter did on each leg, and the bill.

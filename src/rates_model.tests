@@ -5,11 +5,11 @@ import tzdata
 import zone { LocalTime }
 import ./fare { Trip }
 import ./hours { Hours, Weekday }
+import ./record { Reading }
 import ./route { Crossing }
 import ./samples { moment, tariff_problem, trip_of }
 import ./schedule { NoRate }
 import ./tariff { Problem, Rate, RateList, StepSize, Tariff }
-import ./trace { Reading }
 
 // Each trip lasts three days, during which the clocks change, or a year or an era begins.
 table Weekend | time_zone: Str        | start: Str {

@@ -4,10 +4,10 @@ import time
 import ./fare { Receipt, Trip }
 import ./legs { Basis }
 import ./printing
+import ./record { Reading }
 import ./route { Crossing }
 import ./steadiest { OdometerTick }
 import ./tariff { Problem, Tariff }
-import ./trace { Reading }
 import ./units { Distance, DistanceUnit, Length }
 
 pub fn moment(text: Str) -> Moment { time.parse(text) else panic("a test has a bad timestamp") }

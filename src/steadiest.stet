@@ -4,7 +4,8 @@
 part proofs/funnel, proofs/steadiest
 
 import ./fraction { Fraction }
-import ./trace { Reading, Trace }
+import ./record { Reading }
+import ./trace { Trace }
 import ./units { Distance, Length }
 
 // How far the car may have been beyond a reading.

@@ -21,7 +21,7 @@ proof fn tight_is_the_drive(
   }
 
   claim corners.first() == recorded.start() and corners.last() == recorded.end()
-  claim every i in 1..corners.size { trace.leads_to(corners[i - 1], corners[i]) }
+  claim every i in 1..corners.size { record.leads_to(corners[i - 1], corners[i]) }
   claim is_steadiest(Trace.from_corners(corners, recorded.beyond), recorded.corners, tick)
 
   tight_never_goes_back(string, low, high, string.size)
@@ -109,7 +109,7 @@ pub proof fn dropped_readings_fit(
   readings: [Reading],
   tick: OdometerTick,
 ) {
-  require trace.is_possible(readings), recorded.corners == trace.corners_of(readings)
+  require record.is_possible(readings), recorded.corners == trace.corners_of(readings)
   require path.start() == recorded.start(),
     path.end() == recorded.end(),
     path.beyond == fraction.zero
