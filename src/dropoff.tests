@@ -1,8 +1,6 @@
-// Trips that are priced up to when the passenger got out.
 import ./drawn_trips { Case, Drive, TickMeters }
 import ./fare { Receipt, Trip }
 import ./printing
-import ./record { Problem, Reading }
 import ./samples {
   after, city_tariff, crossing, drive_on, evening_trip, heading, last_reading, moment, priced,
   reading, stop_and_go, text_with_steps, trip_of,
@@ -12,6 +10,24 @@ import ./tariff { Tariff }
 import ./route
 import ./schedule
 import ./units { Length, Money }
+
+test "a drive that's cut short ends where the car then was" {
+  path = Trace.new([reading(0, 5), reading(30, 6), reading(60, 6), reading(63, 6.03)])
+  expect cut(path, after(0)).corners == [reading(0, 5)]
+  expect cut(path, after(20)).corners == [reading(0, 5), reading(20, 5.666666)]
+  expect cut(path, after(30)).corners == [reading(0, 5), reading(30, 6)]
+  expect cut(path, after(45)).corners == [reading(0, 5), reading(30, 6), reading(45, 6)]
+  expect cut(path, after(63)) == path
+  expect cut(path, after(each(-1, 64))) fails :outside_record(_)
+}
+
+test "it keeps the part of a millionth that's rounded away, and goes by that" {
+  short = cut(Trace.new([reading(0, 0), reading(12, 0.000002)]), after(10))
+  expect short.end() == reading(10, 0.000001)
+  expect short.beyond == Fraction { parts: 2, per_whole: 3 }
+  expect short.reading_at(after(6)) == reading(6, 0.000001)
+  expect short.first_reaches(0.000001) == after(6)
+}
 
 fn evening_until(time: Str) -> Receipt { priced(evening_trip(), moment("2027-01-07T{time}Z")) }
 

@@ -4,6 +4,7 @@ part proofs/fare
 import json { Json }
 import ./charges { Charge, Count }
 import ./countdown { Charging }
+import ./dropoff
 import ./fraction
 import ./legs { Leg }
 import ./limits
@@ -88,7 +89,7 @@ pub fn replay_until(tariff: Tariff, trip: Trip, until: Moment?) -> Receipt {
   claim if tariff.is_consistent() and trip.is_possible(tariff.zones) and trip.suits(tariff) {
     (start, at, end) = (trip.first().at, trip.ends_at(until), trip.last().at)
     if start <= at <= end {
-      cut = Trace.new(trip.readings).until(at)
+      cut = dropoff.cut(Trace.new(trip.readings), at)
       passed = Route.new(tariff.zones, trip.start_zone, trip.crossings, start, end).until(at)
       if can_price(tariff, trip.first(), cut.end(), passed, trip.extras) { succeeds }
     }
@@ -112,13 +113,13 @@ pub fn replay_until(tariff: Tariff, trip: Trip, until: Moment?) -> Receipt {
 
   // It says so just when the drop-off is between two readings with different odometers.
   claim if succeeds {
-    trace.is_estimated_from(result.estimated_from, trip.readings, result.trace.end().at)
+    dropoff.is_estimated_from(result.estimated_from, trip.readings, result.trace.end().at)
   }
 
   // What's priced is the recorded drive as far as the drop-off, or with a tick the steadiest that
   // fits it.
   claim if succeeds {
-    cut = Trace.new(trip.readings).until(trip.ends_at(until))
+    cut = dropoff.cut(Trace.new(trip.readings), trip.ends_at(until))
     result.trace.end() == cut.end()
       and result.trace.beyond == cut.beyond
       and if trip.odometer_tick == 0 {
@@ -152,7 +153,7 @@ pub fn replay_until(tariff: Tariff, trip: Trip, until: Moment?) -> Receipt {
   // It's priced as far as the drop-off. Only the trace is used, which is why a reading that it
   // drops can't change the fare.
   got_out = until else record_end
-  path = steadiest.drive(recorded.until(got_out), trip.odometer_tick)
+  path = steadiest.drive(dropoff.cut(recorded, got_out), trip.odometer_tick)
   receipt_for(tariff, trip, path, whole_route.until(got_out))
 }
 
@@ -179,7 +180,7 @@ fn receipt_for(tariff: Tariff, trip: Trip, take path: Trace, take route: Route) 
       + tariff.fixed_fares.sum(fixed => fixed.price.units)
   proof lines_cost_at_most(lines, charges.owed(tariff, route, trip.extras))
   total = total_of(fixed_fare?.price else meter.fare, lines)
-  estimated_from = trace.estimated_from(trip.readings, path.end().at)
+  estimated_from = dropoff.estimated_from(trip.readings, path.end().at)
 
   Receipt {
     tariff,
@@ -334,8 +335,8 @@ pub proof fn extra_reading_changes_nothing(
   if record.is_possible(trip.readings) {
     trace.extra_reading_is_dropped(trip.readings, more, index)
     prove Trace.new(more) == Trace.new(trip.readings)
-    trace.no_estimate_at_the_end(trip.readings)
-    trace.no_estimate_at_the_end(more)
+    dropoff.no_estimate_at_the_end(trip.readings)
+    dropoff.no_estimate_at_the_end(more)
   }
 
   if limits.is_within_limits(trip.readings, trip.distance_unit) {
@@ -365,11 +366,12 @@ pub proof fn nothing_later_is_charged(
     identical(b, Receipt { ..a, record_end: b.record_end })
   }
 
-  trace.later_readings_are_ignored(trip.readings, other.readings, index, until)
+  dropoff.later_readings_are_ignored(trip.readings, other.readings, index, until)
   if replay_until(tariff, trip, until) returns a and replay_until(tariff, other, until) returns b {
-    prove Trace.new(trip.readings).until(until) == Trace.new(other.readings).until(until)
+    prove dropoff.cut(Trace.new(trip.readings), until)
+      == dropoff.cut(Trace.new(other.readings), until)
     prove identical(a.route, b.route)
-    trace.has_one_estimate(
+    dropoff.has_one_estimate(
       a.estimated_from, b.estimated_from, trip.readings, other.readings, index, until,
     )
   }
@@ -387,9 +389,9 @@ pub proof fn until_the_end_changes_nothing(tariff: Tariff, trip: Trip) {
 
   // Nothing is cut from the drive or the route, or estimated. Saying so keeps the search short.
   if replay(tariff, trip) returns receipt {
-    prove Trace.new(trip.readings).until(end) == Trace.new(trip.readings)
+    prove dropoff.cut(Trace.new(trip.readings), end) == Trace.new(trip.readings)
     prove identical(receipt.route.until(end), receipt.route)
-    trace.no_estimate_at_the_end(trip.readings)
+    dropoff.no_estimate_at_the_end(trip.readings)
   }
 }
 

@@ -1,4 +1,5 @@
 import ./drawn_trips { Case, TickMeters }
+import ./dropoff
 import ./fare { Receipt, Trip }
 import ./limits_model { first_too_fast }
 import ./printing
@@ -39,7 +40,7 @@ test "a trip of one reading stays where it is" {
 test "it's pulled to just where a drive that's cut short ends" {
   // The cut is at 6 1/3 millionths. A line to 6 would just touch the top of the middle range.
   readings = [reading(0, 0), reading(1, 0.000002), reading(4, 0.000015)]
-  cut = Trace.new(readings).until(after(2))
+  cut = dropoff.cut(Trace.new(readings), after(2))
   steadiest = drive(cut, 0.000001)
   expect steadiest.corners == [reading(0, 0), reading(1, 0.000003), reading(2, 0.000006)]
   expect steadiest.beyond == cut.beyond

@@ -1,6 +1,6 @@
 // The car's movement, rebuilt from its odometer readings. Between two readings, the car is taken to
 // move at a constant speed.
-part proofs/cut, proofs/places, proofs/trace
+part proofs/places, proofs/trace
 
 import ./fraction { Fraction }
 import ./record { Problem, Reading, is_possible, leads_to }
@@ -78,29 +78,6 @@ internal fn Trace.reading_at(self, at: Moment) -> Reading {
   @stretch_to(index).reading_at(at)
 }
 
-// The recorded drive as far as this moment.
-internal fn Trace.until(take self, at: Moment) -> Trace {
-  proved require @beyond == fraction.zero
-
-  claim succeeds == (@start().at <= at <= @end().at)
-  claim if succeeds { is_cut(result, @corners, at) }
-  claim if succeeds { result.start() == @start() and result.end().at == at }
-  claim if at == @end().at { succeeds and result == self }
-
-  if not (@start().at <= at <= @end().at) { fail Problem.outside_record(at) }
-  if at == @end().at { return self }
-
-  passed = @corners.partition_point(corner => corner.at < at)
-  if passed == 0 { return Trace { corners: [@start()], beyond: fraction.zero } }
-
-  // In lowest terms, the fraction doesn't depend on how much further the stretch goes.
-  steady = @stretch_to(passed)
-  last = steady.until(at)
-  beyond = last.beyond.in_lowest_terms()
-  proof passes_within(steady, last.to, beyond)
-  Trace { corners: @corners[..passed] + [last.to], beyond }
-}
-
 // The first moment at which the odometer showed this much, to the microsecond.
 internal fn Trace.first_reaches(self, odometer: Distance) -> Moment {
   require odometer <= @end().odometer
@@ -165,41 +142,11 @@ internal fn Stretch.until(self, at: Moment) -> Stretch {
   Stretch { from: @from, to, beyond }
 }
 
-// The last reading before this moment, if the odometer then can only be estimated. It takes all the
-// readings, and not a trace, since one that isn't a corner still records where the car was.
-pub fn estimated_from(readings: [Reading], at: Moment) -> Reading? {
-  claim is_estimated_from(result, readings, at)
-
-  for index in 1..readings.size {
-    before = readings[index - 1]
-    after = readings[index]
-    if before.at < at < after.at and before.odometer != after.odometer { return before }
-  }
-
-  none
-}
-
 fn has_one_speed(a: Reading, b: Reading, c: Reading) -> Bool {
   claim result == is_straight(a, b, c)
 
   i128(b.odometer.units - a.odometer.units) * (c.at - b.at).micros()
     == i128(c.odometer.units - b.odometer.units) * (b.at - a.at).micros()
-}
-
-// Whether `found` is the reading from which the car moved on, unrecorded, through this moment, or
-// none if there isn't one.
-pub spec fn is_estimated_from(found: Reading?, readings: [Reading], at: Moment) -> Bool {
-  if found is some(last) {
-    any i in 1..readings.size {
-      readings[i - 1] == last and moves_through(last, at, readings[i])
-    }
-  } else {
-    every i in 1..readings.size { not moves_through(readings[i - 1], at, readings[i]) }
-  }
-}
-
-spec fn moves_through(from: Reading, at: Moment, to: Reading) -> Bool {
-  from.at < at < to.at and from.odometer != to.odometer
 }
 
 // Whether the speed from a to b is the speed from b to c.
@@ -238,21 +185,6 @@ pub spec fn Stretch.passes(self, place: Reading, beyond: Fraction) -> Bool {
 // A steady stretch's exact length, in the parts of a millionth that `beyond` is counted in.
 pub spec fn Stretch.length_in_parts(self) -> Int {
   (@to.odometer.units - @from.odometer.units) * @beyond.per_whole + @beyond.parts
-}
-
-// Whether `short` has the corners before this moment, and then ends exactly where the car was.
-pub spec fn is_cut(short: Trace, corners: [Reading], at: Moment) -> Bool {
-  last = short.corners.size - 1
-  last < corners.size
-    and short.corners[..last] == corners[..last]
-    and short.end().at == at
-    and if last == 0 {
-      short.end() == corners[0] and short.beyond == fraction.zero
-    } else {
-      leads_to(corners[last - 1], corners[last])
-        and short.beyond.is_in_lowest_terms()
-        and Stretch { from: corners[last - 1], to: corners[last] }.passes(short.end(), short.beyond)
-    }
 }
 
 pub spec fn corners_of(readings: [Reading]) -> [Reading] {

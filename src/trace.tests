@@ -75,19 +75,3 @@ test "a distance is reached at its moment, and not a microsecond sooner" (odomet
   expect path.reading_at(at).odometer >= odometer
   expect path.reading_at(at - 1us).odometer < odometer
 }
-
-test "a drive that's cut short ends where the car then was" {
-  expect with_a_stop().until(after(0)).corners == [reading(0, 5)]
-  expect with_a_stop().until(after(20)).corners == [reading(0, 5), reading(20, 5.666666)]
-  expect with_a_stop().until(after(30)).corners == [reading(0, 5), reading(30, 6)]
-  expect with_a_stop().until(after(45)).corners == [reading(0, 5), reading(30, 6), reading(45, 6)]
-  expect with_a_stop().until(after(63)) == with_a_stop()
-  expect with_a_stop().until(after(each(-1, 64))) fails :outside_record(_)
-}
-
-test "it keeps the part of a millionth that's rounded away, and goes by that" {
-  cut = Trace.new([reading(0, 0), reading(12, 0.000002)]).until(after(10))
-  expect cut.end() == reading(10, 0.000001) and cut.beyond == Fraction { parts: 2, per_whole: 3 }
-  expect cut.reading_at(after(6)) == reading(6, 0.000001)
-  expect cut.first_reaches(0.000001) == after(6)
-}

@@ -39,7 +39,7 @@ proof fn stays_between(a: Reading, extra: Reading, b: Reading) {
   claim extra == b or leads_to(extra, b)
 }
 
-proof fn ends_with_last(readings: [Reading]) {
+pub proof fn ends_with_last(readings: [Reading]) {
   require readings.size > 0
 
   claim corners_of(readings).last() == readings.last()
@@ -86,7 +86,7 @@ spec fn are_in_order(corners: [Reading]) -> Bool {
   every i in 1..corners.size { leads_to(corners[i - 1], corners[i]) }
 }
 
-spec fn can_extend(corners: [Reading], next: Reading) -> Bool {
+pub spec fn can_extend(corners: [Reading], next: Reading) -> Bool {
   are_in_order(corners) and corners.last() is some(last) and (last == next or leads_to(last, next))
 }
 

@@ -1,25 +1,25 @@
 // Proves that a trace that's cut at some moment owes nothing to the readings after the next one.
-part of trace
+part of dropoff
 
 pub proof fn later_readings_are_ignored(a: [Reading], b: [Reading], index: Int, at: Moment) {
   require 0 <= index < a.size, index < b.size
   require a[..index + 1] == b[..index + 1], at <= a[index].at
 
   claim if Trace.new(a) returns path
-      and path.until(at) returns cut
+      and cut(path, at) returns short
       and Trace.new(b) returns other_path
-      and other_path.until(at) returns other_cut {
-    cut == other_cut
+      and cut(other_path, at) returns other_short {
+    short == other_short
   }
 
   if Trace.new(a) returns path
-      and path.until(at) returns cut
+      and cut(path, at) returns short
       and Trace.new(b) returns other_path
-      and other_path.until(at) returns other_cut {
-    is_cut_from_the_first(cut, a, index, at)
-    is_cut_from_the_first(other_cut, b, index, at)
-    corners_are_in_order(Trace.new(a[..index + 1]))
-    has_one_cut(cut, other_cut, corners_of(a[..index + 1]), at)
+      and cut(other_path, at) returns other_short {
+    is_cut_from_the_first(short, a, index, at)
+    is_cut_from_the_first(other_short, b, index, at)
+    trace.corners_are_in_order(Trace.new(a[..index + 1]))
+    has_one_cut(short, other_short, corners_of(a[..index + 1]), at)
   }
 }
 
@@ -47,15 +47,15 @@ proof fn is_cut_from_the_first(short: Trace, readings: [Reading], index: Int, at
 
   if index + 1 < readings.size {
     spec earlier = readings[..readings.size - 1]
-    ends_with_last(earlier)
-    corners_agree_with_readings(earlier)
+    trace.ends_with_last(earlier)
+    trace.corners_agree_with_readings(earlier)
     was_cut_before(short, corners_of(earlier), readings[readings.size - 1], at)
     is_cut_from_the_first(short, earlier, index, at)
   }
 }
 
 proof fn was_cut_before(short: Trace, corners: [Reading], next: Reading, at: Moment) {
-  require can_extend(corners, next), at <= corners[corners.size - 1].at
+  require trace.can_extend(corners, next), at <= corners[corners.size - 1].at
   require is_cut(short, extended(corners, next), at)
 
   claim is_cut(short, corners, at)
@@ -70,7 +70,7 @@ proof fn was_cut_before(short: Trace, corners: [Reading], next: Reading, at: Mom
 
 // The car's place is the same, however far its steady stretch goes on.
 proof fn passes_alike(a: Reading, place: Reading, beyond: Fraction, b: Reading, c: Reading) {
-  require leads_to(a, b), leads_to(b, c), is_straight(a, b, c)
+  require leads_to(a, b), leads_to(b, c), trace.is_straight(a, b, c)
   require Stretch { from: a, to: c }.passes(place, beyond), place.at <= b.at
 
   claim Stretch { from: a, to: b }.passes(place, beyond)
@@ -92,8 +92,8 @@ proof fn has_one_cut(a: Trace, b: Trace, corners: [Reading], at: Moment) {
   spec last = a.corners.size - 1
   if last > 0 {
     spec steady = Stretch { from: corners[last - 1], to: corners[last] }
-    never_goes_back(steady, a.end(), a.beyond, b.end(), b.beyond)
-    never_goes_back(steady, b.end(), b.beyond, a.end(), a.beyond)
+    trace.never_goes_back(steady, a.end(), a.beyond, b.end(), b.beyond)
+    trace.never_goes_back(steady, b.end(), b.beyond, a.end(), a.beyond)
   }
 }
 

@@ -1,0 +1,74 @@
+// Where the passenger got out, which may be before the record ends, and between two readings.
+part proofs/dropoff
+
+import ./fraction { Fraction }
+import ./record { Problem, Reading, is_possible, leads_to }
+import ./trace { Stretch, Trace, corners_of, extended }
+
+// The recorded drive as far as this moment.
+pub fn cut(take recorded: Trace, at: Moment) -> Trace {
+  proved require recorded.beyond == fraction.zero
+
+  claim succeeds == (recorded.start().at <= at <= recorded.end().at)
+  claim if succeeds { is_cut(result, recorded.corners, at) }
+  claim if succeeds { result.start() == recorded.start() and result.end().at == at }
+  claim if at == recorded.end().at { succeeds and result == recorded }
+
+  if not (recorded.start().at <= at <= recorded.end().at) { fail Problem.outside_record(at) }
+  if at == recorded.end().at { return recorded }
+
+  passed = recorded.corners.partition_point(corner => corner.at < at)
+  if passed == 0 { return Trace.from_corners([recorded.start()], fraction.zero) }
+
+  // In lowest terms, the fraction doesn't depend on how much further the stretch goes.
+  steady = recorded.stretch_to(passed)
+  last = steady.until(at)
+  beyond = last.beyond.in_lowest_terms()
+  proof trace.passes_within(steady, last.to, beyond)
+  Trace.from_corners(recorded.corners[..passed] + [last.to], beyond)
+}
+
+// The last reading before this moment, if the odometer then can only be estimated. It takes all the
+// readings, and not a trace, since one that isn't a corner still records where the car was.
+pub fn estimated_from(readings: [Reading], at: Moment) -> Reading? {
+  claim is_estimated_from(result, readings, at)
+
+  for index in 1..readings.size {
+    before = readings[index - 1]
+    after = readings[index]
+    if before.at < at < after.at and before.odometer != after.odometer { return before }
+  }
+
+  none
+}
+
+// Whether `short` has the corners before this moment, and then ends exactly where the car was.
+pub spec fn is_cut(short: Trace, corners: [Reading], at: Moment) -> Bool {
+  last = short.corners.size - 1
+  last < corners.size
+    and short.corners[..last] == corners[..last]
+    and short.end().at == at
+    and if last == 0 {
+      short.end() == corners[0] and short.beyond == fraction.zero
+    } else {
+      leads_to(corners[last - 1], corners[last])
+        and short.beyond.is_in_lowest_terms()
+        and Stretch { from: corners[last - 1], to: corners[last] }.passes(short.end(), short.beyond)
+    }
+}
+
+// Whether `found` is the reading from which the car moved on, unrecorded, through this moment, or
+// none if there isn't one.
+pub spec fn is_estimated_from(found: Reading?, readings: [Reading], at: Moment) -> Bool {
+  if found is some(last) {
+    any i in 1..readings.size {
+      readings[i - 1] == last and moves_through(last, at, readings[i])
+    }
+  } else {
+    every i in 1..readings.size { not moves_through(readings[i - 1], at, readings[i]) }
+  }
+}
+
+spec fn moves_through(from: Reading, at: Moment, to: Reading) -> Bool {
+  from.at < at < to.at and from.odometer != to.odometer
+}
