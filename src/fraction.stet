@@ -17,12 +17,15 @@ pub fn new(parts: i128, per_whole: i128) -> Fraction {
 
 pub fn Fraction.is_zero(self) -> Bool { @parts == 0 }
 
-// Whether its numbers fit in an Int.
-pub fn Fraction.is_small(self) -> Bool { @per_whole <= Int.max_value() }
+// Whether `parts` and `per_whole` each fit in an Int.
+pub fn Fraction.has_int_terms(self) -> Bool { @per_whole <= Int.max_value() }
+
+// Its earlier name, which programs that use the library may still call.
+pub fn Fraction.is_small(self) -> Bool { @has_int_terms() }
 
 // This fraction of an amount, rounded down.
 pub fn Fraction.share_of(self, amount: Int) -> i128 {
-  require @is_small()
+  require @has_int_terms()
 
   claim result * @per_whole <= @parts * amount < (result + 1) * @per_whole
 
@@ -31,9 +34,9 @@ pub fn Fraction.share_of(self, amount: Int) -> i128 {
 }
 
 pub fn Fraction.in_lowest_terms(self) -> Fraction {
-  require @is_small()
+  require @has_int_terms()
 
-  claim result.equals(self) and result.is_small() and result.is_in_lowest_terms()
+  claim result.equals(self) and result.has_int_terms() and result.is_in_lowest_terms()
   claim if @is_zero() { result == zero }
 
   common = Int(@parts).gcd(Int(@per_whole))

@@ -30,7 +30,7 @@ pub fn Leg.step_size(self) -> Int {
 
 // The car is crawling if it doesn't cover a step's distance in a step's time.
 pub fn basis_for(steady: Stretch, step: StepSize) -> Basis {
-  require steady.beyond.is_small()
+  require steady.beyond.has_int_terms()
 
   claim (result is :time) == is_crawling(steady, step)
 

@@ -53,7 +53,7 @@ fn pull_tight(bottoms: [Reading], tops: [Reading], beyond: Fraction) -> List<Rea
   spec low = points(bottoms, scale)
   spec high = points_to(tops, beyond)
 
-  proved require beyond.is_small() and are_ranges(low, high)
+  proved require beyond.has_int_terms() and are_ranges(low, high)
   proved require bottoms.size > 1 or (tops == bottoms and beyond.is_zero())
 
   claim is_tight(points_to(result, beyond), low, high)
@@ -100,7 +100,7 @@ fn pull_to(
   other: [Reading],
   fork: Int,
 ) -> Int {
-  proved require 0 <= fork < string.size and fork < other.size and beyond.is_small()
+  proved require 0 <= fork < string.size and fork < other.size and beyond.has_int_terms()
 
   spec scale = beyond.per_whole
   spec end = point_past(point, beyond)
@@ -150,7 +150,7 @@ fn pull_to(
 // Whether a string from a through b to just `beyond` c bends as it would around this side of a
 // range at b.
 fn bends(side: Side, a: Reading, b: Reading, c: Reading, beyond: Fraction) -> Bool {
-  proved require beyond.is_small()
+  proved require beyond.has_int_terms()
 
   spec scale = beyond.per_whole
 

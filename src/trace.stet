@@ -104,7 +104,7 @@ pub fn Stretch.length(self) -> Distance { @to.odometer - @from.odometer }
 
 // A steady stretch's exact length in millionths, times `factor`, and then rounded down.
 internal fn Stretch.length_times(self, factor: Int) -> i128 {
-  require @beyond.is_small(), factor >= 0
+  require @beyond.has_int_terms(), factor >= 0
 
   claim result == @length_in_parts() * factor / @beyond.per_whole
 
@@ -113,7 +113,7 @@ internal fn Stretch.length_times(self, factor: Int) -> i128 {
 
 // Where the car was at this moment of a steady stretch, rounded down to a millionth of the unit.
 internal fn Stretch.reading_at(self, at: Moment) -> Reading {
-  require @beyond.is_small(), @from.at <= at <= @to.at
+  require @beyond.has_int_terms(), @from.at <= at <= @to.at
 
   claim result.at == at and result.odometer <= @to.odometer
   claim result.odometer.units - @from.odometer.units
@@ -125,7 +125,7 @@ internal fn Stretch.reading_at(self, at: Moment) -> Reading {
 
 // A steady stretch as far as this moment.
 internal fn Stretch.until(self, at: Moment) -> Stretch {
-  require @beyond.is_small(), @from.at < at <= @to.at
+  require @beyond.has_int_terms(), @from.at < at <= @to.at
 
   claim result.from == @from and result.to.at == at and @passes(result.to, result.beyond)
   claim result.beyond.per_whole <= @beyond.per_whole * @duration().micros()
@@ -158,7 +158,7 @@ pub spec fn is_straight(a: Reading, b: Reading, c: Reading) -> Bool {
 // Whether a drive can end this far beyond its last corner, which can't be past the largest
 // odometer.
 pub spec fn can_end(corners: [Reading], beyond: Fraction) -> Bool {
-  beyond.is_small()
+  beyond.has_int_terms()
     and (beyond.is_zero()
       or (corners.size > 1 and corners[corners.size - 1].odometer.units < Int.max_value()))
 }
