@@ -120,7 +120,7 @@ pub type Route = route.Route
 pub type Meter = meter.Meter
 pub type MeteredLeg = meter.MeteredLeg
 pub type Leg = legs.Leg
-pub type Stretch = trace.Stretch
+pub type Stretch = legs.Stretch
 pub type Basis = legs.Basis
 pub type Steps = countdown.Steps
 pub type Step = meter.Step

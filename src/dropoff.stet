@@ -1,9 +1,11 @@
 // Where the passenger got out, which may be before the record ends, and between two readings.
 part proofs/dropoff
 
-import ./fraction { Fraction }
+import ./fraction
+import ./place { Place }
 import ./record { Problem, Reading, is_possible, leads_to }
-import ./trace { Stretch, Trace, corners_of, extended }
+import ./segment { Segment }
+import ./trace { Trace, corners_of, extended }
 
 // The recorded drive as far as this moment.
 pub fn cut(take recorded: Trace, at: Moment) -> Trace {
@@ -20,12 +22,14 @@ pub fn cut(take recorded: Trace, at: Moment) -> Trace {
   passed = recorded.corners.partition_point(corner => corner.at < at)
   if passed == 0 { return Trace.from_corners([recorded.start()], fraction.zero) }
 
-  // In lowest terms, the fraction doesn't depend on how much further the stretch goes.
-  steady = recorded.stretch_to(passed)
-  last = steady.until(at)
-  beyond = last.beyond.in_lowest_terms()
-  proof trace.passes_within(steady, last.to, beyond)
-  Trace.from_corners(recorded.corners[..passed] + [last.to], beyond)
+  segment = recorded.segment_to(passed)
+  end = segment.place_at(at)
+
+  // In lowest terms, the fraction doesn't depend on how much further the segment goes.
+  beyond = end.beyond.in_lowest_terms()
+  proof segment.passes_in_any_terms(end, beyond)
+  proof segment.passes_within(Place { ..end, beyond })
+  Trace.from_corners(recorded.corners[..passed] + [end.reading()], beyond)
 }
 
 // The last reading before this moment, if the odometer then can only be estimated. It takes all the
@@ -53,7 +57,7 @@ pub spec fn is_cut(short: Trace, corners: [Reading], at: Moment) -> Bool {
     } else {
       leads_to(corners[last - 1], corners[last])
         and short.beyond.is_in_lowest_terms()
-        and Stretch { from: corners[last - 1], to: corners[last] }.passes(short.end(), short.beyond)
+        and Segment { from: corners[last - 1], to: Place(corners[last]) }.passes(short.exact_end())
     }
 }
 

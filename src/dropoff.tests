@@ -1,5 +1,6 @@
 import ./drawn_trips { Case, Drive, TickMeters }
 import ./fare { Receipt, Trip }
+import ./fraction { Fraction }
 import ./printing
 import ./samples {
   after, city_tariff, crossing, drive_on, evening_trip, heading, last_reading, moment, priced,

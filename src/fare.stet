@@ -171,6 +171,10 @@ fn receipt_for(tariff: Tariff, trip: Trip, take path: Trace, take route: Route) 
     succeeds
   }
 
+  claim if succeeds {
+    result.lines.map(line => line.charge) == charges.owed(tariff, result.route, trip.extras)
+  }
+
   meter = run_meter(tariff, path, route)
   fixed_fare = tariff.fixed_fare(route.start_zone, route.end_zone())
   lines = charges.incurred(tariff, route, trip.extras).map(charge => line_for(charge, fixed_fare))
@@ -255,11 +259,11 @@ fn line_for(charge: Charge, fixed_fare: FixedFare?) -> Line {
   Line { charge, is_included, amount }
 }
 
-pub spec fn Trip.first(self) -> Reading { @readings[0] }
+internal spec fn Trip.first(self) -> Reading { @readings[0] }
 
-pub spec fn Trip.last(self) -> Reading { @readings[@readings.size - 1] }
+internal spec fn Trip.last(self) -> Reading { @readings[@readings.size - 1] }
 
-pub spec fn Trip.ends_at(self, until: Moment?) -> Moment { until else @last().at }
+internal spec fn Trip.ends_at(self, until: Moment?) -> Moment { until else @last().at }
 
 // Whether a real car could have recorded this, among these zones.
 pub spec fn Trip.is_possible(self, zones: [Text]) -> Bool {

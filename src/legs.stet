@@ -2,12 +2,27 @@
 part proofs/legs
 
 import ./fraction { Fraction }
+import ./place { Place }
 import ./record { Reading }
 import ./schedule { NoRate, Schedule }
+import ./segment { Segment }
 import ./tariff { Rate, StepSize }
-import ./trace { Stretch, Trace }
+import ./trace { Trace }
+import ./units { Distance }
 
 pub type Basis = time | distance
+
+// All that a leg covers, at whatever speeds. Its readings are rounded down to a millionth of the
+// unit, and it really ends `beyond` of a millionth further on. Callers build these and take them
+// apart, so the fields can't change.
+pub data Stretch { from: Reading, to: Reading, beyond: Fraction = fraction.zero }
+  where from.at < to.at and from.odometer <= to.odometer
+
+pub fn Stretch.duration(self) -> Duration { @to.at - @from.at }
+
+pub fn Stretch.length(self) -> Distance { @to.odometer - @from.odometer }
+
+internal fn Stretch.end(self) -> Place { Place(@to, @beyond) }
 
 // A leg includes the moment at which its stretch begins, and not the one at which it ends.
 pub data Leg { stretch: Stretch, rate_name: Text, step: StepSize, basis: Basis }
@@ -29,15 +44,14 @@ pub fn Leg.step_size(self) -> Int {
 }
 
 // The car is crawling if it doesn't cover a step's distance in a step's time.
-pub fn basis_for(steady: Stretch, step: StepSize) -> Basis {
-  require steady.beyond.has_int_terms()
+pub fn basis_for(segment: Segment, step: StepSize) -> Basis {
+  claim (result is :time) == is_crawling(segment, step)
 
-  claim (result is :time) == is_crawling(steady, step)
-
-  // Rounding this down can't change whether it's below a whole number.
-  steps_by_distance = steady.length_times(step.seconds.units)
-  steps_by_time = i128(steady.duration().micros()) * step.distance.units
-  if steps_by_distance < steps_by_time { :time } else { :distance }
+  // Each speed is multiplied by both durations. Rounding the car's down can't change whether it's
+  // below a whole number.
+  car_speed = segment.length_times(step.seconds.units)
+  changeover_speed = i128(segment.duration().micros()) * step.distance.units
+  if car_speed < changeover_speed { :time } else { :distance }
 }
 
 pub fn split(path: Trace, rates: Schedule) -> List<Leg> {
@@ -52,36 +66,38 @@ pub fn split(path: Trace, rates: Schedule) -> List<Leg> {
   }
 
   proof trace.corners_are_in_order(path)
-  var legs = List<Leg>(), from = path.start()
+  var legs = List<Leg>(), from = Place(path.start())
   var period = rates.period(from.at, path.end().at)
   for index in 1..path.corners.size {
-    invariant from == path.corners[index - 1] and runs_between(legs, path.start(), from)
+    invariant from.reading() == path.corners[index - 1]
+    invariant index == path.corners.size or from.beyond.is_zero()
+    invariant runs_between(legs, path.start(), from.reading())
 
-    steady = path.stretch_to(index)
-    spec var beyond = fraction.zero
-    while from.at < steady.to.at {
-      invariant runs_between(legs, path.start(), from) and steady.passes(from, beyond)
-      invariant from.at < steady.to.at or from == steady.to
+    segment = path.segment_to(index)
+    while from.at < segment.to.at {
+      invariant runs_between(legs, path.start(), from.reading()) and segment.passes(from)
+      invariant from.at < segment.to.at or from.reading() == segment.to.reading()
 
       // `period` may be left over from an earlier piece, but it's right for as long as it lasts.
       invariant rates.keeps(period.rate, from.at, period.until) and are_right(legs, path, rates)
 
       if from.at >= period.until { period = rates.period(from.at, path.end().at) }
 
-      so_far = steady.until(min(period.until, steady.to.at))
-      proof trace.never_goes_back(steady, from, beyond, so_far.to, so_far.beyond)
-      proof trace.passes_within(steady, so_far.to, so_far.beyond)
-      stretch = Stretch { ..so_far, from }
-      basis = basis_for(steady, period.rate.step)
+      to = segment.place_at(min(period.until, segment.to.at))
+      proof segment.never_goes_back(from, to)
+      proof segment.passes_within(to)
+      stretch = Stretch { from: from.reading(), to: to.reading(), beyond: to.beyond }
+      basis = basis_for(segment, period.rate.step)
       spec before = legs
       spec piece = Leg { stretch, rate_name: period.rate.name, step: period.rate.step, basis }
       proof piece_is_right(piece, path, index, rates, period.rate)
 
       add(edit legs, stretch, period.rate, basis)
       proof adding_keeps_them_right(before, piece, legs, path, rates)
-      from = stretch.to
-      spec beyond = stretch.beyond
+      from = to
     }
+
+    proof segment.passes_within(from)
   }
 
   legs
@@ -133,17 +149,17 @@ internal spec fn Leg.has_rate_in_force(self, rates: Schedule) -> Bool {
 // Whether the leg ends exactly where the car was, and is charged by time just if the car was
 // crawling, at each of the speeds that it had during the leg.
 pub spec fn Leg.follows(self, path: Trace) -> Bool {
-  path.passes(@stretch.to, @stretch.beyond) and every i in 1..path.corners.size {
+  path.passes(@stretch.end()) and every i in 1..path.corners.size {
     if path.corners[i - 1].at < @stretch.to.at and @stretch.from.at < path.corners[i].at {
-      (@basis is :time) == is_crawling(path.stretch_to(i), @step)
+      (@basis is :time) == is_crawling(path.segment_to(i), @step)
     }
   }
 }
 
-spec fn is_crawling(steady: Stretch, step: StepSize) -> Bool {
-  steady.length_in_parts() * step.seconds.units
-    < step.distance.units * (steady.to.at.micros() - steady.from.at.micros())
-      * steady.beyond.per_whole
+spec fn is_crawling(segment: Segment, step: StepSize) -> Bool {
+  segment.length_in_parts() * step.seconds.units
+    < step.distance.units * (segment.to.at.micros() - segment.from.at.micros())
+      * segment.to.beyond.per_whole
 }
 
 // A moment of the trip is in exactly one leg, and any other moment is in none.

@@ -4,10 +4,10 @@ part proofs/meter
 
 import ./countdown { Charging, Countdown, Progress, Steps }
 import ./fraction { Fraction }
-import ./legs { Basis, Leg }
+import ./legs { Basis, Leg, Stretch }
 import ./record { Reading }
 import ./tariff { Rate }
-import ./trace { Stretch, Trace }
+import ./trace { Trace }
 import ./units { Length, Money, Price }
 
 pub type Meter {

@@ -73,7 +73,7 @@ test "a mile is nine steps if a ninth is rounded up when begun, or down when com
 
 test "a leg that costs too much can't spoil the caller's meter" {
   day = city_tariff().rates[2]
-  stretch = trace.Stretch { from: reading(0, 0), to: reading(60, 0.8) }
+  stretch = Stretch { from: reading(0, 0), to: reading(60, 0.8) }
   leg = Leg { stretch, rate_name: day.name, step: day.step, basis: :distance }
   var dear = copy leg
   dear.step.price = Money.units(Int.max_value())

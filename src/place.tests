@@ -2,13 +2,10 @@
 // drop-off.
 import ./countdown { Charging }
 import ./fare { Receipt }
-import ./legs
-import ./route
 import ./samples {
   after, city_tariff, crossing, drive_on, leg_list, priced, reading, ten_pm, trip_of,
 }
 import ./tariff { Tariff }
-import ./trace
 import ./units { Length, Money }
 
 // A third of a km leaves 2/3 of a step of the allowance, and 2/3 of a km is 3 1/3 country steps.

@@ -2,6 +2,7 @@ import ./drawn_trips { Case }
 import ./fare { Trip }
 import ./samples { after, moment, priced, reading, trip_of }
 import ./steadiest { OdometerTick }
+import ./units { Length }
 
 test "only the readings at which the speed changes are kept" {
   readings = [reading(0, 5), reading(10, 5.1), reading(30, 5.3), reading(40, 5.3), reading(90, 5.3)]

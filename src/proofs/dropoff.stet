@@ -64,19 +64,19 @@ proof fn was_cut_before(short: Trace, corners: [Reading], next: Reading, at: Mom
   if last > 0
       and short.corners.size == corners.size
       and extended(corners, next)[last] != corners[last] {
-    passes_alike(corners[last - 1], short.end(), short.beyond, corners[last], next)
+    passes_alike(corners[last - 1], short.exact_end(), corners[last], next)
   }
 }
 
-// The car's place is the same, however far its steady stretch goes on.
-proof fn passes_alike(a: Reading, place: Reading, beyond: Fraction, b: Reading, c: Reading) {
+// The car's place is the same, however far its segment goes on.
+proof fn passes_alike(a: Reading, place: Place, b: Reading, c: Reading) {
   require leads_to(a, b), leads_to(b, c), trace.is_straight(a, b, c)
-  require Stretch { from: a, to: c }.passes(place, beyond), place.at <= b.at
+  require Segment { from: a, to: Place(c) }.passes(place), place.at <= b.at
 
-  claim Stretch { from: a, to: b }.passes(place, beyond)
+  claim Segment { from: a, to: Place(b) }.passes(place)
 
-  spec covered = (place.odometer.units - a.odometer.units) * beyond.per_whole + beyond.parts
-  spec elapsed = (place.at.micros() - a.at.micros()) * beyond.per_whole
+  spec covered = place.parts_from(a)
+  spec elapsed = (place.at.micros() - a.at.micros()) * place.beyond.per_whole
   spec (near, far) = (b.at.micros() - a.at.micros(), c.at.micros() - a.at.micros())
   fraction.cancels(covered * near, (b.odometer.units - a.odometer.units) * elapsed, far)
 }
@@ -91,9 +91,9 @@ proof fn has_one_cut(a: Trace, b: Trace, corners: [Reading], at: Moment) {
 
   spec last = a.corners.size - 1
   if last > 0 {
-    spec steady = Stretch { from: corners[last - 1], to: corners[last] }
-    trace.never_goes_back(steady, a.end(), a.beyond, b.end(), b.beyond)
-    trace.never_goes_back(steady, b.end(), b.beyond, a.end(), a.beyond)
+    spec segment = Segment { from: corners[last - 1], to: Place(corners[last]) }
+    segment.never_goes_back(a.exact_end(), b.exact_end())
+    segment.never_goes_back(b.exact_end(), a.exact_end())
   }
 }
 

@@ -5,13 +5,12 @@ part of legs
 proof fn piece_is_right(piece: Leg, path: Trace, index: Int, rates: Schedule, rate: Rate) {
   require 0 < index < path.corners.size
 
-  spec steady = path.stretch_to(index)
+  spec segment = path.segment_to(index)
 
-  require steady.from.at <= piece.stretch.from.at,
-    steady.passes(piece.stretch.to, piece.stretch.beyond)
+  require segment.from.at <= piece.stretch.from.at, segment.passes(piece.stretch.end())
   require rates.keeps(rate, piece.stretch.from.at, piece.stretch.to.at)
   require piece.rate_name == rate.name, piece.step == rate.step
-  require (piece.basis is :time) == is_crawling(steady, piece.step)
+  require (piece.basis is :time) == is_crawling(segment, piece.step)
 
   claim piece.has_rate_in_force(rates) and piece.follows(path)
 
@@ -81,5 +80,5 @@ pub proof fn each_can_follow_the_last(legs: [Leg], index: Int, path: Trace, rate
 
   claim legs[index].can_follow(start)
 
-  path.never_goes_back(stretch.from, start, stretch.to, stretch.beyond)
+  path.never_goes_back(Place(stretch.from, start), stretch.end())
 }

@@ -1,5 +1,5 @@
-// Proves that a trace agrees with its readings, and that an extra reading along a stretch of
-// constant speed leaves it as it was.
+// Proves that a trace agrees with its readings and never goes backward, and that an extra reading
+// along a stretch of constant speed leaves it as it was.
 part of trace
 
 // Whether `more` is `readings` with one more at `index`, which agrees with the constant speed
@@ -110,4 +110,34 @@ proof fn stays_on_the_way(a: Reading, reading: Reading, b: Reading, c: Reading) 
   require a.at < b.at < c.at, is_straight(a, b, c), is_on_the_way(a, reading, b)
 
   claim is_on_the_way(a, reading, c)
+}
+
+internal proof fn Trace.never_goes_back(self, a: Place, b: Place) {
+  require @passes(b), a.at < b.at, a.odometer <= b.odometer
+  require a.beyond.is_zero() or @passes(a)
+
+  claim a.odometer < b.odometer or a.beyond.is_zero() or not b.is_behind(a)
+  claim b.is_in_range()
+
+  // Either both are on one segment, or there's a corner between them, which is at a whole
+  // millionth.
+  corners_are_in_order(self)
+  prove every j in 1..@corners.size {
+    if @segment_to(j).passes(b) { @corners[j - 1].odometer <= b.odometer and b.is_in_range() }
+  } by {
+    if @segment_to(j).passes(b) { @segment_to(j).passes_within(b) }
+  }
+
+  prove every i in 1..@corners.size {
+    if @segment_to(i).passes(a) {
+      (i == @corners.size - 1 or a.beyond.is_zero() or a.odometer < @corners[i].odometer)
+        and not (@segment_to(i).passes(b) and b.is_behind(a))
+    }
+  } by {
+    spec segment = @segment_to(i)
+    if segment.passes(a) {
+      segment.passes_within(a)
+      if segment.passes(b) { segment.never_goes_back(a, b) }
+    }
+  }
 }
