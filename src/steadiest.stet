@@ -4,6 +4,7 @@
 part proofs/funnel, proofs/steadiest
 
 import ./fraction { Fraction }
+import ./place { Place }
 import ./record { Reading }
 import ./trace { Trace }
 import ./units { Distance, Length }
@@ -71,16 +72,16 @@ fn pull_tight(bottoms: [Reading], tops: [Reading], beyond: Fraction) -> List<Rea
     invariant funnel_of(:top, upper, lower, fork, scale).is_right(high, low, index, index)
 
     spec first = funnel_of(:top, upper, lower, fork, scale)
-    fork = pull_to(edit upper, tops[index], exactly, :top, lower, fork)
+    fork = pull_to(edit upper, Place(tops[index], exactly), :top, lower, fork)
     spec second = funnel_of(:top, upper, lower, fork, scale)
     proof pulling_keeps_it_right(first, second, high, low, index, index)
-    fork = pull_to(edit lower, bottoms[index], exactly, :bottom, upper, fork)
+    fork = pull_to(edit lower, Place(bottoms[index], exactly), :bottom, upper, fork)
     spec third = funnel_of(:bottom, lower, upper, fork, scale)
     proof pulling_keeps_it_right(second.flipped(), third, low, high, index, index + 1)
   }
 
   spec open = funnel_of(:top, upper, lower, fork, scale)
-  fork = pull_to(edit upper, tops[last], beyond, :top, lower, fork)
+  fork = pull_to(edit upper, Place(tops[last], beyond), :top, lower, fork)
   proof last_pull_is_tight(
     open,
     Funnel { ..open, string: points_to(upper, beyond), fork },
@@ -90,32 +91,30 @@ fn pull_tight(bottoms: [Reading], tops: [Reading], beyond: Fraction) -> List<Rea
   upper
 }
 
-// Moves the end of one side's string to `beyond` of a millionth past `point`, and returns where it
-// then forks from the other.
+// Moves the end of one side's string to `place`, and returns where it then forks from the other.
 fn pull_to(
   edit string: List<Reading>,
-  point: Reading,
-  beyond: Fraction,
+  place: Place,
   side: Side,
   other: [Reading],
   fork: Int,
 ) -> Int {
-  proved require 0 <= fork < string.size and fork < other.size and beyond.has_int_terms()
+  proved require 0 <= fork < string.size and fork < other.size and place.beyond.has_int_terms()
 
-  spec scale = beyond.per_whole
-  spec end = point_past(point, beyond)
+  spec scale = place.beyond.per_whole
+  spec end = point_of(place)
 
-  claim string.size > 0 and string[string.size - 1] == point
+  claim string.size > 0 and string[string.size - 1] == place.reading()
   claim funnel_of(side, old string, other, fork, scale).is_pulled(end, Funnel {
     side,
-    string: points_to(string, beyond),
+    string: points_to(string, place.beyond),
     other: points(other, scale),
     fork: result,
   })
 
   // It comes away from each corner that it no longer bends around.
   while string.size - 1 > fork
-      and not bends(side, string[string.size - 2], string[string.size - 1], point, beyond) {
+      and not bends(side, string[string.size - 2], string[string.size - 1], place) {
     invariant every i in 0..string.size { string[i] == (old string)[i] }
 
     string.truncate(string.size - 1)
@@ -125,7 +124,7 @@ fn pull_to(
   var shared = fork
   if string.size - 1 == fork {
     while shared + 1 < other.size
-        and bends(side.opposite(), other[shared], other[shared + 1], point, beyond) {
+        and bends(side.opposite(), other[shared], other[shared + 1], place) {
       invariant every i in 0..string.size {
         string[i] == if i <= fork { (old string)[i] } else { other[i] }
       }
@@ -143,34 +142,33 @@ fn pull_to(
     }
   }
 
-  string.push(point)
+  string.push(place.reading())
   shared
 }
 
-// Whether a string from a through b to just `beyond` c bends as it would around this side of a
-// range at b.
-fn bends(side: Side, a: Reading, b: Reading, c: Reading, beyond: Fraction) -> Bool {
-  proved require beyond.has_int_terms()
+// Whether a string from a through b to c bends as it would around this side of a range at b.
+fn bends(side: Side, a: Reading, b: Reading, c: Place) -> Bool {
+  proved require c.beyond.has_int_terms()
 
-  spec scale = beyond.per_whole
+  spec scale = c.beyond.per_whole
 
-  claim result == is_bent(side, point_at(a, scale), point_at(b, scale), point_past(c, beyond))
+  claim result == is_bent(side, point_at(a, scale), point_at(b, scale), point_of(c))
 
   // These are the speeds before and after b, each times both durations.
   duration = (b.at - a.at).micros()
   before = i128(b.odometer.units - a.odometer.units) * (c.at - b.at).micros()
   after = i128(c.odometer.units - b.odometer.units) * duration
 
-  spec extra = beyond.parts * duration
-  prove turn(point_at(a, scale), point_at(b, scale), point_past(c, beyond))
+  spec extra = c.beyond.parts * duration
+  prove turn(point_at(a, scale), point_at(b, scale), point_of(c))
     == (after - before) * scale + extra
-  proof rounding_keeps_the_sign(after - before, extra, scale, beyond.share_of(duration))
-  proof rounding_keeps_the_sign(before - after, -extra, scale, beyond.share_of(-duration))
+  proof rounding_keeps_the_sign(after - before, extra, scale, c.beyond.share_of(duration))
+  proof rounding_keeps_the_sign(before - after, -extra, scale, c.beyond.share_of(-duration))
 
   // A number is above a whole one just if its ceiling is, and below it just if its floor is.
   match side {
-    :top => after - beyond.share_of(-duration) > before
-    :bottom => after + beyond.share_of(duration) < before
+    :top => after - c.beyond.share_of(-duration) > before
+    :bottom => after + c.beyond.share_of(duration) < before
   }
 }
 
@@ -182,8 +180,9 @@ spec fn point_at(reading: Reading, scale: Int) -> Point {
   Point { at: reading.at.micros(), place: reading.odometer.units * scale }
 }
 
-spec fn point_past(reading: Reading, beyond: Fraction) -> Point {
-  Point { at: reading.at.micros(), place: reading.odometer.units * beyond.per_whole + beyond.parts }
+spec fn point_of(exact: Place) -> Point {
+  Place { at, odometer, beyond } = exact
+  Point { at: at.micros(), place: odometer.units * beyond.per_whole + beyond.parts }
 }
 
 // The points of these corners, of which the last is really `beyond` of a millionth further.
@@ -192,14 +191,14 @@ spec fn points_to(corners: [Reading], beyond: Fraction) -> [Point] {
   claim every i, corner in corners {
     result[i]
       == if i == corners.size - 1 {
-        point_past(corner, beyond)
+        point_of(Place(corner, beyond))
       } else {
         point_at(corner, beyond.per_whole)
       }
   }
 
   last = corners.last() else return []
-  points(corners[..corners.size - 1], beyond.per_whole) + [point_past(last, beyond)]
+  points(corners[..corners.size - 1], beyond.per_whole) + [point_of(Place(last, beyond))]
 }
 
 spec fn points(readings: [Reading], scale: Int) -> [Point] {
