@@ -222,12 +222,13 @@ fn run_meter(tariff: Tariff, path: Trace, route: Route) -> Meter {
 
   rates = Schedule.new(tariff, route)
   opening = rates.period(path.start().at, path.end().at).rate
-  var running = Meter.new(opening, tariff.charge_steps)
+  var running = Meter.new(opening, tariff.charge_steps, path.start())
   all_legs = legs.split(path, rates)
   proof legs_cost_at_most(all_legs, path, rates, opening)
   for index, leg in all_legs {
     invariant running.legs.map(each => each.leg) == all_legs[..index]
     invariant running.fare.units <= opening.opening_fare.units + most_for(all_legs[..index])
+    invariant running.place == legs.place_after(all_legs[..index], path)
 
     proof legs.each_can_follow_the_last(all_legs, index, path, rates)
     running = running.advance(leg)

@@ -120,11 +120,11 @@ pub spec fn runs_between(legs: [Leg], start: Reading, end: Reading) -> Bool {
     and every i in 1..legs.size { legs[i - 1].stretch.to == legs[i].stretch.from }
 }
 
-// Whether the leg can begin this far beyond its first reading: it doesn't then go backward, nor
-// does it end past the largest odometer.
-pub spec fn Leg.can_follow(self, start: Fraction) -> Bool {
-  fraction.span(start, @stretch.length().units, @stretch.beyond) >= 0
-    and (@stretch.beyond.is_zero() or @stretch.to.odometer.units < Int.max_value())
+// Whether the leg can begin at just this place, without going backward or past the largest
+// odometer.
+internal spec fn Leg.can_follow(self, start: Place) -> Bool {
+  end = @stretch.end()
+  start.reading() == @stretch.from and not end.is_behind(start) and end.is_in_range()
 }
 
 pub spec fn Leg.most_steps(self) -> Int { @stretch.duration().micros() + @stretch.length().units }

@@ -5,6 +5,7 @@ part proofs/meter
 import ./countdown { Charging, Countdown, Progress, Steps }
 import ./fraction { Fraction }
 import ./legs { Basis, Leg, Stretch }
+import ./place { Place }
 import ./record { Reading }
 import ./tariff { Rate }
 import ./trace { Trace }
@@ -15,6 +16,7 @@ pub type Meter {
   pub readonly opening_fare: Price,
   pub readonly legs: List<MeteredLeg>,
   pub readonly fare: Price,
+  internal readonly place: Place,  // exactly how far it has run
   countdown: Countdown,
   allowance: ProofOnly<Progress>,  // as the progress that the meter begins with
 }
@@ -47,21 +49,23 @@ pub type Meter {
   }
 
   claim @fare == fare_shown(@opening_fare, @legs)
+  claim @place.beyond == beyond_after(@legs)
 
 pub data MeteredLeg { leg: Leg, steps: Steps?, fare_after: Price }
 
 // One rise of the meter, to `fare`. Steps are numbered from 1.
 pub data Step { number: Int, reading: Reading, rate_name: Str, basis: Basis, fare: Money }
 
-internal fn Meter.new(opening: Rate, charging: Charging) -> Meter {
+internal fn Meter.new(opening: Rate, charging: Charging, pickup: Reading) -> Meter {
   claim result.opening_fare == opening.opening_fare and result.legs.is_empty()
-  claim result.opens_at(opening, charging)
+  claim result.opens_at(opening, charging) and result.place == Place(pickup)
 
   Meter {
     opening_rate: opening.name,
     opening_fare: opening.opening_fare,
     legs: [],
     fare: opening.opening_fare,
+    place: Place(pickup),
     countdown: Countdown.new(charging, opening.allowance.units, opening.step.distance.units),
     allowance: proof_only(
       Progress { parts: -opening.allowance.units, per_step: opening.step.distance.units }
@@ -72,7 +76,7 @@ internal fn Meter.new(opening: Rate, charging: Charging) -> Meter {
 // Runs the meter through the next leg. It takes the meter, so that a failure can't leave one whose
 // countdown is ahead of its legs.
 internal fn Meter.advance(take self, leg: Leg) -> Meter {
-  proved require leg.can_follow(beyond_after(@legs))
+  proved require leg.can_follow(@place)
 
   // A step takes at least a microsecond or a millionth, which limits what the leg can cost.
   spec most = old @fare.units + leg.most_steps() * leg.step.price.units
@@ -95,15 +99,17 @@ internal fn Meter.advance(take self, leg: Leg) -> Meter {
     result.legs.map(each => each.leg) == (old @legs).map(each => each.leg) + [leg]
   }
 
+  claim if succeeds { result.place == leg.stretch.end() }
+
   spec before = @countdown
   spec progress = progress_after(@allowance, @legs)
   spec charged = steps_in(@legs)
   spec worth = worth_of(leg, beyond_after(@legs))
 
-  // A leg begins exactly where the one before it ended.
+  end = leg.stretch.end()
   (from, to) = match leg.basis {
     :time => (fraction.zero, fraction.zero)
-    :distance => (@legs.last()?.leg.stretch.beyond else fraction.zero, leg.stretch.beyond)
+    :distance => (@place.beyond, end.beyond)
   }
 
   steps = @countdown.spend_between(from, leg.amount(), to, leg.step_size())
@@ -119,6 +125,7 @@ internal fn Meter.advance(take self, leg: Leg) -> Meter {
   proof @countdown.gives_each_step_in_full(before, worth.parts, worth.per_step, count)
   @fare = units.add(@fare, units.times(leg.step.price, count))
   @legs.push(MeteredLeg { leg, steps, fare_after: @fare })
+  @place = end
   self
 }
 
@@ -211,7 +218,7 @@ spec fn worth_of(leg: Leg, start: Fraction) -> Progress {
   }
 }
 
-pub spec fn beyond_after(legs: [MeteredLeg]) -> Fraction {
+spec fn beyond_after(legs: [MeteredLeg]) -> Fraction {
   legs.last()?.leg.stretch.beyond else fraction.zero
 }
 

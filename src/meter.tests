@@ -9,7 +9,7 @@ fn steps_of(readings: [Reading], crossings: [Crossing] = []) -> List<(Reading, B
   city = city_tariff()
   path = Trace.new(readings)
   zones = Route.new(city.zones, "center", crossings, path.start().at, path.end().at)
-  var meter = Meter.new(city.rates[2], :when_completed)
+  var meter = Meter.new(city.rates[2], :when_completed, path.start())
   for leg in legs.split(path, Schedule.new(city, zones)) { meter = meter.advance(leg) }
 
   var steps = List<(Reading, Basis, Money)>()
@@ -78,7 +78,7 @@ test "a leg that costs too much can't spoil the caller's meter" {
   var dear = copy leg
   dear.step.price = Money.units(Int.max_value())
 
-  meter = Meter.new(day, :when_completed)
+  meter = Meter.new(day, :when_completed, stretch.from)
   expect meter.advance(dear) fails units.TooLarge {}
   expect meter.advance(leg).fare == 3.40
 }

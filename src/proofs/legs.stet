@@ -70,15 +70,19 @@ proof fn adding_keeps_them_right(
   }
 }
 
+pub spec fn place_after(legs: [Leg], path: Trace) -> Place {
+  last = legs.last() else return Place(path.start())
+  last.stretch.end()
+}
+
 pub proof fn each_can_follow_the_last(legs: [Leg], index: Int, path: Trace, rates: Schedule) {
   require 0 <= index < legs.size,
     runs_between(legs, path.start(), path.end()),
     are_right(legs, path, rates)
 
-  spec start = if index == 0 { fraction.zero } else { legs[index - 1].stretch.beyond }
-  spec stretch = legs[index].stretch
+  spec start = place_after(legs[..index], path)
 
   claim legs[index].can_follow(start)
 
-  path.never_goes_back(Place(stretch.from, start), stretch.end())
+  path.never_goes_back(start, legs[index].stretch.end())
 }
