@@ -110,3 +110,24 @@ test "a tariff with no zones isn't blamed for hiding its rates" {
     rates: [city_tariff().rates[2]],
   }.validate()
 }
+
+test "of several faults, the one that's checked first is the reason" {
+  // Each fault is added to those before it, and outranks them.
+  var city = city_tariff()
+  city.tolls[0].from = "suburbs"
+  expect city.validate() fails Problem.toll_within_zone("Tunnel")
+  city.rates.reverse()
+  expect city.validate() fails Problem.hidden_rate("night")
+  city.fixed_fares[0].includes.push("Parking")
+  expect city.validate() fails Problem.unknown_charge("Parking")
+  city.tolls.push(Toll { name: "Bridge", to: "island", price: 1 })
+  expect city.validate() fails Problem.unknown_zone("island")
+  city.zone_charges[0].zone = "centre"
+  expect city.validate() fails Problem.unknown_zone("centre")
+  city.extras[0].name = "Bridge"
+  expect city.validate() fails Problem.repeated_name("Bridge")
+  city.rates[2].zones = []
+  expect city.validate() fails Problem.empty_list("country", :zones)
+  city.zones.push("airport")
+  expect city.validate() fails Problem.repeated_name("airport")
+}

@@ -31,41 +31,53 @@ Problem is Shown {
   }
 }
 
-// Refuses a tariff whose names don't agree, or that has an empty list in a rate, a hidden rate or a
-// toll from a zone to itself. Such a part would otherwise never match, and the fare would be wrong
-// with no sign of it.
+// The first fault that's found is the reason given, so the order of these checks, and within each,
+// is part of the program's behavior.
 internal fn Tariff.validate(self) {
   claim succeeds == @is_consistent()
 
-  zones = distinct(@zones)
-  _ = distinct(@rates.map(rate => rate.name))
+  // First, each part has to be well formed, and its names have to agree with the others'.
+  zones = check_distinct(@zones)
+  @check_rates(zones)
+  charges = check_distinct(@charge_names())
+  @check_zones_of_charges(zones)
+  @check_fixed_fares(zones, charges)
+
+  // Only then is a part blamed for never applying.
+  @check_rates_can_apply()
+  @check_tolls_can_apply()
+}
+
+fn Tariff.check_rates(self, zones: Set<Text>) {
+  proved require every name: Text { zones.has(name) == @zones.has(name) }
+
+  claim succeeds
+    == (are_distinct(@rates.map(rate => rate.name)) and every rate in @rates {
+      rate.has_no_empty_list() and every name in (rate.zones else []) { @zones.has(name) }
+    })
+
+  _ = check_distinct(@rates.map(rate => rate.name))
   for rate in @rates {
     if rate.empty_list() is some(field) { fail Problem.empty_list(rate.name, field) }
-    for name in rate.zones else [] { require_zone(zones, name) }
-  }
-
-  prove every rate in @rates {
-    rate.has_no_empty_list() and every name in (rate.zones else []) { @zones.has(name) }
-  }
-
-  charges = distinct(@charge_names())
-  for charge in @zone_charges { require_zone(zones, charge.zone) }
-  prove every charge in @zone_charges { @zones.has(charge.zone) }
-  for toll in @tolls {
-    if toll.from is some(from) { require_zone(zones, from) }
-    require_zone(zones, toll.to)
-  }
-
-  prove every toll in @tolls { @zones.has(toll.to) and @zones.has(toll.from else toll.to) }
-
-  @validate_fixed_fares(zones, charges)
-  @refuse_hidden_rates()
-  if @tolls.first_where(toll => toll.from == toll.to) is some(toll) {
-    fail Problem.toll_within_zone(toll.name)
+    for name in rate.zones else [] { check_zone(zones, name) }
   }
 }
 
-fn Tariff.validate_fixed_fares(self, zones: Set<Text>, charges: Set<Text>) {
+fn Tariff.check_zones_of_charges(self, zones: Set<Text>) {
+  proved require every name: Text { zones.has(name) == @zones.has(name) }
+
+  claim succeeds
+    == (every charge in @zone_charges { @zones.has(charge.zone) }
+      and every toll in @tolls { @zones.has(toll.to) and @zones.has(toll.from else toll.to) })
+
+  for charge in @zone_charges { check_zone(zones, charge.zone) }
+  for toll in @tolls {
+    if toll.from is some(from) { check_zone(zones, from) }
+    check_zone(zones, toll.to)
+  }
+}
+
+fn Tariff.check_fixed_fares(self, zones: Set<Text>, charges: Set<Text>) {
   proved require every name: Text { zones.has(name) == @zones.has(name) }
   proved require every name: Text { charges.has(name) == @names_on_bills().has(name) }
 
@@ -76,11 +88,51 @@ fn Tariff.validate_fixed_fares(self, zones: Set<Text>, charges: Set<Text>) {
     invariant every earlier in 0..index { @allows(@fixed_fares[earlier]) }
 
     prove @fixed_fares.count(other => other.is_for(fixed.from, fixed.to)) >= 1
-    fixed.validate(zones, charges, fare_counts)
+    check_fixed_fare(fixed, zones, charges, fare_counts)
   }
 }
 
-fn Tariff.refuse_hidden_rates(self) {
+// The zones of a pickup and a drop-off.
+type Journey = (Text, Text)
+
+fn check_fixed_fare(
+  fixed: FixedFare,
+  zones: Set<Text>,
+  charges: Set<Text>,
+  fare_counts: Map<Journey, Int>,
+) {
+  check_zone(zones, fixed.from)
+  check_zone(zones, fixed.to)
+  for name in fixed.includes {
+    if not charges.has(name) { fail Problem.unknown_charge(name) }
+  }
+
+  // If two fares overlap, one of them also applies in the direction that the other is written in.
+  if fare_counts.get((fixed.from, fixed.to)) != 1 {
+    fail Problem.two_fixed_fares(fixed.from, fixed.to)
+  }
+}
+
+// How many of the fares apply to each journey that has any.
+fn count_by_journey(fares: [FixedFare]) -> Map<Journey, Int> {
+  claim every from: Text, to: Text {
+    (result.get((from, to)) else 0) == fares.count(fixed => fixed.is_for(from, to))
+  }
+
+  var counts = Map<Journey, Int>()
+  for index, fixed in fares {
+    invariant every from: Text, to: Text {
+      (counts.get((from, to)) else 0) == fares[..index].count(each => each.is_for(from, to))
+    }
+
+    counts.increment((fixed.from, fixed.to))
+    if fixed.both_ways and fixed.from != fixed.to { counts.increment((fixed.to, fixed.from)) }
+  }
+
+  counts
+}
+
+fn Tariff.check_rates_can_apply(self) {
   proved require every rate in @rates {
     every name in (rate.zones else []) { @zones.has(name) }
   }
@@ -111,72 +163,18 @@ fn Tariff.refuse_hidden_rates(self) {
   }
 }
 
-// One of the rate's lists that's given but empty, if there is one.
-fn Rate.empty_list(self) -> RateList? {
-  claim (result is none) == @has_no_empty_list()
-
-  if @zones?.size == 0 { return :zones }
-  hours = try @hours
-  if hours.is_empty() { return :hours }
-  if hours.any(each => each.days?.size == 0) { return :days }
-  if hours.any(each => each.dates?.size == 0) { return :dates }
-  none
-}
-
-// The zones of a pickup and a drop-off.
-type Journey = (Text, Text)
-
-fn FixedFare.validate(self, zones: Set<Text>, charges: Set<Text>, fare_counts: Map<Journey, Int>) {
-  require_zone(zones, @from)
-  require_zone(zones, @to)
-  for name in @includes {
-    if not charges.has(name) { fail Problem.unknown_charge(name) }
+fn Tariff.check_tolls_can_apply(self) {
+  if @tolls.first_where(toll => toll.from == toll.to) is some(toll) {
+    fail Problem.toll_within_zone(toll.name)
   }
-
-  // If two fares overlap, one of them also applies in the direction that the other is written in.
-  if fare_counts.get((@from, @to)) != 1 { fail Problem.two_fixed_fares(@from, @to) }
 }
 
-// How many of the fares apply to each journey that has any.
-fn count_by_journey(fares: [FixedFare]) -> Map<Journey, Int> {
-  claim every from: Text, to: Text {
-    (result.get((from, to)) else 0) == fares.count(fixed => fixed.is_for(from, to))
-  }
-
-  var counts = Map<Journey, Int>()
-  for index, fixed in fares {
-    invariant every from: Text, to: Text {
-      (counts.get((from, to)) else 0) == fares[..index].count(each => each.is_for(from, to))
-    }
-
-    counts.increment((fixed.from, fixed.to))
-    if fixed.both_ways and fixed.from != fixed.to { counts.increment((fixed.to, fixed.from)) }
-  }
-
-  counts
-}
-
-fn Tariff.charge_names(self) -> List<Text> {
-  @tolls.map(toll => toll.name)
-    + @zone_charges.map(charge => charge.name)
-    + @extras.map(extra => extra.name)
-}
-
-fn require_zone(zones: Set<Text>, name: Str) {
+fn check_zone(zones: Set<Text>, name: Str) {
   if not zones.has(name) { fail Problem.unknown_zone(name) }
 }
 
-// `Set.remove_all` would visit the whole set for each rate.
-fn remove_each(edit set: Set<Text>, names: [Text]) {
-  claim every each: Text {
-    set.has(each) == ((old set).has(each) and not names.has(each))
-  }
-
-  for name in names { set.swap_remove(name) }
-}
-
 // The names as a set. Fails if one is given twice.
-fn distinct(names: [Text]) -> Set<Text> {
+fn check_distinct(names: [Text]) -> Set<Text> {
   claim succeeds == are_distinct(names)
   claim if succeeds {
     every each: Text { result.has(each) == names.has(each) }
@@ -191,6 +189,33 @@ fn distinct(names: [Text]) -> Set<Text> {
   }
 
   seen
+}
+
+// One of the rate's lists that's given but empty, if there is one.
+fn Rate.empty_list(self) -> RateList? {
+  claim (result is none) == @has_no_empty_list()
+
+  if @zones?.size == 0 { return :zones }
+  hours = try @hours
+  if hours.is_empty() { return :hours }
+  if hours.any(each => each.days?.size == 0) { return :days }
+  if hours.any(each => each.dates?.size == 0) { return :dates }
+  none
+}
+
+fn Tariff.charge_names(self) -> List<Text> {
+  @tolls.map(toll => toll.name)
+    + @zone_charges.map(charge => charge.name)
+    + @extras.map(extra => extra.name)
+}
+
+// `Set.remove_all` would visit the whole set for each rate.
+fn remove_each(edit set: Set<Text>, names: [Text]) {
+  claim every each: Text {
+    set.has(each) == ((old set).has(each) and not names.has(each))
+  }
+
+  for name in names { set.swap_remove(name) }
 }
 
 // Whether every name is given once, every name that's used is given, no rate has an empty list or
