@@ -172,11 +172,7 @@ fn Countdown.subdivide(edit self, step_size: Int) -> Integer {
   claim @remaining().equals((old self).remaining())
   claim @charging == old @charging
 
-  division = @per_step.div_rem_floor(Integer.from_int(step_size)) else never
-  if division.remainder.is_zero() { return division.quotient }
-
-  @left.multiply(step_size)
-  replace(edit @per_step, @per_step.mul_int(step_size))
+  fraction.subdivide(edit @per_step, Integer.from_int(step_size), () => @left.multiply(step_size))
 }
 
 // The least whole amount that makes a step due, or none if that's more than any Int.

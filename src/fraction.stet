@@ -75,22 +75,9 @@ pub fn Mixed.add_share(edit self, amount: Integer, share: Fraction) {
     == @denominator()
       * (old @numerator() * share.per_whole + amount.value() * share.parts * old @denominator())
 
-  per_part = @subdivide(Integer.from_i128(share.per_whole))
+  count = Integer.from_i128(share.per_whole)
+  per_part = subdivide(edit @per_whole, count, () => { @parts = @parts.mul(count) })
   @replace_parts(@parts.add(per_part.mul(amount.mul(Integer.from_i128(share.parts)))))
-}
-
-// Makes `per_whole` a multiple of `count`, and returns how many times it goes in.
-fn Mixed.subdivide(edit self, count: Integer) -> Integer {
-  require count.sign() > 0
-
-  claim result.value() * count.value() == @denominator()
-  claim @numerator() * old @denominator() == old @numerator() * @denominator()
-
-  division = @per_whole.div_rem_floor(count) else never
-  if division.remainder.is_zero() { return division.quotient }
-
-  @parts = @parts.mul(count)
-  replace(edit @per_whole, @per_whole.mul(count))
 }
 
 // Any whole ones among the new parts are carried to `floor`.
@@ -101,6 +88,18 @@ fn Mixed.replace_parts(edit self, parts: Integer) {
   division = parts.div_rem_floor(@per_whole) else never
   @floor = @floor.add(division.quotient)
   @parts = division.remainder
+}
+
+// Makes a denominator a multiple of `count`, and returns how many times `count` goes in. If it has
+// to be multiplied by `count`, then `scale_numerator` is called to do the same.
+pub fn subdivide(edit denominator: Integer, count: Integer, scale_numerator: fn()) -> Integer {
+  require count.sign() > 0
+
+  division = denominator.div_rem_floor(count) else never
+  if division.remainder.is_zero() { return division.quotient }
+
+  scale_numerator()
+  replace(edit denominator, denominator.mul(count))
 }
 
 pub spec fn Fraction.equals(self, other: Fraction) -> Bool {
