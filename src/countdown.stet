@@ -76,13 +76,26 @@ pub fn Countdown.spend_between(
   claim @follows(old self, fraction.span(from, amount, to), size, count)
   claim count <= amount + 1
 
-  // Most legs begin and end at a reading, and have no fractions.
   spec start = self
-  if not from.is_zero() { @give_back(from, step_size) }
+  per_unit = @subdivide(step_size)
+
+  // The whole units are spent from 0, though the stretch only begins at `from`. Adding that part to
+  // what's left cancels it out. Most legs begin and end at a reading, and skip both fractions.
+  spec before = @left
+  if not from.is_zero() { @left.add_share(per_unit, from) }
+  proof adds_steps(
+    start.remaining(),
+    before,
+    @left,
+    per_unit.value(),
+    step_size,
+    from.parts,
+    from.per_whole,
+  )
   spec rewound = self
-  steps = @spend(amount, step_size)
+  steps = @spend_units(amount, step_size, per_unit)
   spec nearly = self
-  brings_step = not to.is_zero() and @spend_part(to, step_size)
+  brings_step = not to.is_zero() and @spend_part(to, step_size, per_unit)
   proof spends_the_span(
     start,
     rewound,
@@ -100,68 +113,45 @@ pub fn Countdown.spend_between(
   Steps { count: (steps?.count else 0) + 1, first_after: steps?.first_after else (amount + 1) }
 }
 
-// Spends an amount of time or distance, of which `step_size` makes one step.
-fn Countdown.spend(edit self, amount: Int, step_size: Int) -> Steps? {
+// Spends whole units of time or distance, of which `step_size` make one step. Each takes `per_unit`
+// from what's left.
+fn Countdown.spend_units(edit self, amount: Int, step_size: Int, per_unit: Integer) -> Steps? {
   require amount >= 0, step_size > 0
+  proved require per_unit.value() * step_size == @per_step.value()
 
   claim @follows(old self, amount, step_size, result?.count else 0)
   claim if result is some(steps) { steps.first_after + (steps.count - 1) * step_size <= amount }
 
   spec start = @remaining()
-  per_unit = @subdivide(step_size)
   spec before = @left
   first_due = @units_until_due(per_unit)
   steps = steps_within(amount, step_size, first_due)
   charged = steps?.count else 0
   proof charges_what_is_due(self, per_unit.value(), amount, step_size, first_due, charged)
 
-  @left.add(@per_step.mul_int(charged).sub(per_unit.mul_int(amount)))
-  proof adds_steps(
-    start,
-    before,
-    @left,
-    per_unit.value(),
-    step_size,
-    charged * step_size - amount,
-    1,
-  )
+  net_units = Int(i128(charged) * step_size - amount)
+  @left.add(per_unit.mul_int(net_units))
+  proof adds_steps(start, before, @left, per_unit.value(), step_size, net_units, 1)
   steps
 }
 
 // Spends a part of one unit, and returns whether that brought a step.
-fn Countdown.spend_part(edit self, part: Fraction, step_size: Int) -> Bool {
+fn Countdown.spend_part(edit self, part: Fraction, step_size: Int, per_unit: Integer) -> Bool {
   require step_size > 0
+  proved require per_unit.value() * step_size == @per_step.value()
 
   claim @follows(old self, part.parts, step_size * part.per_whole, if result { 1 } else { 0 })
 
   spec start = @remaining()
-  per_unit = @subdivide(step_size)
   spec before = @left
   @left.add_share(per_unit.neg(), part)
   proof adds_steps(start, before, @left, per_unit.value(), step_size, -part.parts, part.per_whole)
   spec spent = in_steps(@left, @per_step.value())
   proof is_one_step_at_most(@charging, start, spent, part.parts, step_size * part.per_whole)
-  sign = @left.floor.sign()
-  brings_step = sign < 0 or (sign == 0 and @charging is :when_completed and @left.is_whole())
+  brings_step = slack(@charging, @left).sign() < 0
   prove brings_step == is_due(@charging, @left.numerator())
   if brings_step { @left.add(@per_step) }
   brings_step
-}
-
-fn Countdown.give_back(edit self, part: Fraction, step_size: Int) {
-  require step_size > 0
-
-  claim @follows(old self, -part.parts, step_size * part.per_whole, 0)
-
-  spec start = @remaining()
-  per_unit = @subdivide(step_size)
-  spec before = @left
-  @left.add_share(per_unit, part)
-  proof adds_steps(start, before, @left, per_unit.value(), step_size, part.parts, part.per_whole)
-  proof compares_alike(
-    in_steps(@left, @per_step.value()),
-    start.plus(part.parts, step_size * part.per_whole),
-  )
 }
 
 // Makes `per_step` a multiple of `step_size`, and returns how many times it goes in.
@@ -181,9 +171,19 @@ fn Countdown.units_until_due(self, per_unit: Integer) -> Int? {
 
   claim @is_first_due(per_unit.value(), result)
 
-  division = @left.floor.div_rem_floor(per_unit) else never
-  ends_exactly = @charging is :when_completed and division.remainder.is_zero() and @left.is_whole()
-  division.quotient.add_int(if ends_exactly { 0 } else { 1 }).to_int()
+  division = slack(@charging, @left).div_rem_floor(per_unit) else never
+  free_units = try division.quotient.to_int()
+  free_units.checked_add(1)
+}
+
+// The largest whole number that can be taken from `left` without making a step due, so it's
+// negative if one is due already. At exactly 0, a step is completed, but the next isn't begun.
+fn slack(charging: Charging, left: Mixed) -> Integer {
+  claim every taken: Int {
+    is_due(charging, left.numerator() - taken * left.denominator()) == (taken > result.value())
+  }
+
+  if charging is :when_completed and left.is_whole() { left.floor.sub_int(1) } else { left.floor }
 }
 
 fn steps_within(amount: Int, step_size: Int, first_due: Int?) -> Steps? {

@@ -1,3 +1,7 @@
+fn Countdown.spend(edit self, amount: Int, step_size: Int) -> Steps? {
+  @spend_between(fraction.zero, amount, fraction.zero, step_size)
+}
+
 test "the allowance comes first, and then a step is charged as it's completed" {
   var countdown = Countdown.new(:when_completed, 250, 100)
   expect countdown.spend(349, 100) is none

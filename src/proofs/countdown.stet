@@ -186,8 +186,7 @@ proof fn spends_the_span(
   last_count: Int,
 ) {
   require step_size > 0, count >= 0, last_count >= 0
-  require (from.is_zero() and rewound == start)
-    or rewound.follows(start, -from.parts, step_size * from.per_whole, 0)
+  require rewound.follows(start, -from.parts, step_size * from.per_whole, 0)
   require nearly.follows(rewound, amount, step_size, count)
   require (to.is_zero() and end == nearly and last_count == 0)
     or end.follows(nearly, to.parts, step_size * to.per_whole, last_count)
