@@ -35,15 +35,14 @@ pub fn cut(take recorded: Trace, at: Moment) -> Trace {
 // The last reading before this moment, if the odometer then can only be estimated. It takes all the
 // readings, and not a trace, since one that isn't a corner still records where the car was.
 pub fn estimated_from(readings: [Reading], at: Moment) -> Reading? {
+  proved require is_possible(readings)
+
   claim is_estimated_from(result, readings, at)
 
-  for index in 1..readings.size {
-    before = readings[index - 1]
-    after = readings[index]
-    if before.at < at < after.at and before.odometer != after.odometer { return before }
-  }
-
-  none
+  passed = readings.partition_point(reading => reading.at < at)
+  before = try readings.get(passed - 1)
+  after = try readings.get(passed)
+  if at < after.at and before.odometer != after.odometer { before } else { none }
 }
 
 // Whether `short` has the corners before this moment, and then ends exactly where the car was.

@@ -164,7 +164,7 @@ pub fn Receipt.each_step<E>(self, visit: fn(Step) fails E) fails E {
 
 // The receipt for the part of the trip that this drive and route cover.
 fn receipt_for(tariff: Tariff, trip: Trip, take path: Trace, take route: Route) -> Receipt {
-  proved require tariff.is_consistent() and trip.readings.size > 0
+  proved require tariff.is_consistent() and record.is_possible(trip.readings)
 
   claim if charges.are_offered(tariff, trip.extras)
       and can_price(tariff, path.start(), path.end(), route, trip.extras) {
