@@ -81,7 +81,7 @@ pub fn is_within_margin(receipt: Receipt, charged: Price, percent: Percent) -> B
 // Quantities.
 pub type Money = units.Money
 pub type Price = units.Price
-pub type Hundredths = margin.Hundredths
+pub type Hundredths = margin.Hundredths  // `Percent` is a range of it, so it has to be public too.
 pub type Percent = margin.Percent
 pub type Length = units.Length
 pub type Distance = units.Distance

@@ -1,4 +1,5 @@
-// The library's entry point: replays a recorded trip under a tariff, and returns its receipt.
+// Checks a recorded trip, runs the meter over it and adds up its bill. The claims about a whole
+// receipt are here.
 part proofs/fare
 
 import json { Json }

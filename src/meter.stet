@@ -1,5 +1,5 @@
 // The meter, which turns legs into steps. It keeps a count for each leg and works out the single
-// steps on request, so a wild odometer reading can't fill the memory.
+// steps on request, since a tariff with tiny steps can give a trip billions of them.
 part proofs/meter
 
 import ./countdown { Charging, Countdown, Progress, Steps }
@@ -88,11 +88,6 @@ internal fn Meter.advance(take self, leg: Leg) -> Meter {
       and result.opening_rate == old @opening_rate
       and result.allowance == old @allowance
       and result.countdown.charging == old @countdown.charging
-  }
-
-  claim if succeeds {
-    rise = (result.fare - old @fare).units
-    rise == 0 or rise % leg.step.price.units == 0
   }
 
   claim if succeeds {

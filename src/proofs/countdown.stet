@@ -1,4 +1,5 @@
-// The algebra behind the claims of `Countdown.spend`.
+// Proves that a countdown spends whole units and their parts exactly, and so has always charged
+// just the steps that are due.
 part of countdown
 
 spec fn Countdown.is_first_due(self, per_unit: Int, units: Int?) -> Bool {
