@@ -59,7 +59,7 @@ pub fn Countdown.new(charging: Charging, allowance: Int, step_size: Int) -> Coun
   Countdown { charging, left: Mixed.new(left), per_step: Integer.from_int(step_size) }
 }
 
-// Spends the stretch from `from` to `amount + to`, where the fractions are of one unit. The steps
+// Spends the span from `from` to `amount + to`, where the fractions are of one unit. The steps
 // are counted in whole units from 0, so the last may be at `amount + 1`.
 pub fn Countdown.spend_between(
   edit self,
@@ -79,7 +79,7 @@ pub fn Countdown.spend_between(
   spec start = self
   per_unit = @subdivide(step_size)
 
-  // The whole units are spent from 0, though the stretch only begins at `from`. Adding that part to
+  // The whole units are spent from 0, though the span only begins at `from`. Adding that part to
   // what's left cancels it out. Most legs begin and end at a reading, and skip both fractions.
   spec before = @left
   if not from.is_zero() { @left.add_share(per_unit, from) }
