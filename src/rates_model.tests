@@ -1,5 +1,6 @@
 // Compares the rate of each leg with one that's looked up in a calendar every half hour, on
-// generated tariffs. The model is written from README.md, and calls none of the library's code.
+// generated tariffs. The model is written from README.md and NOTES.md, and calls none of the
+// library's code.
 import time { Date, TimeOfDay }
 import tzdata
 import zone { LocalTime }

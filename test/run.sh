@@ -8,6 +8,7 @@ trap 'rm -rf "$folder"' EXIT
 export PROGRAM="$folder/taxi-fare"
 stet build src/taxi-fare/main.stet -o "$PROGRAM"
 examples=$PWD/examples
+readme=$PWD/README.md
 cd "$folder"
 
 # Runs a command, saves what it prints in the files out and err, and checks its exit code.
@@ -66,11 +67,16 @@ expect_text out '0.70 too much'
 expect_exit 1 "$PROGRAM" tariff.json trip.json --charged 7.20
 expect_text out '0.70 too little'
 
-# README.md's example of a tick and a margin.
+# README.md shows just the example trip, and just what the command prints for it.
+sed -n '/^```json/,/^```$/p' "$readme" | sed '1d;$d' | diff - "$examples/trip.json"
+expect_exit 1 "$PROGRAM" "$examples/tariff.json" "$examples/trip.json" --charged 14.00
+sed -n '/^\$ tmp/,/^```$/p' "$readme" | sed '1d;$d' | diff - out
+
+# A tick and a margin.
 expect_exit 0 "$PROGRAM" "$examples/tariff.json" "$examples/coarse-trip.json" --charged 7.30 --margin 5
 expect_text out 'Charged 7.30, which is 0.30 over, and within the margin of 0.35.'
 
-# README.md's example of a passenger who got out sooner.
+# A passenger who got out sooner.
 expect_exit 1 "$PROGRAM" "$examples/tariff.json" "$examples/trip.json" --until 2027-01-07T21:59:30Z --charged 12.80
 expect_text out 'The record runs on until 2027-01-07 22:02:00 GMT.'
 expect_text out 'Charged 12.80, which is 5.70 too much.'
