@@ -122,8 +122,6 @@ fn Countdown.spend_units(edit self, amount: Int, step_size: Int, per_unit: Integ
   claim @follows(old self, amount, step_size, result?.count else 0)
   claim if result is some(steps) { steps.first_after + (steps.count - 1) * step_size <= amount }
 
-  spec start = @remaining()
-  spec before = @left
   first_due = @units_until_due(per_unit)
   steps = steps_within(amount, step_size, first_due)
   charged = steps?.count else 0
@@ -131,7 +129,6 @@ fn Countdown.spend_units(edit self, amount: Int, step_size: Int, per_unit: Integ
 
   net_units = Int(i128(charged) * step_size - amount)
   @left.add(per_unit.mul_int(net_units))
-  proof adds_steps(start, before, @left, per_unit.value(), step_size, net_units, 1)
   steps
 }
 

@@ -245,12 +245,7 @@ fn total_of(fare: Price, lines: [Line]) -> Price {
   claim if succeeds { result.units == sum }
 
   var total = fare
-  for index, line in lines {
-    invariant total.units == fare.units + lines[..index].sum(each => each.amount.units)
-
-    prove lines[..index + 1].sum(each => each.amount.units) <= lines.sum(each => each.amount.units)
-    total = units.add(total, line.amount)
-  }
+  for line in lines { total = units.add(total, line.amount) }
 
   total
 }

@@ -76,7 +76,6 @@ pub fn split(path: Trace, rates: Schedule) -> List<Leg> {
     segment = path.segment_to(index)
     while from.at < segment.to.at {
       invariant runs_between(legs, path.start(), from.reading()) and segment.passes(from)
-      invariant from.at < segment.to.at or from.reading() == segment.to.reading()
 
       // `period` may be left over from an earlier piece, but it's right for as long as it lasts.
       invariant rates.keeps(period.rate, from.at, period.until) and are_right(legs, path, rates)

@@ -116,7 +116,6 @@ internal fn Meter.advance(take self, leg: Leg) -> Meter {
   )
 
   prove count <= leg.most_steps()
-  prove count * leg.step.price.units <= leg.most_steps() * leg.step.price.units
   proof @countdown.gives_each_step_in_full(before, worth.parts, worth.per_step, count)
   @fare = units.add(@fare, units.times(leg.step.price, count))
   @legs.push(MeteredLeg { leg, steps, fare_after: @fare })

@@ -162,8 +162,6 @@ fn bends(side: Side, a: Reading, b: Reading, c: Place) -> Bool {
   spec extra = c.beyond.parts * duration
   prove turn(point_at(a, scale), point_at(b, scale), point_of(c))
     == (after - before) * scale + extra
-  proof rounding_keeps_the_sign(after - before, extra, scale, c.beyond.share_of(duration))
-  proof rounding_keeps_the_sign(before - after, -extra, scale, c.beyond.share_of(-duration))
 
   // A number is above a whole one just if its ceiling is, and below it just if its floor is.
   match side {

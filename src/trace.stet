@@ -66,7 +66,6 @@ internal fn Trace.segment_to(self, index: Int) -> Segment {
   claim result.from == @corners[index - 1] and result.to.reading() == @corners[index]
   claim result.to.beyond == if @corners[index] == @end() { @beyond } else { fraction.zero }
 
-  proof corners_are_in_order(self)
   beyond = if index == @corners.size - 1 { @beyond } else { fraction.zero }
   Segment { from: @corners[index - 1], to: Place(@corners[index], beyond) }
 }

@@ -45,13 +45,6 @@ pub proof fn Segment.passes_in_any_terms(self, place: Place, beyond: Fraction) {
 
   claim @passes(same)
 
-  spec duration = @to.beyond.per_whole * (@to.at.micros() - @from.at.micros())
-  spec covered = @length_in_parts() * (place.at.micros() - @from.at.micros())
   prove same.parts_from(@from) * place.beyond.per_whole
     == place.parts_from(@from) * beyond.per_whole
-  fraction.cancels(
-    same.parts_from(@from) * duration,
-    covered * beyond.per_whole,
-    place.beyond.per_whole,
-  )
 }

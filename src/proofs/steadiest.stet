@@ -183,9 +183,3 @@ proof fn mean_is_between(mean: Int, a: Int, b: Int, a_weight: Int, b_weight: Int
 
   claim 0 <= mean <= most
 }
-
-proof fn rounding_keeps_the_sign(whole: Int, parts: Int, scale: Int, floor: Int) {
-  require scale > 0, floor * scale <= parts < (floor + 1) * scale
-
-  claim (whole + floor < 0) == (whole * scale + parts < 0)
-}
