@@ -109,7 +109,7 @@ The proofs begin at a `Tariff` and a `Trip`, and end at the `Receipt`, its meter
 
 - **The drive is as recorded, or with a tick the steadiest.** It never goes backward.
 - **No moment is charged for both time and distance.** Each is in exactly one leg, which is charged by time just if the drive is slower than one step's distance in one step's time.
-- **Each moment has the first rate that's for the car's zone and the local time.** The first moment's rate gives the opening fare and the allowance.
+- **Each moment has the first rate that's for the car's zone and the local time.** The first moment's rate gives the opening fare and the allowance. Deleting an item from one of a rate's lists never makes it apply more widely.
 - **The meter rises only in whole steps, and never falls.** Its list of steps has each one in order.
 - **A part of a step is carried over exactly when the rate changes.** Each leg is worth an exact fraction of its rate's steps. Their sum, less the allowance in the first rate's steps, is rounded down, or up for `when_begun`.
 - **An extra reading exactly along a stretch of constant speed never changes the fare.**
